@@ -1,0 +1,17 @@
+// Short ways for tests to write dates and times.
+import time { Date }
+import ./calendar { HotelTime, Stay }
+
+// Counts from March 1, 2027, so 0 is the last day of February.
+pub fn march(day: Int) -> Date {
+  first = Date { year: 2027, month: 3, day: 1 }
+  first.plus_days(day - 1) else panic("a test's dates are near 2027")
+}
+
+pub fn stay(arrival: Int, departure: Int) -> Stay {
+  Stay { arrival: march(arrival), departure: march(departure) }
+}
+
+pub fn at(day: Int, clock: Str = "12:00") -> HotelTime {
+  HotelTime.read("{march(day)}T{clock}") else panic("{clock} isn't a time of day")
+}
