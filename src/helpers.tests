@@ -1,6 +1,8 @@
-// Short ways for tests to write dates and times.
+// Short ways for tests to write dates, times and rates.
 import time { Date }
 import ./calendar { HotelTime, Stay }
+import ./money { Price }
+import ./rates { Name, Rate }
 
 // Counts from March 1, 2027, so 0 is the last day of February.
 pub fn march(day: Int) -> Date {
@@ -14,4 +16,9 @@ pub fn stay(arrival: Int, departure: Int) -> Stay {
 
 pub fn at(day: Int, clock: Str = "12:00") -> HotelTime {
   HotelTime.read("{march(day)}T{clock}") else panic("{clock} isn't a time of day")
+}
+
+// A rate with no conditions and no fees, for March and the months around it.
+pub fn rate(name: Name, price: Price) -> Rate {
+  Rate { name, first: march(-100), last: march(100), price }
 }

@@ -1,0 +1,59 @@
+// A rate's cancellation policy, and the deadlines that it sets for a stay.
+import json { Json }
+import time { Date, TimeOfDay }
+import ./calendar { HotelTime }
+import ./money { Price }
+
+pub type Percent = Int where 0 <= it <= 100
+pub type Days = Int where it >= 0
+
+// One step of a policy. Canceling costs `percent` of a night's price, from the time `at` on the day
+// that's `days_before` the arrival. With no `days_before`, it does so from the moment of booking.
+pub data Penalty {
+  percent: Percent,
+  days_before: Days? = none,
+  at: TimeOfDay = TimeOfDay { hour: 0, minute: 0, second: 0, ms: 0 },
+}
+
+// A Penalty that has been fixed to a stay. With no `from`, it has always applied.
+pub data Deadline { percent: Percent, from: HotelTime? = none }
+
+pub Penalty is Json
+pub Deadline is Json
+
+pub fn Penalty.deadline(self, arrival: Date) -> Deadline {
+  always = Deadline { percent: @percent }
+  days = @days_before else return always
+
+  // A day before the calendar begins has passed for everyone.
+  date = arrival.plus_days(-days) else return always
+  Deadline { percent: @percent, from: HotelTime { date, time: @at } }
+}
+
+pub fn Deadline.has_passed(self, now: HotelTime) -> Bool {
+  if @from is some(from) { from <= now } else { true }
+}
+
+// The highest percentage of the deadlines that have passed, in whatever order they're listed.
+pub fn percent_due(deadlines: [Deadline], now: HotelTime) -> Percent {
+  claim every deadline in deadlines {
+    if deadline.has_passed(now) { deadline.percent <= result }
+  }
+
+  claim result == 0
+    or any deadline in deadlines { deadline.has_passed(now) and deadline.percent == result }
+
+  var percent: Percent = 0
+  for deadline in deadlines {
+    if deadline.has_passed(now) { percent = max(percent, deadline.percent) }
+  }
+
+  percent
+}
+
+// Rounds down to a cent, in the guest's favor.
+pub fn percent_of(price: Price, percent: Percent) -> Price {
+  claim 0 <= price.units * percent - result.units * 100 < 100
+
+  Price.units(price.units * percent / 100)
+}

@@ -1,0 +1,51 @@
+// What the hotel has on sale today, for one kind of room.
+import json { Json }
+import time { Date }
+import ./calendar { Stay }
+import ./cancellation { Deadline, Penalty }
+import ./money { Price }
+
+pub type Name = Text where not it.is_blank(), "can't be blank"
+pub type NightCount = Int where it >= 1
+
+// A price for each night from `first` to `last`, including both, in a stay of `min_stay` or more.
+pub data Rate {
+  name: Name,
+  first: Date,
+  last: Date,
+  price: Price,
+  min_stay: NightCount = 1,
+  cancellation: List<Penalty> = [],
+} where first <= last, "`last` can't be before `first`"
+
+pub data RateSheet { rates: List<Rate> }
+
+// A rate as it was sold for one night. Later rate sheets have no effect on it.
+pub data LockedRate { name: Name, price: Price, min_stay: NightCount, deadlines: List<Deadline> }
+
+pub RateSheet is Json
+pub LockedRate is Json
+
+fn Rate.is_open(self, night: Date, stay_length: Int) -> Bool {
+  @first <= night <= @last and @min_stay <= stay_length
+}
+
+// The cheapest rate that's open to this night of the stay. Of those that tie, it's the first
+// listed.
+pub fn RateSheet.best_rate(self, night: Date, stay: Stay) -> LockedRate? {
+  claim (result is none) == @rates.all(rate => not rate.is_open(night, stay.length()))
+  claim if result is some(locked) {
+    locked.min_stay <= stay.length()
+      and any rate in @rates {
+        rate.is_open(night, stay.length()) and rate.price == locked.price
+      }
+      and every rate in @rates {
+        if rate.is_open(night, stay.length()) { locked.price <= rate.price }
+      }
+  }
+
+  length = stay.length()
+  rate = try @rates.filter(rate => rate.is_open(night, length)).min_by(rate => rate.price)
+  deadlines = rate.cancellation.map(penalty => penalty.deadline(stay.arrival))
+  LockedRate { name: rate.name, price: rate.price, min_stay: rate.min_stay, deadlines }
+}
