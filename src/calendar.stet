@@ -48,10 +48,10 @@ pub fn Stay.between(arrival: Date, departure: Date) -> Stay? {
 // The number of nights.
 pub fn Stay.length(self) -> Int { time.days_between(@arrival, @departure) }
 
+pub fn Stay.has(self, night: Date) -> Bool { @arrival <= night < @departure }
+
 // The date of each night, in order.
-pub fn Stay.nights(self) -> List<Date> {
-  @arrival.through(@departure).filter(date => date < @departure)
-}
+pub fn Stay.nights(self) -> List<Date> { @arrival.through(@departure).filter(date => @has(date)) }
 
 // Two stays share this night. A reservation is for one room, so it can't have a night twice.
 pub data Overlap { night: Date }

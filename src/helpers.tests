@@ -1,8 +1,10 @@
-// Short ways for tests to write dates, times and rates.
+// Short ways for tests to write dates, times, rates and nights.
 import time { Date }
 import ./calendar { HotelTime, Stay }
+import ./cancellation { Deadline }
 import ./money { Price }
-import ./rates { Name, Rate }
+import ./nights { Night, Nights }
+import ./rates { LockedRate, Name, Rate }
 
 // Counts from March 1, 2027, so 0 is the last day of February.
 pub fn march(day: Int) -> Date {
@@ -22,3 +24,9 @@ pub fn at(day: Int, clock: Str = "12:00") -> HotelTime {
 pub fn rate(name: Name, price: Price) -> Rate {
   Rate { name, first: march(-100), last: march(100), price }
 }
+
+pub fn night(price: Price, deadlines: List<Deadline> = []) -> Night {
+  Night { rate: LockedRate { name: "Flex", price, min_stay: 1, deadlines } }
+}
+
+pub fn prices(nights: Nights) -> List<Price> { nights.map((_, each_night) => each_night.price()) }

@@ -1,0 +1,17 @@
+import ./cancellation { Deadline }
+import ./helpers { at, march, night }
+
+test "a night's fee follows its deadlines, and is its whole price once it has passed" {
+  booked = night(120, [Deadline { percent: 25, from: at(8) }])
+  expect booked.fee(march(10), at(7)) == 0
+  expect booked.fee(march(10), at(8)) == 30
+  expect booked.fee(march(10), at(10, "23:59")) == 30
+  expect booked.fee(march(10), at(11, "00:00")) == 120
+}
+
+test "totals add up each night's own price and fee" {
+  nights = Map.of_pairs([(march(1), night(100)), (march(2), night(50, [Deadline { percent: 10 }]))])
+  expect total_price(nights) == 150
+  expect total_fee(nights, at(1)) == 5
+  expect total_fee(nights, at(2)) == 105
+}

@@ -1,0 +1,51 @@
+// Decides which nights keep their booked rate, and which take today's.
+import time { Date }
+import ./calendar { Stay }
+import ./nights { Night, Nights }
+import ./rates { LockedRate, RateSheet }
+
+// The rate sheet has no rate for this night in a stay of this length.
+pub data NoRate { night: Date, stay_length: Int }
+
+// Whether `rate` is the right one for a night of `stay`: the booked rate if the stay is long enough
+// for it, and otherwise today's best.
+pub spec fn is_right_rate(
+  rate: LockedRate,
+  date: Date,
+  stay: Stay,
+  booked: Nights,
+  sheet: RateSheet,
+) -> Bool {
+  if booked.get(date) is some(was) and stay.length() >= was.rate.min_stay {
+    rate == was.rate
+  } else {
+    sheet.best_rate(date, stay) == rate
+  }
+}
+
+// Prices each night of `stays`, which `join_stays` has put in order.
+pub fn reprice(booked: Nights, stays: [Stay], sheet: RateSheet) -> Nights {
+  claim if succeeds {
+    every date, night in result {
+      any stay in stays {
+        stay.has(date)
+          and night.rate.min_stay <= stay.length()
+          and is_right_rate(night.rate, date, stay, booked, sheet)
+      }
+    }
+  }
+
+  var nights = Nights()
+  for stay in stays {
+    for date in stay.nights() {
+      nights[date] = Night { rate: rate_for(date, stay, booked, sheet) }
+    }
+  }
+
+  nights
+}
+
+fn rate_for(date: Date, stay: Stay, booked: Nights, sheet: RateSheet) -> LockedRate {
+  if booked.get(date) is some(was) and was.rate.min_stay <= stay.length() { return was.rate }
+  sheet.best_rate(date, stay) else fail NoRate { night: date, stay_length: stay.length() }
+}

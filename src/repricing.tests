@@ -1,0 +1,40 @@
+import ./helpers { march, prices, rate, stay }
+import ./money { Price }
+import ./rates { Rate }
+
+fn sheet(flex: Price, saver: Price) -> RateSheet {
+  RateSheet { rates: [rate("Flex", flex), Rate { ..rate("Saver", saver), min_stay: 3 }] }
+}
+
+// Books March 1 to 6 at the Saver rate of 100, and then changes that at higher prices.
+fn changed_to(stays: [Stay], today: RateSheet = sheet(180, 130)) -> Nights {
+  reprice(reprice(Nights(), [stay(1, 6)], sheet(150, 100)), stays, today)
+}
+
+test "extending keeps the booked nights' rate, and new nights take today's" {
+  expect prices(changed_to([stay(0, 7)])) == [130, 100, 100, 100, 100, 100, 130]
+}
+
+test "a booked rate also holds when prices have fallen" {
+  expect prices(changed_to([stay(3, 7)], sheet(90, 80))) == [100, 100, 100, 80]
+}
+
+test "shortening keeps the rate down to its minimum stay, and no further" {
+  expect prices(changed_to([stay(1, 4)])) == [100, 100, 100]
+  expect prices(changed_to([stay(1, 3)])) == [180, 180]
+}
+
+test "new nights count toward a booked rate's minimum stay" {
+  expect prices(changed_to([stay(5, 8)])) == [100, 130, 130]
+}
+
+test "each part of a split stay has to meet the minimum by itself" {
+  expect prices(changed_to([stay(1, 4), stay(5, 6)])) == [100, 100, 100, 180]
+}
+
+test "only a night that needs today's price needs a rate on sale" {
+  sold_out = RateSheet { rates: [] }
+  expect prices(changed_to([stay(2, 5)], sold_out)) == [100, 100, 100]
+  expect changed_to([stay(2, 7)], sold_out) fails NoRate { night: march(6), stay_length: 5 }
+  expect changed_to([stay(2, 4)], sold_out) fails NoRate { night: march(2), stay_length: 2 }
+}
