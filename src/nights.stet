@@ -6,7 +6,12 @@ import ./cancellation { percent_due, percent_of }
 import ./money { Amount, Price }
 import ./rates { LockedRate }
 
-pub data Night { rate: LockedRate }
+pub data Night {
+  rate: LockedRate,
+  // Canceling costs at least this, whatever the deadlines say. It's the fee that the night had
+  // already run up at the last change, plus its share of the fees of nights that were given up.
+  min_fee: Price = 0,
+} where min_fee <= rate.price, "`min_fee` can't be more than the night's price"
 
 pub Night is Json
 
@@ -16,10 +21,10 @@ pub fn Night.price(self) -> Price { @rate.price }
 
 // What it costs to cancel this night, which is on `date`. One that has passed is owed in full.
 pub fn Night.fee(self, date: Date, now: HotelTime) -> Price {
-  claim result <= @price()
+  claim @min_fee <= result <= @price()
 
   if date < now.date { return @price() }
-  percent_of(@price(), percent_due(@rate.deadlines, now))
+  max(@min_fee, percent_of(@price(), percent_due(@rate.deadlines, now)))
 }
 
 // Waiting never makes a night cheaper to cancel.

@@ -1,0 +1,66 @@
+import ./cancellation { Deadline, Percent }
+import ./helpers { at, march, night }
+
+// Nights in a row from this day of March, which already cost `percent` to cancel.
+fn row(first: Int, prices: [Price], percent: Percent = 0) -> Nights {
+  var nights = Nights()
+  for offset, price in prices {
+    nights[march(first + offset)] = night(price, [Deadline { percent }])
+  }
+
+  nights
+}
+
+// Returns the fee that's charged, and the least that each night then costs to cancel.
+fn carry(booked: Nights, take nights: Nights) -> (Amount, List<Price>) {
+  charged = carry_fees(booked, edit nights, at(0))
+  (charged, nights.map((_, each_night) => each_night.min_fee))
+}
+
+test "a move before any deadline carries nothing" {
+  expect carry(row(1, [100, 100]), row(20, [80])) == (0, [0])
+}
+
+test "a move carries the whole fee, in proportion to the new prices" {
+  expect carry(row(1, [100, 100], 50), row(20, [100, 300])) == (0, [25, 75])
+}
+
+test "shortening charges the dropped nights' fees" {
+  expect carry(row(1, [100, 100, 200], 50), row(1, [100], 50)) == (150, [50])
+}
+
+test "shortening costs the same fee if the dates are moved too" {
+  expect carry(row(1, [100, 100, 200], 50), row(20, [100])) == (150, [50])
+}
+
+test "a shift by a day carries the dropped night's fee onto the new one" {
+  expect carry(row(1, [100, 100], 50), row(2, [100, 120])) == (0, [50, 50])
+}
+
+test "a night that's repriced upward takes some of a dropped night's fee" {
+  expect carry(row(1, [100, 100, 100], 100), row(1, [130, 130])) == (40, [130, 130])
+}
+
+test "a night that's repriced below its fee has the rest charged" {
+  expect carry(row(1, [100], 100), row(1, [70])) == (30, [70])
+}
+
+test "a move to nights that cost nothing charges the whole fee" {
+  expect carry(row(1, [100], 50), row(20, [0, 0])) == (50, [0, 0])
+}
+
+test "no cent is lost when a fee doesn't divide evenly" {
+  expect carry(row(1, [100], 100), row(20, [50, 50, 50])) == (0, [33.33, 33.33, 33.34])
+}
+
+test "any prices can replace any others" (
+  before: List<Price>,
+  after: List<Price>,
+  percent: Percent,
+  is_moved: Bool,
+) {
+  booked = row(1, before, percent)
+  (charged, carried) = carry(booked, row(if is_moved { 3 } else { 1 }, after))
+  expect charged + carried.sum() == total_fee(booked, at(0))
+  if is_moved and before.size <= 2 and after.sum() >= before.sum() { expect charged == 0 }
+}
