@@ -1,10 +1,10 @@
 // Short ways for tests to write dates, times, rates and nights.
 import time { Date }
 import ./calendar { HotelTime, Stay }
-import ./cancellation { Deadline }
+import ./cancellation { Deadline, Penalty }
 import ./money { Price }
 import ./nights { Night, Nights }
-import ./rates { LockedRate, Name, Rate }
+import ./rates { LockedRate, Name, Rate, RateSheet }
 
 // Counts from March 1, 2027, so 0 is the last day of February.
 pub fn march(day: Int) -> Date {
@@ -30,3 +30,14 @@ pub fn night(price: Price, deadlines: List<Deadline> = []) -> Night {
 }
 
 pub fn prices(nights: Nights) -> List<Price> { nights.map((_, each_night) => each_night.price()) }
+
+// Flex is 150, and Saver is 100 for three nights or more. Canceling either costs half from seven
+// days before arrival, and everything from the day before.
+pub fn usual_sheet() -> RateSheet {
+  cancellation: List<Penalty> = [
+    Penalty { percent: 50, days_before: 7 },
+    Penalty { percent: 100, days_before: 1 },
+  ]
+  flex = Rate { ..rate("Flex", 150), cancellation }
+  RateSheet { rates: [flex, Rate { ..flex, name: "Saver", price: 100, min_stay: 3 }] }
+}

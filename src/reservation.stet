@@ -1,0 +1,144 @@
+// A reservation, and the three things that can be done: booking, changing and canceling.
+//
+// Each returns a new Reservation and leaves the old one alone, so a caller gets a quote by looking
+// at the result, and accepts it by keeping the result.
+import json { Json }
+import time { Date }
+import ./calendar { HotelTime, Overlap, Stay, join_stays }
+import ./deposit { Deposit }
+import ./fees { carry_fees }
+import ./money { Amount, Money }
+import ./nights { Nights, total_fee, total_price }
+import ./rates { RateSheet }
+import ./repricing { NoRate, reprice }
+
+pub type Reservation {
+  pub readonly nights: Nights,
+  pub readonly fees: Amount,  // all that have been charged
+  pub readonly deposit: Deposit,
+  pub readonly history: List<Event>,  // oldest first, beginning with the booking
+} where history.size > 0, "`history` has to begin with the booking"
+
+pub type Action = booked | changed | canceled
+
+pub data Event {
+  at: HotelTime,
+  action: Action,
+  stays: List<Stay>,  // what was left afterward
+  difference: Money,  // in the total, which includes the fee
+  fee: Amount,
+  refund: Amount,
+}
+
+pub Reservation is Json { is_saved = true }
+
+pub type Refusal =
+  | no_nights
+  | overlap(night: Date)
+  | no_rate(night: Date, stay_length: Int)
+  | night_has_passed(night: Date)
+  | before_last_change(at: HotelTime)
+  | already_canceled
+  | too_large
+
+pub Refusal is Shown {
+  fn text(self) -> Text {
+    match self {
+      :no_nights => "no nights were asked for: to give them all up, cancel"
+      :overlap(night) => "two of the stays share the night of {night}"
+      :no_rate(night, length) =>
+        "there's no rate for {night} in a stay of {length.with_noun("night", "nights")}"
+      :night_has_passed(night) => "the night of {night} has passed, so it can't be added or dropped"
+      :before_last_change(at) => "that time is before the last change, at {at}"
+      :already_canceled => "the reservation has been canceled"
+      :too_large => "the fees are too large to add up"
+    }
+  }
+}
+
+pub fn Reservation.latest(self) -> read Event { @history[@history.size - 1] }
+
+// What the guest pays in all, if nothing else changes.
+pub fn Reservation.total(self) -> Money { total_price(@nights) + @fees }
+
+// What the deposit leaves to pay.
+pub fn Reservation.balance_due(self) -> Money { @total() - @deposit.applied - @deposit.forfeited }
+
+pub fn book(stays: [Stay], deposit: Amount, sheet: RateSheet, now: HotelTime) -> Reservation
+    fails Refusal {
+  wanted = check_stays(stays)
+  nights = price_nights(Nights(), wanted, sheet, now)
+  price = total_price(nights)
+  settled = Deposit(deposit).settle(0, price)
+  event = Event {
+    at: now,
+    action: :booked,
+    stays: wanted,
+    difference: price,
+    fee: 0,
+    refund: settled.refunded,
+  }
+
+  Reservation { nights, fees: 0, deposit: settled, history: [event] }
+}
+
+// `stays` is all that the guest now wants, including any nights that have passed. So this one call
+// shortens, extends, moves and splits.
+pub fn Reservation.change(self, stays: [Stay], sheet: RateSheet, now: HotelTime) -> Reservation
+    fails Refusal {
+  @check_open(now)
+  wanted = check_stays(stays)
+  var nights = price_nights(@nights, wanted, sheet, now)
+  fee = carry_fees(@nights, edit nights, now)
+  @after(:changed, now, wanted, nights, fee)
+}
+
+// Fees rise with time, so a backdated request could shed them.
+fn Reservation.check_open(self, now: HotelTime) fails Refusal {
+  if @latest().action == :canceled { fail :already_canceled }
+  if now < @latest().at { fail :before_last_change(@latest().at) }
+}
+
+fn check_stays(stays: [Stay]) -> List<Stay> fails Refusal {
+  if stays.is_empty() { fail :no_nights }
+  join_stays(stays) catch Overlap { night } { fail Refusal.overlap(night) }
+}
+
+fn price_nights(booked: Nights, stays: [Stay], sheet: RateSheet, now: HotelTime) -> Nights
+    fails Refusal {
+  check_past_is_kept(booked, stays, now.date)
+  reprice(booked, stays, sheet) catch NoRate { night, stay_length } {
+    fail Refusal.no_rate(night, stay_length)
+  }
+}
+
+fn check_past_is_kept(booked: Nights, stays: [Stay], today: Date) fails Refusal {
+  had = Set.of(booked.keys().filter(date => date < today))
+  wanted = Set.of(stays.flat_map(stay => stay.nights()).filter(date => date < today))
+  altered = had.difference(wanted).union(wanted.difference(had))
+  if altered.keys().min() is some(night) { fail :night_has_passed(night) }
+}
+
+fn Reservation.after(
+  self,
+  action: Action,
+  now: HotelTime,
+  take stays: List<Stay>,
+  take nights: Nights,
+  fee: Amount,
+) -> Reservation fails Refusal {
+  fees = Amount.of(@fees + fee) else fail :too_large
+  price = total_price(nights)
+  deposit = @deposit.settle(fees, price)
+  difference = price + fees - @total()
+  event = Event {
+    at: now,
+    action,
+    stays,
+    difference,
+    fee,
+    refund: deposit.refunded - @deposit.refunded,
+  }
+
+  Reservation { nights, fees, deposit, history: @history + [event] }
+}
