@@ -7,7 +7,7 @@
 import time { Date }
 import ./calendar { HotelTime }
 import ./money { Amount, Price }
-import ./nights { Night, Nights, total_fee, total_price }
+import ./nights { Night, Nights, total_fee, total_min_fee, total_price }
 
 // Sets the `min_fee` of each of `nights`, which are to replace `booked`. Returns the fee to charge.
 pub fn carry_fees(booked: Nights, edit nights: Nights, now: HotelTime) -> Amount {
@@ -43,10 +43,6 @@ pub fn carry_fees(booked: Nights, edit nights: Nights, now: HotelTime) -> Amount
   }
 
   owed - total_min_fee(nights)
-}
-
-pub fn total_min_fee(nights: Nights) -> Amount {
-  nights.entry_list().sum(entry => entry.value.min_fee)
 }
 
 // The part of this night's price that was already in the booking.

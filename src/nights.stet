@@ -38,6 +38,12 @@ pub fn total_price(nights: Nights) -> Amount {
   nights.entry_list().sum(entry => entry.value.price())
 }
 
+pub fn total_min_fee(nights: Nights) -> Amount {
+  nights.entry_list().sum(entry => entry.value.min_fee)
+}
+
 pub fn total_fee(nights: Nights, now: HotelTime) -> Amount {
+  claim result >= nights.entry_list().sum(entry => entry.value.min_fee)
+
   nights.entry_list().sum(entry => entry.value.fee(entry.key, now))
 }

@@ -2,6 +2,8 @@
 //
 // Each returns a new Reservation and leaves the old one alone, so a caller gets a quote by looking
 // at the result, and accepts it by keeping the result.
+part promises
+
 import json { Json }
 import time { Date }
 import ./calendar { HotelTime, Overlap, Stay, join_stays }
@@ -39,6 +41,8 @@ pub type Refusal =
   | night_has_passed(night: Date)
   | before_last_change(at: HotelTime)
   | already_canceled
+  | stay_under_way
+  | nothing_to_cancel
   | too_large
 
 pub Refusal is Shown {
@@ -51,6 +55,8 @@ pub Refusal is Shown {
       :night_has_passed(night) => "the night of {night} has passed, so it can't be added or dropped"
       :before_last_change(at) => "that time is before the last change, at {at}"
       :already_canceled => "the reservation has been canceled"
+      :stay_under_way => "a stay that's under way can't be canceled: to leave early, change it"
+      :nothing_to_cancel => "every night has passed, so there's nothing to cancel"
       :too_large => "the fees are too large to add up"
     }
   }
@@ -63,6 +69,10 @@ pub fn Reservation.total(self) -> Money { total_price(@nights) + @fees }
 
 // What the deposit leaves to pay.
 pub fn Reservation.balance_due(self) -> Money { @total() - @deposit.applied - @deposit.forfeited }
+
+// What the guest pays in all by canceling: the fees so far, the nights that have passed, and the
+// fee for each other night.
+pub fn Reservation.cost_to_cancel(self, now: HotelTime) -> Money { total_fee(@nights, now) + @fees }
 
 pub fn book(stays: [Stay], deposit: Amount, sheet: RateSheet, now: HotelTime) -> Reservation
     fails Refusal {
@@ -91,6 +101,19 @@ pub fn Reservation.change(self, stays: [Stay], sheet: RateSheet, now: HotelTime)
   var nights = price_nights(@nights, wanted, sheet, now)
   fee = carry_fees(@nights, edit nights, now)
   @after(:changed, now, wanted, nights, fee)
+}
+
+// Gives up every night that hasn't passed. In the middle of a stay that would leave a shorter one,
+// which may need other rates, so it has to be done by `change`.
+pub fn Reservation.cancel(self, now: HotelTime) -> Reservation fails Refusal {
+  claim if succeeds { result.total() == @cost_to_cancel(now) }
+
+  @check_open(now)
+  if @nights.all((date, _) => date < now.date) { fail :nothing_to_cancel }
+  if @latest().stays.any(stay => stay.arrival < now.date < stay.departure) { fail :stay_under_way }
+  stays = @latest().stays.filter(stay => stay.departure <= now.date)
+  nights = @nights.filter((date, _) => date < now.date)
+  @after(:canceled, now, stays, nights, total_fee(@nights, now) - total_price(nights))
 }
 
 // Fees rise with time, so a backdated request could shed them.

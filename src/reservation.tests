@@ -68,3 +68,46 @@ test "a reservation reads back from its JSON" {
   changed = booking().change([stay(10, 12), stay(20, 23)], usual_sheet(), at(4))
   expect json.decode_strict<Reservation>(json.encode(changed)) == changed
 }
+
+test "canceling costs what the deadlines say, and settles the deposit" {
+  (day, forfeited, refunded, due) = each((2, 0, 150, 0), (3, 150, 0, 50), (9, 150, 0, 250))
+  canceled = booking().cancel(at(day))
+  expect canceled.nights.is_empty() and canceled.deposit.applied == 0
+  expect canceled.deposit.forfeited == Amount(forfeited)
+  expect canceled.deposit.refunded == Amount(refunded)
+  expect canceled.balance_due() == Amount(due)
+}
+
+test "moving far ahead and then canceling still costs the fee" {
+  moved = booking().change([stay(80, 84)], usual_sheet(), at(4))
+  expect (moved.total(), moved.fees) == (400, 0)
+  expect moved.cancel(at(5)).total() == 200
+}
+
+test "moving, shortening and then canceling still costs the fee" {
+  moved = booking().change([stay(80, 84)], usual_sheet(), at(4))
+  shortened = moved.change([stay(80, 83)], usual_sheet(), at(5))
+  expect shortened.fees == 50
+  expect shortened.cancel(at(6)).total() == 200
+}
+
+test "a move before the deadline takes the new dates' deadlines" {
+  moved = booking().change([stay(80, 84)], usual_sheet(), at(2))
+  expect [at(72), at(73), at(79)].map(now => moved.cost_to_cancel(now)) == [0, 200, 400]
+}
+
+test "the second part of a split stay can be canceled once the first is over" {
+  split = booking().change([stay(10, 13), stay(20, 21)], usual_sheet(), at(2))
+  expect split.cancel(at(each(11, 12))) fails :stay_under_way
+  canceled = split.cancel(at(13))
+  expect (prices(canceled.nights), canceled.fees) == ([100, 100, 100], 75)
+  expect canceled.latest().stays == [stay(10, 13)]
+}
+
+test "a stay can be canceled until its first night has passed, and only once" {
+  canceled = booking().cancel(at(10, "23:59"))
+  expect canceled.cancel(at(11)) fails :already_canceled
+  expect canceled.change([stay(20, 21)], usual_sheet(), at(11)) fails :already_canceled
+  expect booking().cancel(at(14)) fails :nothing_to_cancel
+  expect booking().cancel(at(0)) fails Refusal.before_last_change(at(1))
+}

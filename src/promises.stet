@@ -1,0 +1,65 @@
+// The rules that span several calls, proved of the same functions that callers use.
+part of reservation
+
+// Moving dates and then canceling never costs less than canceling at the moment of the move.
+pub proof fn moving_escapes_no_fee(
+  booking: Reservation,
+  stays: [Stay],
+  sheet: RateSheet,
+  now: HotelTime,
+  later: HotelTime,
+) {
+  claim if booking.change(stays, sheet, now) returns moved {
+    if moved.cancel(later) returns canceled and booking.cancel(now) returns at_once {
+      canceled.total() >= at_once.total()
+    }
+  }
+
+  no_change_lowers_the_cost_to_cancel(booking, stays, sheet, now, later)
+}
+
+// The next three extend that to any series of changes, and to a guest who stays in the end.
+pub proof fn no_change_lowers_the_cost_to_cancel(
+  booking: Reservation,
+  stays: [Stay],
+  sheet: RateSheet,
+  now: HotelTime,
+  later: HotelTime,
+) {
+  claim if booking.change(stays, sheet, now) returns changed {
+    if booking.cost_to_cancel(now) returns before and changed.cost_to_cancel(later) returns after {
+      before <= after
+    }
+  }
+}
+
+pub proof fn waiting_never_lowers_the_cost_to_cancel(
+  booking: Reservation,
+  now: HotelTime,
+  later: HotelTime,
+) {
+  require now <= later
+
+  claim if booking.cost_to_cancel(now) returns before
+      and booking.cost_to_cancel(later) returns after {
+    before <= after
+  }
+
+  sum_le(
+    booking.nights.entry_list(),
+    entry => entry.value.fee(entry.key, now).units,
+    entry => entry.value.fee(entry.key, later).units,
+  )
+}
+
+pub proof fn canceling_never_costs_more_than_staying(booking: Reservation, now: HotelTime) {
+  claim if booking.cost_to_cancel(now) returns cost and booking.total() returns total {
+    cost <= total
+  }
+
+  sum_le(
+    booking.nights.entry_list(),
+    entry => entry.value.fee(entry.key, now).units,
+    entry => entry.value.price().units,
+  )
+}
