@@ -4,20 +4,26 @@ import time { Date }
 import ./calendar { HotelTime }
 import ./cancellation { percent_due, percent_of }
 import ./money { Amount, Price }
+import ./offers { Standing }
 import ./rates { LockedRate }
 
 pub data Night {
   rate: LockedRate,
+  standing: Standing? = none,
   // Canceling costs at least this, whatever the deadlines say. It's the fee that the night had
   // already run up at the last change, plus its share of the fees of nights that were given up.
   min_fee: Price = 0,
-} where min_fee <= rate.price, "`min_fee` can't be more than the night's price"
+} where min_fee <= price_of(rate, standing), "`min_fee` can't be more than the night's price"
 
 pub Night is Json
 
 pub type Nights = Map<Date, Night>
 
-pub fn Night.price(self) -> Price { @rate.price }
+pub fn Night.price(self) -> Price { price_of(@rate, @standing) }
+
+fn price_of(rate: LockedRate, standing: Standing?) -> Price {
+  if standing?.is_free == true { 0 } else { rate.price }
+}
 
 // What it costs to cancel this night, which is on `date`. One that has passed is owed in full.
 pub fn Night.fee(self, date: Date, now: HotelTime) -> Price {

@@ -7,6 +7,7 @@ import ./money { Price }
 
 pub type Name = Text where not it.is_blank(), "can't be blank"
 pub type NightCount = Int where it >= 1
+pub type Nth = Int where it >= 2
 
 // A price for each night from `first` to `last`, including both, in a stay of `min_stay` or more.
 pub data Rate {
@@ -18,13 +19,21 @@ pub data Rate {
   cancellation: List<Penalty> = [],
 } where first <= last, "`last` can't be before `first`"
 
-pub data RateSheet { rates: List<Rate> }
+// Of a stay's nights from `first` to `last`, including both, every `nth` is free.
+pub data Offer { name: Name, first: Date, last: Date, nth: Nth }
+  where first <= last, "`last` can't be before `first`"
+
+pub data RateSheet { rates: List<Rate>, offers: List<Offer> = [] }
 
 // A rate as it was sold for one night. Later rate sheets have no effect on it.
 pub data LockedRate { name: Name, price: Price, min_stay: NightCount, deadlines: List<Deadline> }
 
+// An offer as it was sold with one night. That night keeps it even if the hotel withdraws it.
+pub data LockedOffer { name: Name, nth: Nth }
+
 pub RateSheet is Json
 pub LockedRate is Json
+pub LockedOffer is Json
 
 fn Rate.is_open(self, night: Date, stay_length: Int) -> Bool {
   @first <= night <= @last and @min_stay <= stay_length
@@ -48,4 +57,10 @@ pub fn RateSheet.best_rate(self, night: Date, stay: Stay) -> LockedRate? {
   rate = try @rates.filter(rate => rate.is_open(night, length)).min_by(rate => rate.price)
   deadlines = rate.cancellation.map(penalty => penalty.deadline(stay.arrival))
   LockedRate { name: rate.name, price: rate.price, min_stay: rate.min_stay, deadlines }
+}
+
+// Offers don't combine, so a night takes the first listed that covers it.
+pub fn RateSheet.offer(self, night: Date) -> LockedOffer? {
+  offer = try @offers.first_where(offer => offer.first <= night <= offer.last)
+  LockedOffer { name: offer.name, nth: offer.nth }
 }

@@ -34,3 +34,10 @@ test "a rate with a bad value is refused as it's read" {
     each(("9.5", "-1"), ("9.5", "9.505"), ("03-09", "02-09"), (":1}", ":0}"), ("min_", "min"))
   expect json.decode_strict<RateSheet>(good.replace(from, to)) fails json.Error { .. }
 }
+
+test "a night takes the first offer that covers it" {
+  early = Offer { name: "Early", first: march(1), last: march(2), nth: 4 }
+  sheet = RateSheet { rates: [], offers: [early, Offer { ..early, name: "Long", last: march(3) }] }
+  expect [0, 1, 2, 3, 4].map(day => sheet.offer(march(day))?.name else "none")
+    == ["none", "Early", "Early", "Long", "none"]
+}

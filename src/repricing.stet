@@ -2,6 +2,7 @@
 import time { Date }
 import ./calendar { Stay }
 import ./nights { Night, Nights }
+import ./offers { Standing, award_free_nights }
 import ./rates { LockedRate, RateSheet }
 
 // The rate sheet has no rate for this night in a stay of this length.
@@ -37,8 +38,11 @@ pub fn reprice(booked: Nights, stays: [Stay], sheet: RateSheet) -> Nights {
 
   var nights = Nights()
   for stay in stays {
-    for date in stay.nights() {
-      nights[date] = Night { rate: rate_for(date, stay, booked, sheet) }
+    dates = stay.nights()
+    var standings = dates.map(date => standing_for(date, booked, sheet))
+    award_free_nights(edit standings)
+    for i, date in dates {
+      nights[date] = Night { rate: rate_for(date, stay, booked, sheet), standing: standings[i] }
     }
   }
 
@@ -48,4 +52,10 @@ pub fn reprice(booked: Nights, stays: [Stay], sheet: RateSheet) -> Nights {
 fn rate_for(date: Date, stay: Stay, booked: Nights, sheet: RateSheet) -> LockedRate {
   if booked.get(date) is some(was) and was.rate.min_stay <= stay.length() { return was.rate }
   sheet.best_rate(date, stay) else fail NoRate { night: date, stay_length: stay.length() }
+}
+
+// A booked night keeps the offer that it was sold with, or the lack of one, even if it's repriced.
+fn standing_for(date: Date, booked: Nights, sheet: RateSheet) -> Standing? {
+  if booked.get(date) is some(was) { return was.standing }
+  Standing { offer: try sheet.offer(date) }
 }

@@ -1,6 +1,6 @@
 import ./helpers { march, prices, rate, stay }
 import ./money { Price }
-import ./rates { Rate }
+import ./rates { Offer, Rate }
 
 fn sheet(flex: Price, saver: Price) -> RateSheet {
   RateSheet { rates: [rate("Flex", flex), Rate { ..rate("Saver", saver), min_stay: 3 }] }
@@ -37,4 +37,24 @@ test "only a night that needs today's price needs a rate on sale" {
   expect prices(changed_to([stay(2, 5)], sold_out)) == [100, 100, 100]
   expect changed_to([stay(2, 7)], sold_out) fails NoRate { night: march(6), stay_length: 5 }
   expect changed_to([stay(2, 4)], sold_out) fails NoRate { night: march(2), stay_length: 2 }
+}
+
+fn with_offer() -> RateSheet {
+  offer = Offer { name: "4 for 3", first: march(1), last: march(8), nth: 4 }
+  RateSheet { ..sheet(150, 100), offers: [offer] }
+}
+
+test "a free night outlives its offer's withdrawal, but not a stay that's too short" {
+  booked = reprice(Nights(), [stay(1, 5)], with_offer())
+  withdrawn = sheet(180, 130)
+  expect prices(booked) == [100, 100, 100, 0]
+  expect prices(reprice(booked, [stay(2, 6)], withdrawn)) == [100, 100, 0, 130]
+  expect prices(reprice(booked, [stay(2, 5)], withdrawn)) == [100, 100, 100]
+  expect prices(reprice(booked, [stay(1, 2), stay(3, 6)], withdrawn)) == [180, 100, 100, 130]
+}
+
+test "only nights that were sold with an offer earn a free one" {
+  booked = reprice(Nights(), [stay(1, 4)], sheet(150, 100))
+  expect prices(reprice(booked, [stay(1, 5)], with_offer())) == [100, 100, 100, 100]
+  expect prices(reprice(Nights(), [stay(6, 10)], with_offer())) == [100, 100, 100, 100]
 }
