@@ -1,6 +1,8 @@
 // Dates and times, all as the hotel's own calendar and clock show them.
 import time { Date, TimeOfDay }
 
+pub const midnight: TimeOfDay = TimeOfDay { hour: 0, minute: 0, second: 0, ms: 0 }
+
 // A time on the hotel's clock, written as 2027-03-01T18:00.
 pub data HotelTime { date: Date, time: TimeOfDay }
 

@@ -1,7 +1,7 @@
 // A rate's cancellation policy, and the deadlines that it sets for a stay.
 import json { Json }
 import time { Date, TimeOfDay }
-import ./calendar { HotelTime }
+import ./calendar { HotelTime, midnight }
 import ./money { Price }
 
 pub type Percent = Int where 0 <= it <= 100
@@ -9,11 +9,7 @@ pub type Days = Int where it >= 0
 
 // One step of a policy. Canceling costs `percent` of a night's price, from the time `at` on the day
 // that's `days_before` the arrival. With no `days_before`, it does so from the moment of booking.
-pub data Penalty {
-  percent: Percent,
-  days_before: Days? = none,
-  at: TimeOfDay = TimeOfDay { hour: 0, minute: 0, second: 0, ms: 0 },
-}
+pub data Penalty { percent: Percent, days_before: Days? = none, at: TimeOfDay = midnight }
 
 // A Penalty that has been fixed to a stay. With no `from`, it has always applied.
 pub data Deadline { percent: Percent, from: HotelTime? = none }

@@ -1,11 +1,11 @@
 // A booked night, with its price and what it costs to cancel.
 import json { Json }
 import time { Date }
-import ./calendar { HotelTime }
+import ./calendar { HotelTime, midnight }
 import ./cancellation { percent_due, percent_of }
 import ./money { Amount, Price }
 import ./offers { Standing }
-import ./rates { LockedRate }
+import ./rates { LockedOffer, LockedRate }
 
 pub data Night {
   rate: LockedRate,
@@ -25,12 +25,39 @@ fn price_of(rate: LockedRate, standing: Standing?) -> Price {
   if standing?.is_free == true { 0 } else { rate.price }
 }
 
+// The offer that makes this night free, if it is.
+pub fn Night.free_by(self) -> LockedOffer? {
+  standing = try @standing
+  if standing.is_free { standing.offer } else { none }
+}
+
 // What it costs to cancel this night, which is on `date`. One that has passed is owed in full.
 pub fn Night.fee(self, date: Date, now: HotelTime) -> Price {
   claim @min_fee <= result <= @price()
 
   if date < now.date { return @price() }
   max(@min_fee, percent_of(@price(), percent_due(@rate.deadlines, now)))
+}
+
+// Canceling costs `fee` from this time until the next Term's.
+pub data Term { from: HotelTime, fee: Price }
+
+pub Term is Json
+
+// The fee now, and then each rise in it.
+pub fn Night.terms(self, date: Date, now: HotelTime) -> List<Term> {
+  var times = @rate.deadlines.filter_map(deadline => deadline.from)
+  if date.plus_days(1) is some(next_day) {
+    times.push(HotelTime { date: next_day, time: midnight })
+  }
+
+  var terms: List<Term> = [Term { from: now, fee: @fee(date, now) }]
+  for from in times.sorted() {
+    fee = @fee(date, from)
+    if fee > terms[terms.size - 1].fee { terms.push(Term { from, fee }) }
+  }
+
+  terms
 }
 
 // Waiting never makes a night cheaper to cancel.

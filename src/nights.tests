@@ -15,3 +15,27 @@ test "totals add up each night's own price and fee" {
   expect total_fee(nights, at(1)) == 5
   expect total_fee(nights, at(2)) == 105
 }
+
+test "a night's terms leave out deadlines that a carried fee has overtaken" {
+  deadlines: List<Deadline> = [
+    Deadline { percent: 80, from: at(8) },
+    Deadline { percent: 25, from: at(3) },
+  ]
+  carrying = Night { ..night(100, deadlines), min_fee: 40 }
+  expect carrying.terms(march(10), at(1)) == [
+    Term { from: at(1), fee: 40 },
+    Term { from: at(8), fee: 80 },
+    Term { from: at(11, "00:00"), fee: 100 },
+  ]
+}
+
+test "a night's terms state its fee at every later time" (
+  booked: Night,
+  date: Date,
+  a: HotelTime,
+  b: HotelTime,
+) {
+  (now, later) = if a <= b { (a, b) } else { (b, a) }
+  stated = booked.terms(date, now).last_where(term => term.from <= later)?.fee
+  expect stated == booked.fee(date, later)
+}

@@ -1,0 +1,47 @@
+import ./helpers { at, march, stay, usual_sheet }
+import ./rates { Offer }
+
+fn sheet() -> RateSheet {
+  offer = Offer { name: "4 for 3", first: march(1), last: march(31), nth: 4 }
+  RateSheet { ..usual_sheet(), offers: [offer] }
+}
+
+// Four nights from March 10, for 300 with the free one.
+fn booking() -> Reservation { book([stay(10, 14)], 200, sheet(), at(1)).reservation }
+
+test "a quote says what became of each night" {
+  split = change(booking(), [stay(10, 11), stay(12, 15)], sheet(), at(2))
+  expect split.lines.map(line => line.date) == [10, 11, 12, 13, 14].map(march)
+  expect split.lines.map(line => line.outcome) == [:repriced, :dropped, :kept, :kept, :added]
+  expect split.lines.map(line => line.rate) == ["Flex", "Saver", "Saver", "Saver", "Saver"]
+  expect split.lines.map(line => line.old_price) == [100, 100, 100, 0, none]
+  expect split.lines.map(line => line.price) == [150, none, 100, 100, 100]
+  expect (split.total, split.difference) == (450, 150)
+}
+
+test "an offer is lost if its free night isn't given again" {
+  (wanted, free_nights) =
+    each((stay(11, 14), 0), (stay(20, 24), 1), (stay(40, 44), 0), (stay(10, 18), 2))
+  expect change(booking(), [wanted], sheet(), at(2)).offers
+    == [OfferResult { name: "4 for 3", old_free_nights: 1, free_nights, is_lost: free_nights == 0 }]
+}
+
+test "a moved night's terms begin with the fee that it carries" {
+  moved = change(booking(), [stay(40, 43)], sheet(), at(4))
+  expect moved.lines[4].terms
+    == [Term { from: at(4), fee: 50 }, Term { from: at(39, "00:00"), fee: 100 }]
+  expect (moved.fee, moved.difference) == (0, 0)
+}
+
+test "giving back a night that can't be refunded costs no more for losing the offer" {
+  shortened = change(booking(), [stay(11, 14)], sheet(), at(9))
+  expect (shortened.price, shortened.fee, shortened.difference) == (300, 0, 0)
+}
+
+test "a cancellation's quote keeps earlier fees apart from its own" {
+  shortened =
+    change(book([stay(40, 44)], 300, sheet(), at(1)).reservation, [stay(40, 43)], sheet(), at(34))
+  canceled = cancel(shortened.reservation, at(35))
+  expect (canceled.earlier_fees, canceled.fee, canceled.refund, canceled.balance_due)
+    == (50, 150, 100, 0)
+}
