@@ -7,6 +7,7 @@ import ./calendar { HotelTime, Stay }
 import ./money { Amount }
 import ./quote { Quote }
 import ./rates { RateSheet }
+import ./report { report }
 import ./reservation { Refusal, Reservation }
 
 // Quotes a hotel booking, or a change to one. A stay is an arrival and a departure, as in
@@ -14,6 +15,7 @@ import ./reservation { Refusal, Reservation }
 data Options {
   at: HotelTime,    // when the guest asks, on the hotel's clock, as in 2027-03-01T18:00
   save: cli.File?,  // accept the quote, and write the reservation to this new file
+  json: Bool,       // print the quote as JSON
   command: Command,
 }
 
@@ -80,6 +82,6 @@ fn main() -> u8 {
     }
   }
 
-  Console.print(json.encode(answer))
+  Console.print(if options.json { json.encode(answer) } else { report(answer).trim_end() })
   0
 }

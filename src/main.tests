@@ -27,7 +27,7 @@ fn refused(exit_code: u8, message: Str) -> CommandResult {
 test "a saved move carries its fee into a later run" with scenarios {
   with_booking(() => {
     expect run_command("{move_to("2027-06-01/2027-06-03")} --save moved").exit_code == 0
-    printed = run_command("cancel --booking moved --at 2027-03-05T10:00").stdout
+    printed = run_command("cancel --booking moved --at 2027-03-05T10:00 --json").stdout
     canceled = json.decode_strict<Quote>(printed)
     expect (canceled.total, canceled.deposit.forfeited, canceled.refund) == (150, 150, 50)
     expect canceled.reservation.history.map(event => event.action) == [:booked, :changed, :canceled]
@@ -72,4 +72,46 @@ test "of two changes that are saved under one name, just one is accepted" with s
       "cancel --booking booked --at 2027-03-04T10:00 --save next",
     )
   )
+}
+
+test "a quote is laid out night by night" with scenarios {
+  expected = """
+    Night       Outcome   Rate      Was     Now  Cost to cancel
+    2027-03-10  repriced  Flex   100.00  150.00  60.00 now, 150.00 from 2027-03-09T18:00
+    2027-03-11  dropped   Saver  100.00       -  -
+    2027-03-12  kept      Saver  100.00  100.00  50.00 now, 100.00 from 2027-03-09T00:00
+    2027-03-13  kept      Saver    0.00  100.00  50.00 now, 100.00 from 2027-03-09T00:00
+    2027-03-14  added     Saver       -  100.00  20.00 now, 50.00 from 2027-03-05T00:00, 100.00 from 2027-03-11T00:00
+
+    Offer 4 for 3: lost (0 free nights, was 1)
+
+    Nights            450.00
+    Earlier fees        0.00
+    Fee charged now     0.00
+    Total             450.00
+    Difference       +150.00
+
+    Deposit paid      200.00
+      applied         200.00
+      forfeited         0.00
+      refunded          0.00
+    Refund due now      0.00
+    Balance due       250.00
+    """
+  with_booking(() => {
+    expect run_command(move_to("2027-03-10/2027-03-11 2027-03-12/2027-03-15"))
+      == CommandResult { stdout: "{expected}\n" }
+  })
+}
+
+test "a quote names the offer that makes a night free" with scenarios {
+  (stays, verdict) = each(
+    ("2027-03-11/2027-03-15", "kept (1 free night"),
+    ("2027-03-10/2027-03-18", "earned (2 free nights"),
+  )
+  with_booking(() => {
+    printed = run_command(move_to(stays)).stdout
+    expect printed.contains("2027-03-13  kept     Saver, free by 4 for 3")
+    expect printed.contains("Offer 4 for 3: {verdict}, was 1)")
+  })
 }

@@ -8,4 +8,5 @@ cp "$(dirname "$0")/../examples/rates.json" .
 "$PROGRAM" change 2027-06-01/2027-06-03 --booking booked.json --rates rates.json \
   --at 2027-03-04T10:00 --save moved.json > out
 "$PROGRAM" cancel --booking moved.json --at 2027-03-05T10:00 > out
-grep -qF '"forfeited":150.00,"refunded":50.00' out
+grep -q '^  forfeited  *150.00$' out
+grep -q '^Refund due now  *50.00$' out
