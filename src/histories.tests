@@ -1,0 +1,206 @@
+// Takes reservations through generated series of requests, while the rates change under them, and
+// checks every quote against the rules in NOTES.md. It works in plain day numbers, and calls only
+// the library's front door.
+import time
+import ./calendar { HotelTime, Stay }
+import ./cancellation { Penalty, Percent }
+import ./helpers { at, march, rate, stay }
+import ./money { Amount, Money, Price }
+import ./quote { Line, Quote }
+import ./rates { Offer, Rate, RateSheet }
+import ./reservation { Refusal }
+
+// The world is twelve nights long, so that requests often overlap.
+const days = 12
+
+type Day = Int where 0 <= it < days
+type Few = Int where 0 <= it <= 3
+type Cheap = Money where 0 <= it <= 9
+
+// Saver needs 2 + `longer` nights, and every 2 + `rarer` nights of the offer earn a free one.
+data Market {
+  flex: [Cheap; 3],
+  saver: Cheap,
+  longer: Few,
+  percent: Percent,
+  days_before: Day?,
+  rarer: Few?,
+  offer_from: Day,
+}
+
+data Request { wait: Few, wanted: [Bool; days], market: Market }
+
+fn Market.sheet(self) -> RateSheet {
+  cancellation: List<Penalty> = [Penalty { percent: @percent, days_before: @days_before }]
+  var sheet = RateSheet {
+    rates: [Rate { ..rate("Saver", @saver), min_stay: 2 + @longer, cancellation }],
+  }
+
+  for day in 0..days {
+    sheet.rates.push(Rate {
+      name: "Flex",
+      first: march(day),
+      last: march(day),
+      price: @flex[day % 3],
+      cancellation,
+    })
+  }
+
+  if @rarer is some(rarer) {
+    sheet.offers.push(Offer {
+      name: "Free",
+      first: march(@offer_from / 2),
+      last: march(days),
+      nth: 2 + rarer,
+    })
+  }
+
+  sheet
+}
+
+// What the guest was sold for one night.
+data Sold { price: Price, min_stay: Int, nth: Int? }
+
+fn Market.sell(self, day: Int, length: Int) -> Sold {
+  nth = if day >= @offer_from / 2 { @rarer.map(rarer => 2 + rarer) } else { none }
+  if length >= 2 + @longer and @saver <= @flex[day % 3] {
+    Sold { price: @saver, min_stay: 2 + @longer, nth }
+  } else {
+    Sold { price: @flex[day % 3], min_stay: 1, nth }
+  }
+}
+
+// The first night of the unbroken run around this day, and the day after its last.
+fn run_around(wanted: [Bool], day: Int) -> (Int, Int) {
+  var first = day, end = day
+  while first > 0 and wanted[first - 1] { first -= 1 }
+  while end < days and wanted[end] { end += 1 }
+  (first, end)
+}
+
+fn day_of(line: Line) -> Int { time.days_between(march(0), line.date) }
+
+// Checks each night's outcome and price, and returns what the guest now holds.
+fn check_nights(
+  answer: Quote,
+  held: Map<Int, Sold>,
+  wanted: [Bool],
+  market: Market,
+) -> Map<Int, Sold> {
+  var holds = Map<Int, Sold>(), needed = Map<Int, Int>()
+  for day in 0..days {
+    found = answer.lines.first_where(line => day_of(line) == day)
+    if not wanted[day] {
+      expect found?.outcome == if held.has(day) { some(quote.Outcome.dropped) } else { none }
+      continue
+    }
+
+    line = found else panic("night {day} is missing")
+    (first, end) = run_around(wanted, day)
+    today = market.sell(day, end - first)
+    (outcome, sold) = match held.get(day) {
+      none => (quote.Outcome.added, today)
+      some(was) if was.min_stay <= end - first => (quote.Outcome.kept, was)
+      some(was) => (quote.Outcome.repriced, Sold { ..today, nth: was.nth })
+    }
+
+    holds[day] = sold
+    expect line.outcome == outcome
+    expect line.price == if line.free_by is none { sold.price } else { 0 }
+    if line.free_by is not none {
+      needed.get_or_insert(first, 0) += sold.nth else panic("night {day} was sold with no offer")
+      expect needed[first] <= end - first
+    }
+  }
+
+  holds
+}
+
+fn check_money(answer: Quote, old_total: Money, paid: Amount, refunds: Money) {
+  rises = answer.lines.sum(line => Money(line.price else 0) - Money(line.old_price else 0))
+  expect answer.difference == rises + answer.fee
+  expect answer.total == old_total + answer.difference
+  expect answer.total == answer.price + answer.earlier_fees + answer.fee
+  expect answer.deposit.applied + answer.deposit.forfeited + refunds == paid
+  expect answer.balance_due >= 0 and paid - refunds + answer.balance_due == answer.total
+  expect answer.refund == 0 or answer.balance_due == 0
+}
+
+// What the guest would pay in all by canceling, going by the terms that a quote stated.
+fn stated_cost(answer: Quote, now: HotelTime) -> Money {
+  fees = answer.lines.sum(line => line.terms.last_where(term => term.from <= now)?.fee else 0)
+  answer.earlier_fees + answer.fee + fees
+}
+
+// Asks for each night as a stay of its own, which the library has to join.
+fn stays_for(wanted: [Bool]) -> List<Stay> {
+  var stays = List<Stay>()
+  for day in reverse 0..days {
+    if wanted[day] { stays.push(stay(day, day + 1)) }
+  }
+
+  stays
+}
+
+test "every quote in a reservation's life keeps the rules" (
+  first: Request,
+  deposit: [Cheap; 4],
+  requests: List<Request>,
+) {
+  var wanted = first.wanted, today = -4
+  if not wanted.has(true) { wanted[0] = true }
+  paid: Amount = deposit.sum()
+  var answer = quote.book(stays_for(wanted), paid, first.market.sheet(), at(today))
+  var held = check_nights(answer, Map(), wanted, first.market), refunds: Money = answer.refund
+  check_money(answer, 0, paid, refunds)
+
+  var highest_cost: Money = 0
+  for request in requests {
+    today += request.wait
+    now = at(today)
+    highest_cost = max(highest_cost, stated_cost(answer, now))
+    check_cancellation(answer, wanted, today, highest_cost, paid, refunds)
+
+    // Asking for the same nights costs nothing, whatever today's rates are.
+    sheet = request.market.sheet()
+    same = quote.change(answer.reservation, stays_for(wanted), sheet, now)
+    expect same.fee == 0
+      and same.lines.all(line => line.outcome == :kept and line.price == line.old_price)
+
+    var next = wanted
+    for day in max(today, 0)..days { next[day] = request.wanted[day] }
+    if not next.has(true) { continue }
+
+    changed = quote.change(answer.reservation, stays_for(next), sheet, now)
+    held = check_nights(changed, held, next, request.market)
+    refunds += changed.refund
+    check_money(changed, answer.total, paid, refunds)
+    expect highest_cost <= stated_cost(changed, now) <= changed.total
+    expect changed.deposit.forfeited >= answer.deposit.forfeited
+
+    // A change never charges a higher fee than canceling would have.
+    expect changed.earlier_fees + changed.fee <= highest_cost
+    answer = changed
+    wanted = next
+  }
+}
+
+fn check_cancellation(
+  answer: Quote,
+  wanted: [Bool],
+  today: Int,
+  highest_cost: Money,
+  paid: Amount,
+  refunds: Money,
+) {
+  now = at(today)
+  if today >= days or not wanted[max(today, 0)..].has(true) {
+    expect quote.cancel(answer.reservation, now) fails Refusal.nothing_to_cancel
+  } else if today > 0 and wanted[today - 1] and wanted[today] {
+    expect quote.cancel(answer.reservation, now) fails Refusal.stay_under_way
+  } else {
+    canceled = quote.cancel(answer.reservation, now)
+    expect canceled.total == stated_cost(answer, now) and canceled.total >= highest_cost
+    check_money(canceled, answer.total, paid, refunds + canceled.refund)
+  }
+}
