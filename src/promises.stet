@@ -63,3 +63,14 @@ pub proof fn canceling_never_costs_more_than_staying(booking: Reservation, now: 
     entry => entry.value.price().units,
   )
 }
+
+// The books balance across one change or cancellation. The deposit is the same money, its refund is
+// reported once, and the hotel keeps no more of it than it's owed.
+spec fn Reservation.follows(self, before: Reservation) -> Bool {
+  event = @latest()
+  @deposit.paid == before.deposit.paid
+    and @deposit.refunded == before.deposit.refunded + event.refund
+    and @fees == before.fees + event.fee
+    and @deposit.forfeited <= @fees
+    and @deposit.applied <= @nights.entry_list().sum(entry => entry.value.price())
+}

@@ -12,7 +12,7 @@ import ./fees { carry_fees }
 import ./money { Amount, Money }
 import ./nights { Nights, total_fee, total_price }
 import ./rates { RateSheet }
-import ./repricing { NoRate, reprice }
+import ./repricing { NoRate, is_right_rate, reprice }
 
 pub type Reservation {
   pub readonly nights: Nights,
@@ -76,6 +76,10 @@ pub fn Reservation.cost_to_cancel(self, now: HotelTime) -> Money { total_fee(@ni
 
 pub fn book(stays: [Stay], deposit: Amount, sheet: RateSheet, now: HotelTime) -> Reservation
     fails Refusal {
+  claim if succeeds {
+    result.deposit.paid == deposit and result.latest().refund == result.deposit.refunded
+  }
+
   wanted = check_stays(stays)
   nights = price_nights(Nights(), wanted, sheet, now)
   price = total_price(nights)
@@ -96,6 +100,19 @@ pub fn book(stays: [Stay], deposit: Amount, sheet: RateSheet, now: HotelTime) ->
 // shortens, extends, moves and splits.
 pub fn Reservation.change(self, stays: [Stay], sheet: RateSheet, now: HotelTime) -> Reservation
     fails Refusal {
+  // A night keeps its rate, deadlines included, exactly when its stay is long enough for that rate.
+  claim if succeeds {
+    every date, night in result.nights {
+      any stay in result.latest().stays {
+        stay.has(date)
+          and night.rate.min_stay <= stay.length()
+          and is_right_rate(night.rate, date, stay, @nights, sheet)
+      }
+    }
+  }
+
+  claim if succeeds { result.follows(self) }
+
   @check_open(now)
   wanted = check_stays(stays)
   var nights = price_nights(@nights, wanted, sheet, now)
@@ -106,7 +123,9 @@ pub fn Reservation.change(self, stays: [Stay], sheet: RateSheet, now: HotelTime)
 // Gives up every night that hasn't passed. In the middle of a stay that would leave a shorter one,
 // which may need other rates, so it has to be done by `change`.
 pub fn Reservation.cancel(self, now: HotelTime) -> Reservation fails Refusal {
-  claim if succeeds { result.total() == @cost_to_cancel(now) }
+  claim if succeeds {
+    result.total() == @cost_to_cancel(now) and result.follows(self)
+  }
 
   @check_open(now)
   if @nights.all((date, _) => date < now.date) { fail :nothing_to_cancel }
