@@ -7,9 +7,9 @@ SPEC.md is a brief. These are the choices that most need the owner's eye.
    the old. The fee isn't charged, but is carried onto the new nights. If they're worth only 60% as
    much, 60% of the fee is carried and the rest is charged at once. Otherwise a guest could dodge the
    fee for shortening by shifting the dates too.
-2. **Does a guest who shortens pay both the fee and the higher price?** Not in full. When a lost rate
-   or free night raises the price, that rise takes carried fee just as a new night does. Otherwise
-   giving back nights that can't be refunded would cost more than leaving the room empty.
+2. **Does a guest who shortens pay both the fee and the higher price?** No, just the greater. When a
+   lost rate or free night raises the price, the fee is carried onto that rise, cent for cent.
+   Otherwise giving back a night that can't be refunded would be penalized twice.
 3. **Can a stay be canceled halfway?** No. Leaving early is a change, so that a guest can't keep a
    weekly rate for two nights. It can reprice nights that have passed, and then the rate sheet has to
    cover them.

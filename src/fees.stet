@@ -1,9 +1,11 @@
 // Keeps a change from shedding cancellation fees.
 //
 // A change removes value, by dropping nights or making them cheaper, and that releases their fees.
-// It may also add value, by new nights or higher prices. The fees follow the value: if the change
-// adds back a third of what it removes, a third of them is carried onto what it adds, and the rest
-// is charged at once.
+// Each released cent goes to the first of these that has room:
+// 1. Rises in the price of booked nights, cent for cent, so that a guest who loses a rate or an
+//    offer pays the greater of the fee and the rise, and not both.
+// 2. New nights. If they're worth a third of the removed value, they carry a third of the fee.
+// 3. A charge, made at once.
 import time { Date }
 import ./calendar { HotelTime }
 import ./money { Amount, Price }
@@ -27,27 +29,40 @@ pub fn carry_fees(booked: Nights, edit nights: Nights, now: HotelTime) -> Amount
   }
 
   owed = total_fee(booked, now)
-  unchanged = nights.entry_list().sum(entry => unchanged_value(booked, entry.key, entry.value))
-  removed: Amount = total_price(booked) - unchanged
-  added: Amount = total_price(nights) - unchanged
   released: Amount = owed - total_min_fee(nights)
+  var rises: Amount = 0, added: Amount = 0
+  for date, night in nights {
+    if booked.has(date) { rises += gain(booked, date, night) } else { added += night.price() }
+  }
 
-  // Each night takes its share of what's left, so that the last one leaves no cent over.
-  var fee_left = share(released, min(added, removed), removed, :up), value_left = added
+  removed: Amount = total_price(booked) - total_price(nights) + rises + added
+  offset = min(released, rises)
+  moved = share(released - offset, min(added, removed - offset), removed - offset, :up)
+  var onto_booked = Spread { fee: offset, over: rises }
+  var onto_new = Spread { fee: moved, over: added }
   for date, edit night in nights {
-    rise: Amount = night.price() - unchanged_value(booked, date, night)
-    carried = share(fee_left, rise, value_left, :down)
-    night.min_fee += carried
-    fee_left -= carried
-    value_left -= rise
+    edit spread = if booked.has(date) { onto_booked } else { onto_new }
+    night.min_fee += spread.next(gain(booked, date, night))
   }
 
   owed - total_min_fee(nights)
 }
 
-// The part of this night's price that was already in the booking.
-fn unchanged_value(booked: Nights, date: Date, night: Night) -> Price {
-  if booked.get(date) is some(was) { min(was.price(), night.price()) } else { 0 }
+// What the change adds to this night's price.
+fn gain(booked: Nights, date: Date, night: Night) -> Price {
+  was = booked.get(date) else return night.price()
+  max(night.price() - was.price(), 0)
+}
+
+// A fee that's being shared out in proportion to value.
+data Spread { fee: Amount, over: Amount }
+
+// Each part takes its share of what's left, so that the last one leaves no cent over.
+fn Spread.next(edit self, value: Price) -> Amount {
+  taken = share(@fee, value, @over, :down)
+  @fee -= taken
+  @over -= value
+  taken
 }
 
 fn share(amount: Amount, part: Amount, whole: Amount, rounding: Round) -> Amount {

@@ -41,6 +41,12 @@ test "a night that's repriced upward takes some of a dropped night's fee" {
   expect carry(row(1, [100, 100, 100], 100), row(1, [130, 130])) == (40, [130, 130])
 }
 
+test "a rise in price offsets a fee cent for cent, whatever else is dropped" {
+  var booked = row(1, [100, 100], 50)
+  if each(false, true) { booked[march(20)] = night(1000) }
+  expect carry(booked, row(1, [130])) == (20, [80])
+}
+
 test "a night that's repriced below its fee has the rest charged" {
   expect carry(row(1, [100], 100), row(1, [70])) == (30, [70])
 }

@@ -180,6 +180,13 @@ test "every quote in a reservation's life keeps the rules" (
 
     // A change never charges a higher fee than canceling would have.
     expect changed.earlier_fees + changed.fee <= highest_cost
+
+    // Halfway through a stay, the way to cancel is to leave early. Moving the rest can't beat that.
+    if 0 < today < days and wanted[today - 1] and wanted[today] and not next[today] {
+      past = stays_for(wanted).filter(night => night.arrival < now.date)
+      expect stated_cost(changed, now) >= quote.change(answer.reservation, past, sheet, now).total
+    }
+
     answer = changed
     wanted = next
   }

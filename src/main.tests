@@ -77,11 +77,11 @@ test "of two changes that are saved under one name, just one is accepted" with s
 test "a quote is laid out night by night" with scenarios {
   expected = """
     Night       Outcome   Rate      Was     Now  Cost to cancel
-    2027-03-10  repriced  Flex   100.00  150.00  60.00 now, 150.00 from 2027-03-09T18:00
+    2027-03-10  repriced  Flex   100.00  150.00  66.66 now, 150.00 from 2027-03-09T18:00
     2027-03-11  dropped   Saver  100.00       -  -
     2027-03-12  kept      Saver  100.00  100.00  50.00 now, 100.00 from 2027-03-09T00:00
     2027-03-13  kept      Saver    0.00  100.00  50.00 now, 100.00 from 2027-03-09T00:00
-    2027-03-14  added     Saver       -  100.00  20.00 now, 50.00 from 2027-03-05T00:00, 100.00 from 2027-03-11T00:00
+    2027-03-14  added     Saver       -  100.00  0.00 now, 50.00 from 2027-03-05T00:00, 100.00 from 2027-03-11T00:00
 
     Offer 4 for 3: lost (0 free nights, was 1)
 
