@@ -1,5 +1,5 @@
 import ./helpers { at, march, stay, usual_sheet }
-import ./rates { Offer }
+import ./rates { Offer, Rate }
 
 fn sheet() -> RateSheet {
   offer = Offer { name: "4 for 3", first: march(1), last: march(31), nth: 4 }
@@ -44,4 +44,27 @@ test "a cancellation's quote keeps earlier fees apart from its own" {
   canceled = cancel(shortened.reservation, at(35))
   expect (canceled.earlier_fees, canceled.fee, canceled.refund, canceled.balance_due)
     == (50, 150, 100, 0)
+}
+
+// A hotel may write the reservation itself, so this one needn't have come from the library.
+test "any reservation gets a quote or a refusal" (
+  supplied: Reservation,
+  today: RateSheet,
+  first: u8,
+  extra: u8,
+  now: HotelTime,
+) {
+  stays = [stay(first, first + 1 + Int(extra))]
+  _ = change(supplied, stays, today, now) catch Refusal(_) {}
+  _ = change(supplied, stays, sheet(), at(0)) catch Refusal(_) {}
+  _ = cancel(supplied, now) catch Refusal(_) {}
+}
+
+test "the calendar's first and last nights can be booked and canceled" {
+  text = each("0000-01-01/0000-01-03", "9999-12-29/9999-12-31")
+  edge = Stay.read(text) else panic("that's a stay")
+  always = Rate { ..sheet().rates[0], first: edge.arrival, last: edge.departure }
+  now = HotelTime { date: edge.arrival, time: at(1).time }
+  booked = book([edge], 0, RateSheet { rates: [always] }, now)
+  expect cancel(booked.reservation, now).total == 300
 }

@@ -129,10 +129,14 @@ pub fn Reservation.cancel(self, now: HotelTime) -> Reservation fails Refusal {
 
   @check_open(now)
   if @nights.all((date, _) => date < now.date) { fail :nothing_to_cancel }
-  if @latest().stays.any(stay => stay.arrival < now.date < stay.departure) { fail :stay_under_way }
+  if @is_under_way(now.date) { fail :stay_under_way }
   stays = @latest().stays.filter(stay => stay.departure <= now.date)
   nights = @nights.filter((date, _) => date < now.date)
   @after(:canceled, now, stays, nights, total_fee(@nights, now) - total_price(nights))
+}
+
+fn Reservation.is_under_way(self, today: Date) -> Bool {
+  @nights.has(today) and today.plus_days(-1) is some(yesterday) and @nights.has(yesterday)
 }
 
 // Fees rise with time, so a backdated request could shed them.

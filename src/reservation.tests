@@ -111,3 +111,8 @@ test "a stay can be canceled until its first night has passed, and only once" {
   expect booking().cancel(at(14)) fails :nothing_to_cancel
   expect booking().cancel(at(0)) fails Refusal.before_last_change(at(1))
 }
+
+test "a stay is under way by its nights, however a hotel's own history divides them" {
+  event = Event { ..booking().latest(), stays: [stay(10, 12), stay(12, 14)] }
+  expect Reservation { ..booking(), history: [event] }.cancel(at(12)) fails :stay_under_way
+}
