@@ -24,3 +24,25 @@ SPEC.md is a brief. These are the choices that most need the owner's eye.
 4. Canceling a night never costs me more than its price.
 5. Nobody keeps a long-stay rate or a free night on a stay that's too short for it.
 6. A quote changes nothing, and its nights and its fee add up to the difference that it states.
+
+## Other rules
+- Stays that touch are one stay. Each part of a split has to meet minimum stays and offers by itself.
+- New nights count toward a booked rate's minimum stay, and toward keeping a free night.
+- A kept night doesn't get a lower price when rates fall, or when a longer stay would qualify for one.
+- If rates tie, the first listed is taken. Cancellation terms play no part in the choice.
+- A new or repriced night's deadlines count from its stay's arrival. A kept night's don't move.
+- A fee starts on the stroke of its deadline. It's the highest percentage that has been reached,
+  rounded down to a cent, or the night's carried fee if that's more.
+- A night has passed at the midnight that ends its date. It's then owed in full, and can't be added or
+  dropped. So a no-show is recorded as a cancellation on the day of arrival.
+- A night takes the first listed offer that covers it when it's added, and keeps that even if it's
+  repriced or the offer is withdrawn. Only nights that have the offer earn a new free night.
+- A free night stays free while its stay has `nth` nights for it. If there aren't enough, the latest
+  is lost first, and goes back to its rate's price. If the free night is dropped and the stay still
+  earns one, another becomes free.
+- If a change makes a night cheaper than its fee, the excess is treated as a dropped night's fee.
+- A fee that has been charged is never given back, even if the night is added again.
+- The deposit pays fees first and then nights. Any more is refunded at once, even at booking.
+- A request is refused if it's dated before the last one, if its stays overlap, or if the reservation
+  has been canceled. The caller has to pass the latest reservation.
+- Amounts have two decimal places. So that totals can't overflow, a night costs at most ten billion.
