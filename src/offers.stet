@@ -34,8 +34,6 @@ pub fn award_free_nights(edit stay: List<Standing?>) {
     invariant stay[i..] == (old stay)[i..]
     invariant if nights_needed(old stay) <= stay.size { stay == old stay }
 
-    prove nights_needed(stay) == nights_needed(stay[..i + 1]) + nights_needed(stay[i + 1..])
-    prove nights_needed(stay[i + 1..]) >= 0
     standing = stay[i] else continue
     if not standing.is_free { continue }
     if standing.offer.nth <= spare {

@@ -56,12 +56,6 @@ pub proof fn canceling_never_costs_more_than_staying(booking: Reservation, now: 
   claim if booking.cost_to_cancel(now) returns cost and booking.total() returns total {
     cost <= total
   }
-
-  sum_le(
-    booking.nights.entry_list(),
-    entry => entry.value.fee(entry.key, now).units,
-    entry => entry.value.price().units,
-  )
 }
 
 // The books balance across one change or cancellation. The deposit is the same money, its refund is
