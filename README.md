@@ -52,7 +52,8 @@ Proved, for every request that gets an answer:
   and no waiting lowers the cost to cancel, and that cost is never above the booking's total.
 - After a change, a retained night has its booked rate and deadlines if its stay is long enough for
   that rate. Any other night has today's cheapest rate. No night is in a stay that's too short for its
-  rate. Counting and joining the stays, and that every night asked for is booked, are only tested.
+  rate. Counting and joining the stays, which dates a rate covers, and that every night asked for is
+  booked, are only tested.
 - The deposit's applied, forfeited and refunded parts add up to what was paid. A refund is reported
   once and never taken back, and the hotel keeps no more than it's owed.
 - The step that awards free nights gives no more than the stay's length supports, and takes none away

@@ -65,6 +65,10 @@ spec fn Reservation.follows(self, before: Reservation) -> Bool {
   @deposit.paid == before.deposit.paid
     and @deposit.refunded == before.deposit.refunded + event.refund
     and @fees == before.fees + event.fee
-    and @deposit.forfeited <= @fees
+    and @keeps_only_what_is_owed()
+}
+
+spec fn Reservation.keeps_only_what_is_owed(self) -> Bool {
+  @deposit.forfeited <= @fees
     and @deposit.applied <= @nights.entry_list().sum(entry => entry.value.price())
 }

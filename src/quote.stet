@@ -41,6 +41,10 @@ pub Quote is Json
 
 pub fn book(stays: [Stay], deposit: Amount, sheet: RateSheet, now: HotelTime) -> Quote
     fails Refusal {
+  claim if succeeds {
+    reservation.book(stays, deposit, sheet, now) returns booked and result.reservation == booked
+  }
+
   describe(Nights(), reservation.book(stays, deposit, sheet, now))
 }
 

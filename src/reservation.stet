@@ -80,6 +80,8 @@ pub fn book(stays: [Stay], deposit: Amount, sheet: RateSheet, now: HotelTime) ->
     result.deposit.paid == deposit and result.latest().refund == result.deposit.refunded
   }
 
+  claim if succeeds { result.keeps_only_what_is_owed() }
+
   wanted = check_stays(stays)
   nights = price_nights(Nights(), wanted, sheet, now)
   price = total_price(nights)
