@@ -48,22 +48,74 @@ pub fn Stay.between(arrival: Date, departure: Date) -> Stay? {
 }
 
 // The number of nights.
-pub fn Stay.length(self) -> Int { time.days_between(@arrival, @departure) }
+pub fn Stay.length(self) -> Int {
+  claim result >= 1 and @arrival.plus_days(result) == @departure
 
-pub fn Stay.has(self, night: Date) -> Bool { @arrival <= night < @departure }
+  time.days_between(@arrival, @departure)
+}
+
+pub fn Stay.has(self, night: Date) -> Bool {
+  claim result == (0 <= time.days_between(@arrival, night) < @length())
+
+  @arrival <= night < @departure
+}
 
 // The date of each night, in order.
-pub fn Stay.nights(self) -> List<Date> { @arrival.through(@departure).filter(date => @has(date)) }
+pub fn Stay.nights(self) -> List<Date> {
+  claim result.size == @length()
+  claim every i, date in result { time.days_between(@arrival, date) == i }
+  claim every date: Date { result.has(date) == @has(date) }
+
+  var dates = @arrival.through(@departure)
+  dates.truncate(@length())
+  dates
+}
+
+pub spec fn has_night(stays: [Stay], night: Date) -> Bool {
+  any stay in stays { stay.has(night) }
+}
+
+// The stays are in order, with a night away between each and the next.
+pub spec fn are_apart(stays: [Stay]) -> Bool {
+  every j in 0..stays.size {
+    every i in 0..j { stays[i].departure < stays[j].arrival }
+  }
+}
+
+// `joined` has the nights of `stays` and no others, with one stay for each unbroken run of them.
+pub spec fn is_joining(joined: [Stay], stays: [Stay]) -> Bool {
+  are_apart(joined) and every night: Date { has_night(joined, night) == has_night(stays, night) }
+}
 
 // Two stays share this night. A reservation is for one room, so it can't have a night twice.
 pub data Overlap { night: Date }
 
 // Puts stays in order, and joins any that touch, since the guest doesn't leave between those.
 pub fn join_stays(stays: [Stay]) -> List<Stay> {
+  claim if succeeds { is_joining(result, stays) }
+
+  // It fails just when a night is asked for twice, and names such a night.
+  claim if fails Overlap { night } { stays.count(stay => stay.has(night)) >= 2 }
+  claim if succeeds {
+    every night: Date { stays.count(stay => stay.has(night)) <= 1 }
+  }
+
   var joined = List<Stay>()
-  for stay in stays.sorted_by(stay => stay.arrival) {
+  sorted = stays.sorted_by(stay => stay.arrival)
+  for i, stay in sorted {
+    invariant is_joining(joined, sorted[..i])
+    invariant every night: Date { sorted[..i].count(each => each.has(night)) <= 1 }
+    invariant if joined.last() is some(last) { i > 0 and last.departure == sorted[i - 1].departure }
+
     if edit joined.last() is some(previous) and stay.arrival <= previous.departure {
-      if stay.arrival < previous.departure { fail Overlap { night: stay.arrival } }
+      if stay.arrival < previous.departure {
+        prove sorted[i - 1].has(stay.arrival) and sorted[i].has(stay.arrival)
+        prove sorted[..i].count(each => each.has(stay.arrival)) >= 1
+        prove sorted[i..].count(each => each.has(stay.arrival)) >= 1
+        prove sorted.count(each => each.has(stay.arrival)) >= 2
+        fail Overlap { night: stay.arrival }
+      }
+
       previous = Stay { arrival: previous.arrival, departure: stay.departure }
     } else {
       joined.push(stay)

@@ -58,6 +58,24 @@ pub proof fn canceling_never_costs_more_than_staying(booking: Reservation, now: 
   }
 }
 
+// Every night that was asked for is booked, and no other. The stays that are recorded, by which
+// minimum stays and offers are judged, are the unbroken runs of those nights.
+spec fn Reservation.has_just(self, asked: [Stay]) -> Bool {
+  is_joining(@latest().stays, asked)
+    and every date: Date { @nights.has(date) == has_night(asked, date) }
+}
+
+// A night keeps its rate, deadlines included, exactly when its stay is long enough for that rate.
+spec fn Reservation.is_rated(self, booked: Nights, sheet: RateSheet) -> Bool {
+  every date, night in @nights {
+    any stay in @latest().stays {
+      stay.has(date)
+        and night.rate.min_stay <= stay.length()
+        and is_right_rate(night.rate, date, stay, booked, sheet)
+    }
+  }
+}
+
 // The books balance across one change or cancellation. The deposit is the same money, its refund is
 // reported once, and the hotel keeps no more of it than it's owed.
 spec fn Reservation.follows(self, before: Reservation) -> Bool {

@@ -1,6 +1,6 @@
 // Decides which nights keep their booked rate, and which take today's.
 import time { Date }
-import ./calendar { Stay }
+import ./calendar { Stay, has_night }
 import ./nights { Night, Nights }
 import ./offers { Standing, award_free_nights }
 import ./rates { LockedRate, RateSheet }
@@ -27,6 +27,10 @@ pub spec fn is_right_rate(
 // Prices each night of `stays`, which `join_stays` has put in order.
 pub fn reprice(booked: Nights, stays: [Stay], sheet: RateSheet) -> Nights {
   claim if succeeds {
+    every date: Date { result.has(date) == has_night(stays, date) }
+  }
+
+  claim if succeeds {
     every date, night in result {
       any stay in stays {
         stay.has(date)
@@ -37,11 +41,17 @@ pub fn reprice(booked: Nights, stays: [Stay], sheet: RateSheet) -> Nights {
   }
 
   var nights = Nights()
-  for stay in stays {
+  for done, stay in stays {
+    invariant every date: Date { nights.has(date) == has_night(stays[..done], date) }
+
     dates = stay.nights()
     var standings = dates.map(date => standing_for(date, booked, sheet))
     award_free_nights(edit standings)
     for i, date in dates {
+      invariant every other: Date {
+        nights.has(other) == (has_night(stays[..done], other) or dates[..i].has(other))
+      }
+
       nights[date] = Night { rate: rate_for(date, stay, booked, sheet), standing: standings[i] }
     }
   }

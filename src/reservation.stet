@@ -6,7 +6,7 @@ part promises
 
 import json { Json }
 import time { Date }
-import ./calendar { HotelTime, Overlap, Stay, join_stays }
+import ./calendar { HotelTime, Overlap, Stay, has_night, is_joining, join_stays }
 import ./deposit { Deposit }
 import ./fees { carry_fees }
 import ./money { Amount, Money }
@@ -81,6 +81,7 @@ pub fn book(stays: [Stay], deposit: Amount, sheet: RateSheet, now: HotelTime) ->
   }
 
   claim if succeeds { result.keeps_only_what_is_owed() }
+  claim if succeeds { result.has_just(stays) and result.is_rated(Nights(), sheet) }
 
   wanted = check_stays(stays)
   nights = price_nights(Nights(), wanted, sheet, now)
@@ -102,17 +103,7 @@ pub fn book(stays: [Stay], deposit: Amount, sheet: RateSheet, now: HotelTime) ->
 // shortens, extends, moves and splits.
 pub fn Reservation.change(self, stays: [Stay], sheet: RateSheet, now: HotelTime) -> Reservation
     fails Refusal {
-  // A night keeps its rate, deadlines included, exactly when its stay is long enough for that rate.
-  claim if succeeds {
-    every date, night in result.nights {
-      any stay in result.latest().stays {
-        stay.has(date)
-          and night.rate.min_stay <= stay.length()
-          and is_right_rate(night.rate, date, stay, @nights, sheet)
-      }
-    }
-  }
-
+  claim if succeeds { result.has_just(stays) and result.is_rated(@nights, sheet) }
   claim if succeeds { result.follows(self) }
 
   @check_open(now)
@@ -127,6 +118,13 @@ pub fn Reservation.change(self, stays: [Stay], sheet: RateSheet, now: HotelTime)
 pub fn Reservation.cancel(self, now: HotelTime) -> Reservation fails Refusal {
   claim if succeeds {
     result.total() == @cost_to_cancel(now) and result.follows(self)
+  }
+
+  // The nights that have passed are left just as they were, and no others are left.
+  claim if succeeds {
+    every date: Date {
+      result.nights.get(date) == if date < now.date { @nights.get(date) } else { none }
+    }
   }
 
   @check_open(now)
