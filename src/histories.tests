@@ -58,8 +58,8 @@ fn Market.sheet(self) -> RateSheet {
   sheet
 }
 
-// What the guest was sold for one night.
-data Sold { price: Price, min_stay: Int, nth: Int? }
+// What the guest was sold for one night. The offers all have one name, so `nth` tells them apart.
+data Sold { price: Price, min_stay: Int, nth: Int?, is_free: Bool = false }
 
 fn Market.sell(self, day: Int, length: Int) -> Sold {
   nth = if day >= @offer_from / 2 { @rarer.map(rarer => 2 + rarer) } else { none }
@@ -80,6 +80,32 @@ fn run_around(wanted: [Bool], day: Int) -> (Int, Int) {
 
 fn day_of(line: Line) -> Int { time.days_between(march(0), line.date) }
 
+// Decides which nights of one stay are free, counting everything afresh for each night.
+fn award(edit holds: Map<Int, Sold>, first: Int, end: Int) {
+  for day in first..end {
+    if holds[day].is_free and relied_on(holds, first, day + 1) > end - first {
+      holds[day].is_free = false
+    }
+  }
+
+  for day in reverse first..end {
+    nth = holds[day].nth else continue
+    sharing = holds.filter((other, sold) => first <= other < end and sold.nth == nth)
+    is_nth = sharing.count((other, _) => other <= day) % nth == 0
+    is_earned = (sharing.count((_, sold) => sold.is_free) + 1) * nth <= sharing.size
+    if is_nth and is_earned and relied_on(holds, first, end) + nth <= end - first {
+      holds[day].is_free = true
+    }
+  }
+}
+
+// How many nights it takes to support the free ones among these.
+fn relied_on(holds: Map<Int, Sold>, first: Int, end: Int) -> Int {
+  holds
+    .filter_map((day, sold) => if first <= day < end and sold.is_free { sold.nth } else { none })
+    .sum()
+}
+
 // Checks each night's outcome and price, and returns what the guest now holds.
 fn check_nights(
   answer: Quote,
@@ -87,7 +113,7 @@ fn check_nights(
   wanted: [Bool],
   market: Market,
 ) -> Map<Int, Sold> {
-  var holds = Map<Int, Sold>(), needed = Map<Int, Int>()
+  var holds = Map<Int, Sold>()
   for day in 0..days {
     found = answer.lines.first_where(line => day_of(line) == day)
     if not wanted[day] {
@@ -95,25 +121,44 @@ fn check_nights(
       continue
     }
 
-    line = found else panic("night {day} is missing")
     (first, end) = run_around(wanted, day)
     today = market.sell(day, end - first)
     (outcome, sold) = match held.get(day) {
       none => (quote.Outcome.added, today)
       some(was) if was.min_stay <= end - first => (quote.Outcome.kept, was)
-      some(was) => (quote.Outcome.repriced, Sold { ..today, nth: was.nth })
+      some(was) => (quote.Outcome.repriced, Sold { ..today, nth: was.nth, is_free: was.is_free })
     }
 
+    expect found?.outcome == outcome
     holds[day] = sold
-    expect line.outcome == outcome
-    expect line.price == if line.free_by is none { sold.price } else { 0 }
-    if line.free_by is not none {
-      needed.get_or_insert(first, 0) += sold.nth else panic("night {day} was sold with no offer")
-      expect needed[first] <= end - first
+    if day == end - 1 { award(edit holds, first, end) }
+  }
+
+  for line in answer.lines {
+    sold = holds.get(day_of(line)) else continue
+    expect (line.free_by is not none) == sold.is_free
+    expect line.price == if sold.is_free { 0 } else { sold.price }
+    if sold.is_free {
+      (first, end) = run_around(wanted, day_of(line))
+      expect sold.nth is not none and relied_on(holds, first, end) <= end - first
     }
   }
 
+  check_offers(answer, held, holds)
   holds
+}
+
+// The quote has one result for each offer that gave or gives a free night.
+fn check_offers(answer: Quote, held: Map<Int, Sold>, holds: Map<Int, Sold>) {
+  var expected = List<(Int, Int, Bool)>()
+  for nth in 2..=5 {
+    before = held.count((_, sold) => sold.is_free and sold.nth == nth)
+    after = holds.count((_, sold) => sold.is_free and sold.nth == nth)
+    if before + after > 0 { expected.push((before, after, after < before)) }
+  }
+
+  stated = answer.offers.map(offer => (offer.old_free_nights, offer.free_nights, offer.is_lost))
+  expect stated.sorted() == expected.sorted()
 }
 
 fn check_money(answer: Quote, old_total: Money, paid: Amount, refunds: Money) {
