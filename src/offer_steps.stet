@@ -1,0 +1,44 @@
+// Terms that only the proof of `award_free_nights` uses.
+part of offers
+
+spec fn is_same_or_lost(before: Standing?, after: Standing?, spare: Int) -> Bool {
+  if after == before { return true }
+  was = before else return false
+  was.is_free and spare < was.offer.nth and after == Standing { ..was, is_free: false }
+}
+
+spec fn is_same_or_earned(before: [Standing?], i: Int, after: Standing?) -> Bool {
+  require 0 <= i < before.size
+
+  if after == before[i] { return true }
+  is_owed(before, i) and before[i] is some(was) and after == Standing { ..was, is_free: true }
+}
+
+// The offer has given `more` free nights than it had, or as many of those as there's room for.
+spec fn is_given(before: [Standing?], after: [Standing?], offer: LockedOffer, more: Int) -> Bool {
+  added = given_by(after, offer) - given_by(before, offer)
+  sold_with(after, offer) == sold_with(before, offer)
+    and (added == more or added < more and has_no_room(after, offer))
+}
+
+// How many more free nights this offer owes the stay.
+spec fn owed_by(stay: [Standing?], offer: LockedOffer) -> Int {
+  max(sold_with(stay, offer) / offer.nth - given_by(stay, offer), 0)
+}
+
+// This night is paid for, and its offer owes a free one.
+spec fn is_owed(stay: [Standing?], i: Int) -> Bool {
+  0 <= i < stay.size and stay[i] is some(was) and not was.is_free and owed_by(stay, was.offer) > 0
+}
+
+// So is each of these, and the latest come first.
+spec fn are_owed(positions: [Size], stay: [Standing?]) -> Bool {
+  every k in 0..positions.size {
+    is_owed(stay, positions[k]) and every j in 0..k { positions[j] > positions[k] }
+  }
+}
+
+// How many of these positions in the stay hold a night that has this offer.
+spec fn count_with(positions: [Size], stay: [Standing?], offer: LockedOffer) -> Int {
+  positions.count(i => i < stay.size and stay[i]?.offer == offer)
+}
