@@ -1,7 +1,7 @@
 // A booked night, with its price and what it costs to cancel.
 import json { Json }
 import time { Date }
-import ./calendar { HotelTime, midnight }
+import ./calendar { HotelTime, Stay, midnight }
 import ./cancellation { percent_due, percent_of }
 import ./money { Amount, Price }
 import ./offers { Standing }
@@ -19,7 +19,18 @@ pub Night is Json
 
 pub type Nights = Map<Date, Night>
 
-pub fn Night.price(self) -> Price { price_of(@rate, @standing) }
+// The part that each night of `stay` has in an offer, in order.
+pub spec fn standings_in(nights: Nights, stay: Stay) -> [Standing?] {
+  stay.nights().map(date => if nights.get(date) is some(night) { night.standing } else { none })
+}
+
+pub spec fn Night.is_free(self) -> Bool { @standing is some(standing) and standing.is_free }
+
+pub fn Night.price(self) -> Price {
+  claim result == if @is_free() { 0 } else { @rate.price }
+
+  price_of(@rate, @standing)
+}
 
 fn price_of(rate: LockedRate, standing: Standing?) -> Price {
   if standing?.is_free == true { 0 } else { rate.price }

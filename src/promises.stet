@@ -58,6 +58,41 @@ pub proof fn canceling_never_costs_more_than_staying(booking: Reservation, now: 
   }
 }
 
+// A retained night keeps its price, free or paid, in a stay that's long enough for its rate and for
+// the free nights that are retained. The one exception is a night that its offer now makes free.
+pub proof fn a_retained_night_keeps_its_price(
+  booking: Reservation,
+  stays: [Stay],
+  sheet: RateSheet,
+  now: HotelTime,
+  stay: Stay,
+  date: Date,
+  was: Night,
+) {
+  require stay.has(date) and booking.nights.get(date) == was
+  require was.rate.min_stay <= stay.length()
+  require not was.is_free() or nights_needed(standings_in(booking.nights, stay)) <= stay.length()
+
+  claim if booking.change(stays, sheet, now) returns changed and changed.latest().stays.has(stay) {
+    changed.nights.get(date) is some(night)
+      and (night.price() == was.price()
+        or night.price() == 0 and is_earned(was, standings_in(changed.nights, stay)))
+  }
+
+  before = standings_before(stay, booking.nights, sheet)
+  prove nights_needed(before) == nights_needed(standings_in(booking.nights, stay))
+  i = time.days_between(stay.arrival, date)
+  prove stay.nights()[i] == date
+  prove before[i] == was.standing
+}
+
+// The night has an offer, and that gives no more than one in every `nth` of its nights in this
+// stay.
+spec fn is_earned(night: Night, stay: [Standing?]) -> Bool {
+  night.standing is some(standing)
+    and given_by(stay, standing.offer) <= sold_with(stay, standing.offer) / standing.offer.nth
+}
+
 // Every night that was asked for is booked, and no other. The stays that are recorded, by which
 // minimum stays and offers are judged, are the unbroken runs of those nights.
 spec fn Reservation.has_just(self, asked: [Stay]) -> Bool {
@@ -73,6 +108,13 @@ spec fn Reservation.is_rated(self, booked: Nights, sheet: RateSheet) -> Bool {
         and night.rate.min_stay <= stay.length()
         and is_right_rate(night.rate, date, stay, booked, sheet)
     }
+  }
+}
+
+// No stay is too short for its free nights, and each keeps and earns those that it should.
+spec fn Reservation.has_fair_free_nights(self, booked: Nights, sheet: RateSheet) -> Bool {
+  every stay in @latest().stays {
+    is_fair_award(standings_before(stay, booked, sheet), standings_in(@nights, stay))
   }
 }
 

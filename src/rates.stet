@@ -61,6 +61,11 @@ pub fn RateSheet.best_rate(self, night: Date, stay: Stay) -> LockedRate? {
 
 // Offers don't combine, so a night takes the first listed that covers it.
 pub fn RateSheet.offer(self, night: Date) -> LockedOffer? {
+  claim match @offers.find_where(offer => not (night < offer.first or offer.last < night)) {
+    some(i) => result == LockedOffer { name: @offers[i].name, nth: @offers[i].nth }
+    none => result is none
+  }
+
   offer = try @offers.first_where(offer => offer.first <= night <= offer.last)
   LockedOffer { name: offer.name, nth: offer.nth }
 }

@@ -1,8 +1,8 @@
 // Decides which nights keep their booked rate, and which take today's.
 import time { Date }
-import ./calendar { Stay, has_night }
-import ./nights { Night, Nights }
-import ./offers { Standing, award_free_nights }
+import ./calendar { Stay, are_apart, has_night }
+import ./nights { Night, Nights, standings_in }
+import ./offers { Standing, award_free_nights, is_fair_award }
 import ./rates { LockedRate, RateSheet }
 
 // The rate sheet has no rate for this night in a stay of this length.
@@ -24,8 +24,19 @@ pub spec fn is_right_rate(
   }
 }
 
+// The part that each night of `stay` has in an offer, before its free nights are decided. A booked
+// night has what it had, and a new one has today's offer and isn't yet free.
+pub spec fn standings_before(stay: Stay, booked: Nights, sheet: RateSheet) -> [Standing?] {
+  stay.nights().map(date => match (booked.get(date), sheet.offer(date)) {
+    (some(was), _) => was.standing
+    (none, some(offer)) => Standing { offer, is_free: false }
+    (none, none) => none
+  })
+}
+
 // Prices each night of `stays`, which `join_stays` has put in order.
 pub fn reprice(booked: Nights, stays: [Stay], sheet: RateSheet) -> Nights {
+  proved require are_apart(stays)
   claim if succeeds {
     every date: Date { result.has(date) == has_night(stays, date) }
   }
@@ -40,23 +51,66 @@ pub fn reprice(booked: Nights, stays: [Stay], sheet: RateSheet) -> Nights {
     }
   }
 
+  claim if succeeds {
+    every stay in stays {
+      is_fair_award(standings_before(stay, booked, sheet), standings_in(result, stay))
+    }
+  }
+
   var nights = Nights()
   for done, stay in stays {
     invariant every date: Date { nights.has(date) == has_night(stays[..done], date) }
+    invariant every earlier in stays[..done] {
+      is_fair_award(standings_before(earlier, booked, sheet), standings_in(nights, earlier))
+    }
 
-    dates = stay.nights()
-    var standings = dates.map(date => standing_for(date, booked, sheet))
-    award_free_nights(edit standings)
-    for i, date in dates {
-      invariant every other: Date {
-        nights.has(other) == (has_night(stays[..done], other) or dates[..i].has(other))
-      }
-
-      nights[date] = Night { rate: rate_for(date, stay, booked, sheet), standing: standings[i] }
+    spec before = nights
+    add_stay(edit nights, stay, booked, sheet)
+    prove every earlier in stays[..done] {
+      standings_in(nights, earlier) == standings_in(before, earlier)
     }
   }
 
   nights
+}
+
+fn add_stay(edit nights: Nights, stay: Stay, booked: Nights, sheet: RateSheet) {
+  claim if succeeds {
+    every date: Date {
+      if stay.has(date) {
+        nights.get(date) is some(night)
+          and night.rate.min_stay <= stay.length()
+          and is_right_rate(night.rate, date, stay, booked, sheet)
+      } else {
+        nights.get(date) == (old nights).get(date)
+      }
+    }
+  }
+
+  claim if succeeds {
+    is_fair_award(standings_before(stay, booked, sheet), standings_in(nights, stay))
+  }
+
+  dates = stay.nights()
+  var standings = dates.map(date => standing_for(date, booked, sheet))
+  prove standings == standings_before(stay, booked, sheet)
+  award_free_nights(edit standings)
+  for i, date in dates {
+    invariant every other: Date {
+      if not stay.has(other) { nights.get(other) == (old nights).get(other) }
+    }
+
+    invariant every k in 0..i {
+      nights.get(dates[k]) is some(night)
+        and night.standing == standings[k]
+        and night.rate.min_stay <= stay.length()
+        and is_right_rate(night.rate, dates[k], stay, booked, sheet)
+    }
+
+    nights[date] = Night { rate: rate_for(date, stay, booked, sheet), standing: standings[i] }
+  }
+
+  prove standings_in(nights, stay) == standings
 }
 
 fn rate_for(date: Date, stay: Stay, booked: Nights, sheet: RateSheet) -> LockedRate {

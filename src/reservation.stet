@@ -6,13 +6,14 @@ part promises
 
 import json { Json }
 import time { Date }
-import ./calendar { HotelTime, Overlap, Stay, has_night, is_joining, join_stays }
+import ./calendar { HotelTime, Overlap, Stay, are_apart, has_night, is_joining, join_stays }
 import ./deposit { Deposit }
 import ./fees { carry_fees }
 import ./money { Amount, Money }
-import ./nights { Nights, total_fee, total_price }
+import ./nights { Night, Nights, standings_in, total_fee, total_price }
+import ./offers { Standing, given_by, is_fair_award, nights_needed, sold_with }
 import ./rates { RateSheet }
-import ./repricing { NoRate, is_right_rate, reprice }
+import ./repricing { NoRate, is_right_rate, reprice, standings_before }
 
 pub type Reservation {
   pub readonly nights: Nights,
@@ -82,6 +83,7 @@ pub fn book(stays: [Stay], deposit: Amount, sheet: RateSheet, now: HotelTime) ->
 
   claim if succeeds { result.keeps_only_what_is_owed() }
   claim if succeeds { result.has_just(stays) and result.is_rated(Nights(), sheet) }
+  claim if succeeds { result.has_fair_free_nights(Nights(), sheet) }
 
   wanted = check_stays(stays)
   nights = price_nights(Nights(), wanted, sheet, now)
@@ -104,12 +106,15 @@ pub fn book(stays: [Stay], deposit: Amount, sheet: RateSheet, now: HotelTime) ->
 pub fn Reservation.change(self, stays: [Stay], sheet: RateSheet, now: HotelTime) -> Reservation
     fails Refusal {
   claim if succeeds { result.has_just(stays) and result.is_rated(@nights, sheet) }
+  claim if succeeds { result.has_fair_free_nights(@nights, sheet) }
   claim if succeeds { result.follows(self) }
 
   @check_open(now)
   wanted = check_stays(stays)
   var nights = price_nights(@nights, wanted, sheet, now)
+  spec priced = nights
   fee = carry_fees(@nights, edit nights, now)
+  prove every stay in wanted { standings_in(nights, stay) == standings_in(priced, stay) }
   @after(:changed, now, wanted, nights, fee)
 }
 
@@ -152,6 +157,8 @@ fn check_stays(stays: [Stay]) -> List<Stay> fails Refusal {
 
 fn price_nights(booked: Nights, stays: [Stay], sheet: RateSheet, now: HotelTime) -> Nights
     fails Refusal {
+  proved require are_apart(stays)
+
   check_past_is_kept(booked, stays, now.date)
   reprice(booked, stays, sheet) catch NoRate { night, stay_length } {
     fail Refusal.no_rate(night, stay_length)
