@@ -75,6 +75,12 @@ pub spec fn has_night(stays: [Stay], night: Date) -> Bool {
   any stay in stays { stay.has(night) }
 }
 
+pub fn nights_of(stays: [Stay]) -> List<Date> {
+  claim every date: Date { result.has(date) == has_night(stays, date) }
+
+  stays.flat_map(stay => stay.nights())
+}
+
 // The stays are in order, with a night away between each and the next.
 pub spec fn are_apart(stays: [Stay]) -> Bool {
   every j in 0..stays.size {

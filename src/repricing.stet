@@ -24,6 +24,12 @@ pub spec fn is_right_rate(
   }
 }
 
+// This night of the stay needs today's price, and there's none.
+pub spec fn has_no_rate(date: Date, stay: Stay, booked: Nights, sheet: RateSheet) -> Bool {
+  is_locked = booked.get(date) is some(was) and stay.length() >= was.rate.min_stay
+  stay.has(date) and not is_locked and sheet.best_rate(date, stay) is none
+}
+
 // The part that each night of `stay` has in an offer, before its free nights are decided. A booked
 // night has what it had, and a new one has today's offer and isn't yet free.
 pub spec fn standings_before(stay: Stay, booked: Nights, sheet: RateSheet) -> [Standing?] {
@@ -54,6 +60,12 @@ pub fn reprice(booked: Nights, stays: [Stay], sheet: RateSheet) -> Nights {
   claim if succeeds {
     every stay in stays {
       is_fair_award(standings_before(stay, booked, sheet), standings_in(result, stay))
+    }
+  }
+
+  claim if fails NoRate { night, stay_length } {
+    any stay in stays {
+      stay.length() == stay_length and has_no_rate(night, stay, booked, sheet)
     }
   }
 
@@ -89,6 +101,10 @@ fn add_stay(edit nights: Nights, stay: Stay, booked: Nights, sheet: RateSheet) {
 
   claim if succeeds {
     is_fair_award(standings_before(stay, booked, sheet), standings_in(nights, stay))
+  }
+
+  claim if fails NoRate { night, stay_length } {
+    stay.length() == stay_length and has_no_rate(night, stay, booked, sheet)
   }
 
   dates = stay.nights()

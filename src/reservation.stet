@@ -2,18 +2,20 @@
 //
 // Each returns a new Reservation and leaves the old one alone, so a caller gets a quote by looking
 // at the result, and accepts it by keeping the result.
-part promises
+part promises, refusals
 
 import json { Json }
 import time { Date }
-import ./calendar { HotelTime, Overlap, Stay, are_apart, has_night, is_joining, join_stays }
+import ./calendar {
+  HotelTime, Overlap, Stay, are_apart, has_night, is_joining, join_stays, nights_of,
+}
 import ./deposit { Deposit }
 import ./fees { carry_fees }
 import ./money { Amount, Money }
 import ./nights { Night, Nights, standings_in, total_fee, total_price }
 import ./offers { Standing, given_by, is_fair_award, nights_needed, sold_with }
 import ./rates { RateSheet }
-import ./repricing { NoRate, is_right_rate, reprice, standings_before }
+import ./repricing { NoRate, has_no_rate, is_right_rate, reprice, standings_before }
 
 pub type Reservation {
   pub readonly nights: Nights,
@@ -84,6 +86,8 @@ pub fn book(stays: [Stay], deposit: Amount, sheet: RateSheet, now: HotelTime) ->
   claim if succeeds { result.keeps_only_what_is_owed() }
   claim if succeeds { result.has_just(stays) and result.is_rated(Nights(), sheet) }
   claim if succeeds { result.has_fair_free_nights(Nights(), sheet) }
+  claim if succeeds { is_sound_request(stays, Nights(), now) }
+  claim if fails Refusal(reason) { is_true_of_request(reason, stays, Nights(), sheet, now) }
 
   wanted = check_stays(stays)
   nights = price_nights(Nights(), wanted, sheet, now)
@@ -107,6 +111,11 @@ pub fn Reservation.change(self, stays: [Stay], sheet: RateSheet, now: HotelTime)
     fails Refusal {
   claim if succeeds { result.has_just(stays) and result.is_rated(@nights, sheet) }
   claim if succeeds { result.has_fair_free_nights(@nights, sheet) }
+  claim if succeeds { @is_open(now) and is_sound_request(stays, @nights, now) }
+  claim if fails Refusal(reason) {
+    @is_closed_by(reason, now) or is_true_of_request(reason, stays, @nights, sheet, now)
+  }
+
   claim if succeeds { result.follows(self) }
 
   @check_open(now)
@@ -130,6 +139,16 @@ pub fn Reservation.cancel(self, now: HotelTime) -> Reservation fails Refusal {
     every date: Date {
       result.nights.get(date) == if date < now.date { @nights.get(date) } else { none }
     }
+  }
+
+  claim if succeeds {
+    @is_open(now) and @has_nights_left(now) and not @is_mid_stay(now)
+  }
+
+  claim if fails Refusal(reason) {
+    @is_closed_by(reason, now)
+      or reason == :nothing_to_cancel and not @has_nights_left(now)
+      or reason == :stay_under_way and @is_mid_stay(now)
   }
 
   @check_open(now)
@@ -166,9 +185,23 @@ fn price_nights(booked: Nights, stays: [Stay], sheet: RateSheet, now: HotelTime)
 }
 
 fn check_past_is_kept(booked: Nights, stays: [Stay], today: Date) fails Refusal {
+  claim if succeeds {
+    every date: Date { not alters_past(date, stays, booked, today) }
+  }
+
+  claim if fails Refusal(reason) {
+    reason is :night_has_passed(night) and alters_past(night, stays, booked, today)
+  }
+
   had = Set.of(booked.keys().filter(date => date < today))
-  wanted = Set.of(stays.flat_map(stay => stay.nights()).filter(date => date < today))
+  wanted = Set.of(nights_of(stays).filter(date => date < today))
+  prove every date: Date { had.has(date) == (date < today and booked.has(date)) }
+  prove every date: Date {
+    wanted.has(date) == (date < today and has_night(stays, date))
+  }
+
   altered = had.difference(wanted).union(wanted.difference(had))
+  prove every date: Date { altered.has(date) == alters_past(date, stays, booked, today) }
   if altered.keys().min() is some(night) { fail :night_has_passed(night) }
 }
 

@@ -1,0 +1,53 @@
+// When a request may be refused. Each refusal is claimed to be true, so a sound request gets none.
+part of reservation
+
+spec fn is_sound_request(stays: [Stay], booked: Nights, now: HotelTime) -> Bool {
+  stays.size > 0 and every date: Date {
+    stays.count(stay => stay.has(date)) <= 1 and not alters_past(date, stays, booked, now.date)
+  }
+}
+
+spec fn is_true_of_request(
+  reason: Refusal,
+  stays: [Stay],
+  booked: Nights,
+  sheet: RateSheet,
+  now: HotelTime,
+) -> Bool {
+  match reason {
+    :no_nights => stays.size == 0
+    :overlap(night) => stays.count(stay => stay.has(night)) >= 2
+    :night_has_passed(night) => alters_past(night, stays, booked, now.date)
+    :no_rate(night, length) => join_stays(stays) returns joined and any stay in joined {
+      stay.length() == length and has_no_rate(night, stay, booked, sheet)
+    }
+    else => false
+  }
+}
+
+// The request adds or drops this night, which has passed.
+spec fn alters_past(night: Date, stays: [Stay], booked: Nights, today: Date) -> Bool {
+  night < today and booked.has(night) != has_night(stays, night)
+}
+
+spec fn Reservation.is_open(self, now: HotelTime) -> Bool {
+  @latest().action != :canceled and @latest().at <= now
+}
+
+spec fn Reservation.is_closed_by(self, reason: Refusal, now: HotelTime) -> Bool {
+  match reason {
+    :already_canceled => @latest().action == :canceled
+    :before_last_change(at) => at == @latest().at and now < at
+    :too_large => @cost_to_cancel(now) > 40_000_000_000_000_000
+    else => false
+  }
+}
+
+spec fn Reservation.has_nights_left(self, now: HotelTime) -> Bool {
+  any date, _ in @nights { date >= now.date }
+}
+
+// Tonight is booked, and so was last night.
+spec fn Reservation.is_mid_stay(self, now: HotelTime) -> Bool {
+  @nights.has(now.date) and any date, _ in @nights { time.days_between(date, now.date) == 1 }
+}
