@@ -14,12 +14,19 @@ SPEC.md is a brief. These are the choices that most need the owner's eye.
    weekly rate for two nights. It can reprice nights that have passed, and then the rate sheet has to
    cover them.
 4. **Which night is free?** The fourth of "4th night free", and not the cheapest.
+5. **Must leaving early at once be the cheapest way to leave?** No way escapes a fee, but the nights
+   that were had can end up cheaper, since they're repriced on the day that the guest leaves. Rates may
+   fall by then. And if those nights have two offers but room for only one free night, a change just
+   before leaving can swap which is free: src/reservation.tests has a guest who pays 550.00 and not
+   600.00 that way. Stopping it means withholding a free night that was earned, or recording the order
+   in which they were given.
 
 ## Rules that must always hold
 1. A night that I keep keeps its booked rate and deadlines, unless my stay is now too short for that
    rate.
 2. Moving my dates and then canceling never costs less than canceling at the moment of the move, and
-   nor does any other series of changes.
+   nor does any other series of changes. Once my stay is under way, no series costs less than the
+   nights I've had plus the fees for the rest, and moving the rest never costs less than leaving early.
 3. Every cent of my deposit is applied, forfeited or refunded, and none is counted twice.
 4. Canceling a night never costs me more than its price.
 5. Nobody keeps a long-stay rate or a free night on a stay that's too short for it.

@@ -130,3 +130,28 @@ pub fn join_stays(stays: [Stay]) -> List<Stay> {
 
   joined
 }
+
+// If two lists of joined stays have the same nights up to tonight, they have the same stays that
+// have ended.
+pub proof fn ended_stay_is_in_both(stay: Stay, a: [Stay], b: [Stay], today: Date) {
+  require are_apart(a) and are_apart(b) and a.has(stay) and stay.departure <= today
+  require every night: Date {
+    if night <= today { has_night(a, night) == has_night(b, night) }
+  }
+
+  claim b.has(stay)
+
+  prove has_night(a, stay.arrival) and not has_night(a, stay.departure)
+
+  if b.first_where(each => each.has(stay.arrival)) is some(other) {
+    prove not has_night(b, other.departure)
+    prove if other.departure < stay.departure { has_night(a, other.departure) }
+    prove other.departure == stay.departure
+    if stay.arrival.plus_days(-1) is some(eve) {
+      prove not has_night(a, eve)
+      prove not other.has(eve)
+    }
+
+    prove other.arrival == stay.arrival
+  }
+}

@@ -8,16 +8,74 @@
 // 3. A charge, made at once.
 import time { Date }
 import ./calendar { HotelTime }
-import ./money { Amount, Price }
-import ./nights { Night, Nights, total_fee, total_min_fee, total_price }
+import ./money { Amount, Money, Price }
+import ./nights {
+  Night, Nights, fee_sum, min_fee_sum, price_sum, total_fee, total_min_fee, total_price,
+}
 
 // Sets the `min_fee` of each of `nights`, which are to replace `booked`. Returns the fee to charge.
 pub fn carry_fees(booked: Nights, edit nights: Nights, now: HotelTime) -> Amount {
   // Every cent that canceling would have cost is either charged or carried.
-  claim result + total_min_fee(nights) == total_fee(booked, now)
-  claim every date: Date {
-    nights.get(date).map(night => Night { ..night, min_fee: 0 })
-      == (old nights).get(date).map(night => Night { ..night, min_fee: 0 })
+  claim result + min_fee_sum(nights) == fee_sum(booked, now)
+  claim differ_only_in_fees(nights, old nights)
+
+  // If only nights that have passed are left, their price takes the place of as much of the fee.
+  claim if have_all_passed(old nights, booked, now) {
+    result == max(fee_sum(booked, now) - price_sum(nights), 0)
+  }
+
+  spec is_leaving = have_all_passed(nights, booked, now)
+  keep_own_fees(booked, edit nights, now)
+  owed = total_fee(booked, now)
+  released: Amount = owed - total_min_fee(nights)
+  var rises: Amount = 0, added: Amount = 0
+  for date, night in nights {
+    if booked.has(date) { rises += gain(booked, date, night) } else { added += night.price() }
+  }
+
+  prove if is_leaving {
+    every date, _ in nights { booked.has(date) }
+  }
+
+  prove if is_leaving { rises == total_gain(booked, nights) }
+  prove if is_leaving {
+    every date, night in nights { night.min_fee + gain(booked, date, night) == night.price() }
+  }
+
+  prove if is_leaving { min_fee_sum(nights) + rises == price_sum(nights) } by {
+    gains_fill_prices(booked, nights.entry_list())
+  }
+
+  removed: Amount = total_price(booked) - total_price(nights) + rises + added
+  offset = min(released, rises)
+  moved = share(released - offset, min(added, removed - offset), removed - offset, :up)
+  spread_fees(
+    booked,
+    edit nights,
+    Spread { fee: offset, over: rises },
+    Spread { fee: moved, over: added },
+  )
+  owed - total_min_fee(nights)
+}
+
+pub spec fn differ_only_in_fees(a: Nights, b: Nights) -> Bool {
+  every date: Date {
+    a.get(date).map(night => Night { ..night, min_fee: 0 })
+      == b.get(date).map(night => Night { ..night, min_fee: 0 })
+  }
+}
+
+spec fn have_all_passed(nights: Nights, booked: Nights, now: HotelTime) -> Bool {
+  every date, _ in nights { booked.has(date) and date < now.date }
+}
+
+// A night that was booked goes on owing the fee that it has run up, as far as its price allows.
+fn keep_own_fees(booked: Nights, edit nights: Nights, now: HotelTime) {
+  claim differ_only_in_fees(nights, old nights)
+  claim every date, night in nights {
+    if date < now.date and booked.get(date) is some(was) {
+      night.min_fee == min(was.price(), night.price())
+    }
   }
 
   for date, edit night in nights {
@@ -27,25 +85,51 @@ pub fn carry_fees(booked: Nights, edit nights: Nights, now: HotelTime) -> Amount
       0
     }
   }
+}
 
-  owed = total_fee(booked, now)
-  released: Amount = owed - total_min_fee(nights)
-  var rises: Amount = 0, added: Amount = 0
-  for date, night in nights {
-    if booked.has(date) { rises += gain(booked, date, night) } else { added += night.price() }
+fn spread_fees(booked: Nights, edit nights: Nights, on_rises: Spread, on_new: Spread) {
+  spec is_all_on_rises = on_rises.fee <= on_rises.over
+    and on_rises.over == total_gain(booked, old nights)
+    and every date, _ in old nights { booked.has(date) }
+  claim differ_only_in_fees(nights, old nights) and price_sum(nights) == price_sum(old nights)
+  claim if is_all_on_rises {
+    min_fee_sum(nights) == min_fee_sum(old nights) + on_rises.fee
   }
 
-  removed: Amount = total_price(booked) - total_price(nights) + rises + added
-  offset = min(released, rises)
-  moved = share(released - offset, min(added, removed - offset), removed - offset, :up)
-  var onto_booked = Spread { fee: offset, over: rises }
-  var onto_new = Spread { fee: moved, over: added }
+  var onto_booked = on_rises, onto_new = on_new
+  spec before = nights.entry_list()
+  spec var done = 0
   for date, edit night in nights {
+    invariant 0 <= done <= before.size and _rest.entry_list() == before[done..]
+    invariant price_sum(nights) == price_sum(old nights)
+    invariant if is_all_on_rises {
+      min_fee_sum(nights) + onto_booked.fee == min_fee_sum(old nights) + on_rises.fee
+    }
+
+    invariant if is_all_on_rises { onto_booked.fee <= onto_booked.over }
+    invariant if is_all_on_rises {
+      onto_booked.over == before[done..].sum(entry => gain(booked, entry.key, entry.value))
+    }
+
+    prove before[done].key == date and before[done].value == night
     edit spread = if booked.has(date) { onto_booked } else { onto_new }
     night.min_fee += spread.next(gain(booked, date, night))
+    spec done += 1
+  }
+}
+
+proof fn gains_fill_prices(booked: Nights, entries: [MapEntry<Date, Night>]) {
+  require every entry in entries {
+    entry.value.min_fee + gain(booked, entry.key, entry.value) == entry.value.price()
   }
 
-  owed - total_min_fee(nights)
+  claim entries.sum(entry => entry.value.min_fee)
+      + entries.sum(entry => gain(booked, entry.key, entry.value))
+    == entries.sum(entry => entry.value.price())
+}
+
+spec fn total_gain(booked: Nights, nights: Nights) -> Money {
+  nights.entry_list().sum(entry => gain(booked, entry.key, entry.value))
 }
 
 // What the change adds to this night's price.
@@ -59,6 +143,9 @@ data Spread { fee: Amount, over: Amount }
 
 // Each part takes its share of what's left, so that the last one leaves no cent over.
 fn Spread.next(edit self, value: Price) -> Amount {
+  claim @fee == old @fee - result and @over == old @over - value
+  claim if old @fee <= old @over { @fee <= @over }
+
   taken = share(@fee, value, @over, :down)
   @fee -= taken
   @over -= value

@@ -226,10 +226,19 @@ test "every quote in a reservation's life keeps the rules" (
     // A change never charges a higher fee than canceling would have.
     expect changed.earlier_fees + changed.fee <= highest_cost
 
-    // Halfway through a stay, the way to cancel is to leave early. Moving the rest can't beat that.
-    if 0 < today < days and wanted[today - 1] and wanted[today] and not next[today] {
+    // Halfway through a stay, the way to cancel is to leave early. Changing first can't beat that.
+    if 0 < today < days and wanted[today - 1] and wanted[today] {
       past = stays_for(wanted).filter(night => night.arrival < now.date)
-      expect stated_cost(changed, now) >= quote.change(answer.reservation, past, sheet, now).total
+      left = quote.change(answer.reservation, past, sheet, now)
+      expect left.total == max(stated_cost(answer, now), left.earlier_fees + left.price)
+      expect left.total >= highest_cost
+      if not next[today] { expect stated_cost(changed, now) >= left.total }
+
+      // Two offers can swap which night is free: see question 5 in NOTES.md.
+      in_two_steps = quote.change(changed.reservation, past, sheet, now)
+      offers = Set.of(held.filter_map((day, sold) => if day < today { sold.nth } else { none }))
+      expect in_two_steps.total >= stated_cost(changed, now)
+      if offers.size <= 1 { expect in_two_steps.total >= left.total }
     }
 
     answer = changed

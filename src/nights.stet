@@ -3,7 +3,7 @@ import json { Json }
 import time { Date }
 import ./calendar { HotelTime, Stay, midnight }
 import ./cancellation { percent_due, percent_of }
-import ./money { Amount, Price }
+import ./money { Amount, Money, Price }
 import ./offers { Standing }
 import ./rates { LockedOffer, LockedRate }
 
@@ -45,6 +45,7 @@ pub fn Night.free_by(self) -> LockedOffer? {
 // What it costs to cancel this night, which is on `date`. One that has passed is owed in full.
 pub fn Night.fee(self, date: Date, now: HotelTime) -> Price {
   claim @min_fee <= result <= @price()
+  claim if date < now.date { result == @price() }
 
   if date < now.date { return @price() }
   max(@min_fee, percent_of(@price(), percent_due(@rate.deadlines, now)))
@@ -76,6 +77,19 @@ pub proof fn fee_never_falls(night: Night, date: Date, now: HotelTime, later: Ho
   require now <= later
 
   claim night.fee(date, now) <= night.fee(date, later)
+}
+
+// The next three are for claims, where a sum can't overflow.
+pub spec fn price_sum(nights: Nights) -> Money {
+  nights.entry_list().sum(entry => entry.value.price())
+}
+
+pub spec fn min_fee_sum(nights: Nights) -> Money {
+  nights.entry_list().sum(entry => entry.value.min_fee)
+}
+
+pub spec fn fee_sum(nights: Nights, now: HotelTime) -> Money {
+  nights.entry_list().sum(entry => entry.value.fee(entry.key, now))
 }
 
 pub fn total_price(nights: Nights) -> Amount {

@@ -58,6 +58,37 @@ pub proof fn canceling_never_costs_more_than_staying(booking: Reservation, now: 
   }
 }
 
+// Once a stay is under way, the way to cancel is to leave early, by asking for just the nights that
+// were had. Leaving today and moving the rest of the stay instead, to cancel it then or later,
+// never costs less.
+pub proof fn moving_the_rest_escapes_no_fee(
+  booking: Reservation,
+  had: [Stay],
+  stays: [Stay],
+  sheet: RateSheet,
+  now: HotelTime,
+  later: HotelTime,
+) {
+  require every stay in had { stay.departure <= now.date }
+  require not has_night(stays, now.date) and now <= later
+
+  claim if booking.change(had, sheet, now) returns left
+      and booking.change(stays, sheet, now) returns moved {
+    if left.total() returns at_once and moved.cost_to_cancel(later) returns cost { at_once <= cost }
+  }
+
+  if booking.change(had, sheet, now) returns left
+      and booking.change(stays, sheet, now) returns moved {
+    past_costs_the_same(booking.nights, left, had, moved, stays, sheet, now, later)
+    prove min_fee_sum(moved.nights) <= fee_sum(moved.nights, later)
+    prove left.fees + price_sum(left.nights) <= moved.fees + fee_sum(moved.nights, later)
+    prove if left.total() returns at_once { at_once == left.fees + price_sum(left.nights) }
+    prove if moved.cost_to_cancel(later) returns cost {
+      cost == moved.fees + fee_sum(moved.nights, later)
+    }
+  }
+}
+
 // A retained night keeps its price, free or paid, in a stay that's long enough for its rate and for
 // the free nights that are retained. The one exception is a night that its offer now makes free.
 pub proof fn a_retained_night_keeps_its_price(
@@ -84,6 +115,11 @@ pub proof fn a_retained_night_keeps_its_price(
   i = time.days_between(stay.arrival, date)
   prove stay.nights()[i] == date
   prove before[i] == was.standing
+  if booking.change(stays, sheet, now) returns changed and changed.latest().stays.has(stay) {
+    prove changed.nights.get(date) is some(night)
+      and night.rate == was.rate
+      and standings_in(changed.nights, stay)[i] == night.standing
+  }
 }
 
 // The night has an offer, and that gives no more than one in every `nth` of its nights in this
@@ -113,9 +149,7 @@ spec fn Reservation.is_rated(self, booked: Nights, sheet: RateSheet) -> Bool {
 
 // No stay is too short for its free nights, and each keeps and earns those that it should.
 spec fn Reservation.has_fair_free_nights(self, booked: Nights, sheet: RateSheet) -> Bool {
-  every stay in @latest().stays {
-    is_fair_award(standings_before(stay, booked, sheet), standings_in(@nights, stay))
-  }
+  every stay in @latest().stays { has_right_standings(@nights, stay, booked, sheet) }
 }
 
 // The books balance across one change or cancellation. The deposit is the same money, its refund is

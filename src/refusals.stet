@@ -38,7 +38,7 @@ spec fn Reservation.is_closed_by(self, reason: Refusal, now: HotelTime) -> Bool 
   match reason {
     :already_canceled => @latest().action == :canceled
     :before_last_change(at) => at == @latest().at and now < at
-    :too_large => @cost_to_cancel(now) > 40_000_000_000_000_000
+    :too_large => @fees + fee_sum(@nights, now) > 40_000_000_000_000_000
     else => false
   }
 }

@@ -40,6 +40,18 @@ pub spec fn standings_before(stay: Stay, booked: Nights, sheet: RateSheet) -> [S
   })
 }
 
+// The stay's free nights are fair, and don't depend on the guest's other stays.
+pub spec fn has_right_standings(
+  nights: Nights,
+  stay: Stay,
+  booked: Nights,
+  sheet: RateSheet,
+) -> Bool {
+  is_fair_award(standings_before(stay, booked, sheet), standings_in(nights, stay))
+    and standings_for(stay, booked, sheet) returns _
+    and standings_for(stay, booked, sheet) == standings_in(nights, stay)
+}
+
 // Prices each night of `stays`, which `join_stays` has put in order.
 pub fn reprice(booked: Nights, stays: [Stay], sheet: RateSheet) -> Nights {
   proved require are_apart(stays)
@@ -58,9 +70,7 @@ pub fn reprice(booked: Nights, stays: [Stay], sheet: RateSheet) -> Nights {
   }
 
   claim if succeeds {
-    every stay in stays {
-      is_fair_award(standings_before(stay, booked, sheet), standings_in(result, stay))
-    }
+    every stay in stays { has_right_standings(result, stay, booked, sheet) }
   }
 
   claim if fails NoRate { night, stay_length } {
@@ -72,9 +82,7 @@ pub fn reprice(booked: Nights, stays: [Stay], sheet: RateSheet) -> Nights {
   var nights = Nights()
   for done, stay in stays {
     invariant every date: Date { nights.has(date) == has_night(stays[..done], date) }
-    invariant every earlier in stays[..done] {
-      is_fair_award(standings_before(earlier, booked, sheet), standings_in(nights, earlier))
-    }
+    invariant every earlier in stays[..done] { has_right_standings(nights, earlier, booked, sheet) }
 
     spec before = nights
     add_stay(edit nights, stay, booked, sheet)
@@ -99,18 +107,14 @@ fn add_stay(edit nights: Nights, stay: Stay, booked: Nights, sheet: RateSheet) {
     }
   }
 
-  claim if succeeds {
-    is_fair_award(standings_before(stay, booked, sheet), standings_in(nights, stay))
-  }
+  claim if succeeds { has_right_standings(nights, stay, booked, sheet) }
 
   claim if fails NoRate { night, stay_length } {
     stay.length() == stay_length and has_no_rate(night, stay, booked, sheet)
   }
 
   dates = stay.nights()
-  var standings = dates.map(date => standing_for(date, booked, sheet))
-  prove standings == standings_before(stay, booked, sheet)
-  award_free_nights(edit standings)
+  standings = standings_for(stay, booked, sheet)
   for i, date in dates {
     invariant every other: Date {
       if not stay.has(other) { nights.get(other) == (old nights).get(other) }
@@ -132,6 +136,15 @@ fn add_stay(edit nights: Nights, stay: Stay, booked: Nights, sheet: RateSheet) {
 fn rate_for(date: Date, stay: Stay, booked: Nights, sheet: RateSheet) -> LockedRate {
   if booked.get(date) is some(was) and was.rate.min_stay <= stay.length() { return was.rate }
   sheet.best_rate(date, stay) else fail NoRate { night: date, stay_length: stay.length() }
+}
+
+fn standings_for(stay: Stay, booked: Nights, sheet: RateSheet) -> List<Standing?> {
+  claim is_fair_award(standings_before(stay, booked, sheet), result)
+
+  var standings = stay.nights().map(date => standing_for(date, booked, sheet))
+  prove standings == standings_before(stay, booked, sheet)
+  award_free_nights(edit standings)
+  standings
 }
 
 // A booked night keeps the offer that it was sold with, or the lack of one, even if it's repriced.

@@ -2,20 +2,25 @@
 //
 // Each returns a new Reservation and leaves the old one alone, so a caller gets a quote by looking
 // at the result, and accepts it by keeping the result.
-part promises, refusals
+part promises, promise_steps, refusals
 
 import json { Json }
 import time { Date }
 import ./calendar {
-  HotelTime, Overlap, Stay, are_apart, has_night, is_joining, join_stays, nights_of,
+  HotelTime, Overlap, Stay, are_apart, ended_stay_is_in_both, has_night, is_joining, join_stays,
+  nights_of,
 }
 import ./deposit { Deposit }
 import ./fees { carry_fees }
 import ./money { Amount, Money }
-import ./nights { Night, Nights, standings_in, total_fee, total_price }
-import ./offers { Standing, given_by, is_fair_award, nights_needed, sold_with }
+import ./nights {
+  Night, Nights, fee_sum, min_fee_sum, price_sum, standings_in, total_fee, total_price,
+}
+import ./offers { Standing, given_by, nights_needed, sold_with }
 import ./rates { RateSheet }
-import ./repricing { NoRate, has_no_rate, is_right_rate, reprice, standings_before }
+import ./repricing {
+  NoRate, has_no_rate, has_right_standings, is_right_rate, reprice, standings_before,
+}
 
 pub type Reservation {
   pub readonly nights: Nights,
@@ -117,6 +122,20 @@ pub fn Reservation.change(self, stays: [Stay], sheet: RateSheet, now: HotelTime)
   }
 
   claim if succeeds { result.follows(self) }
+
+  // Every cent that canceling would have cost is either charged or carried.
+  claim if succeeds {
+    result.fees + min_fee_sum(result.nights) == @fees + fee_sum(@nights, now)
+  }
+
+  claim if succeeds { result.fees >= @fees }
+
+  // Leaving early costs what canceling would, or the new price of the nights that were had if
+  // that's more.
+  claim if succeeds and every stay in stays { stay.departure <= now.date } {
+    result.fees + price_sum(result.nights)
+      == @fees + max(fee_sum(@nights, now), price_sum(result.nights))
+  }
 
   @check_open(now)
   wanted = check_stays(stays)

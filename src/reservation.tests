@@ -1,4 +1,5 @@
-import ./helpers { at, march, prices, stay, usual_sheet }
+import ./helpers { at, march, prices, rate, stay, usual_sheet }
+import ./rates { Offer, Rate }
 
 // Four nights from March 10 at 100, with a deposit of 150. Half is due from March 3, and all from
 // March 9.
@@ -115,4 +116,23 @@ test "a stay can be canceled until its first night has passed, and only once" {
 test "a stay is under way by its nights, however a hotel's own history divides them" {
   event = Event { ..booking().latest(), stays: [stay(10, 12), stay(12, 14)] }
   expect Reservation { ..booking(), history: [event] }.cancel(at(12)) fails :stay_under_way
+}
+
+// Question 5 in NOTES.md. Extending the stay earns the 3 for 2 night, and leaving then keeps that
+// in place of the cheaper 4 for 3 night. No fee is escaped, but the nights cost less.
+test "with two offers, a change before leaving early can alter which night is free" {
+  sunday = Rate { ..rate("Sunday", 150), first: march(13), last: march(13) }
+  rates: List<Rate> = [rate("Flex", 200), sunday, Rate { ..rate("Long", 100), min_stay: 6 }]
+  offer = Offer { name: "4 for 3", first: march(10), last: march(13), nth: 4 }
+  earlier = RateSheet { rates, offers: [offer] }
+  today = RateSheet { rates, offers: [Offer { ..offer, name: "3 for 2", nth: 3 }] }
+  moved = book([stay(10, 16)], 0, earlier, at(1)).change([stay(13, 19)], earlier, at(2))
+  booked = moved.change([stay(10, 16)], today, at(3))
+  extended = booked.change([stay(10, 17)], today, at(14))
+  expect booked.cost_to_cancel(at(14)) == 300
+
+  at_once = booked.change([stay(10, 14)], today, at(14))
+  expect (prices(at_once.nights), at_once.total()) == ([200, 200, 200, 0], 600)
+  in_two_steps = extended.change([stay(10, 14)], today, at(14))
+  expect (prices(in_two_steps.nights), in_two_steps.total()) == ([200, 200, 0, 150], 550)
 }
