@@ -18,6 +18,14 @@ pub Penalty is Json
 pub Deadline is Json
 
 pub fn Penalty.deadline(self, arrival: Date) -> Deadline {
+  claim result.percent == @percent
+  claim if result.from is some(from) {
+    @days_before == time.days_between(from.date, arrival) and from.time == @at
+  } else {
+    @days_before is none
+      or every day: Date { time.days_between(day, arrival) < (@days_before else 0) }
+  }
+
   always = Deadline { percent: @percent }
   days = @days_before else return always
 

@@ -1,8 +1,10 @@
 // A booked night, with its price and what it costs to cancel.
+part terms
+
 import json { Json }
 import time { Date }
 import ./calendar { HotelTime, Stay, midnight }
-import ./cancellation { percent_due, percent_of }
+import ./cancellation { Deadline, percent_due, percent_of }
 import ./money { Amount, Money, Price }
 import ./offers { Standing }
 import ./rates { LockedOffer, LockedRate }
@@ -47,29 +49,22 @@ pub fn Night.fee(self, date: Date, now: HotelTime) -> Price {
   claim @min_fee <= result <= @price()
   claim if date < now.date { result == @price() }
 
+  // Until then it's the highest fee of a deadline that has been reached, or `min_fee` if that's
+  // more.
+  claim every deadline in @rate.deadlines {
+    if is_reached(deadline, now) { percent_of(@price(), deadline.percent) <= result }
+  }
+
+  claim date < now.date or result == @min_fee or any deadline in @rate.deadlines {
+    is_reached(deadline, now) and percent_of(@price(), deadline.percent) == result
+  }
+
   if date < now.date { return @price() }
   max(@min_fee, percent_of(@price(), percent_due(@rate.deadlines, now)))
 }
 
-// Canceling costs `fee` from this time until the next Term's.
-pub data Term { from: HotelTime, fee: Price }
-
-pub Term is Json
-
-// The fee now, and then each rise in it.
-pub fn Night.terms(self, date: Date, now: HotelTime) -> List<Term> {
-  var times = @rate.deadlines.filter_map(deadline => deadline.from)
-  if date.plus_days(1) is some(next_day) {
-    times.push(HotelTime { date: next_day, time: midnight })
-  }
-
-  var terms: List<Term> = [Term { from: now, fee: @fee(date, now) }]
-  for from in times.sorted() {
-    fee = @fee(date, from)
-    if fee > terms[terms.size - 1].fee { terms.push(Term { from, fee }) }
-  }
-
-  terms
+spec fn is_reached(deadline: Deadline, now: HotelTime) -> Bool {
+  not (deadline.from is some(from) and now < from)
 }
 
 // Waiting never makes a night cheaper to cancel.

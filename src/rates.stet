@@ -36,7 +36,18 @@ pub LockedRate is Json
 pub LockedOffer is Json
 
 fn Rate.is_open(self, night: Date, stay_length: Int) -> Bool {
+  claim result == not (night < @first or night > @last or stay_length < @min_stay)
+
   @first <= night <= @last and @min_stay <= stay_length
+}
+
+// The price comes with that same rate's conditions, and its deadlines count from the stay's
+// arrival.
+spec fn LockedRate.is_copy_of(self, rate: Rate, stay: Stay) -> Bool {
+  @name == rate.name
+    and @price == rate.price
+    and @min_stay == rate.min_stay
+    and @deadlines == rate.cancellation.map(penalty => penalty.deadline(stay.arrival))
 }
 
 // The cheapest rate that's open to this night of the stay. Of those that tie, it's the first
@@ -46,7 +57,7 @@ pub fn RateSheet.best_rate(self, night: Date, stay: Stay) -> LockedRate? {
   claim if result is some(locked) {
     locked.min_stay <= stay.length()
       and any rate in @rates {
-        rate.is_open(night, stay.length()) and rate.price == locked.price
+        rate.is_open(night, stay.length()) and locked.is_copy_of(rate, stay)
       }
       and every rate in @rates {
         if rate.is_open(night, stay.length()) { locked.price <= rate.price }
