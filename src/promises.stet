@@ -159,6 +159,7 @@ spec fn Reservation.follows(self, before: Reservation) -> Bool {
   @deposit.paid == before.deposit.paid
     and @deposit.refunded == before.deposit.refunded + event.refund
     and @fees == before.fees + event.fee
+    and event.difference == price_sum(@nights) - price_sum(before.nights) + event.fee
     and @keeps_only_what_is_owed()
 }
 

@@ -1,11 +1,13 @@
 // The library's front door. Each call returns a Quote and changes nothing. To accept a quote, keep
 // its `reservation` in place of the old one.
+part quote_promises
+
 import json { Json }
 import time { Date }
 import ./calendar { HotelTime, Stay }
 import ./deposit { Deposit }
 import ./money { Amount, Money, Price }
-import ./nights { Night, Nights, Term, total_price }
+import ./nights { Night, Nights, Term, fee_sum, price_sum, stated_fee, total_price }
 import ./rates { LockedOffer, Name, RateSheet }
 import ./reservation { Refusal, Reservation }
 
@@ -45,6 +47,8 @@ pub fn book(stays: [Stay], deposit: Amount, sheet: RateSheet, now: HotelTime) ->
     reservation.book(stays, deposit, sheet, now) returns booked and result.reservation == booked
   }
 
+  claim if succeeds { result.is_true(Nights(), 0, now) }
+
   describe(Nights(), reservation.book(stays, deposit, sheet, now))
 }
 
@@ -55,6 +59,8 @@ pub fn change(booking: Reservation, stays: [Stay], sheet: RateSheet, now: HotelT
     booking.change(stays, sheet, now) returns changed and result.reservation == changed
   }
 
+  claim if succeeds { result.is_true(booking.nights, booking.fees, now) }
+
   describe(booking.nights, booking.change(stays, sheet, now))
 }
 
@@ -63,16 +69,15 @@ pub fn cancel(booking: Reservation, now: HotelTime) -> Quote fails Refusal {
     booking.cancel(now) returns canceled and result.reservation == canceled
   }
 
+  claim if succeeds { result.is_true(booking.nights, booking.fees, now) }
+
   describe(booking.nights, booking.cancel(now))
 }
 
 fn describe(old_nights: Nights, take booking: Reservation) -> Quote {
   event = booking.latest()
-  dates = Set.of(old_nights.keys() + booking.nights.keys()).keys().sorted()
   Quote {
-    lines: dates.map(
-      date => line_for(date, old_nights.get(date), booking.nights.get(date), event.at)
-    ),
+    lines: lines_for(old_nights, booking.nights, event.at),
     offers: offer_results(old_nights, booking.nights),
     price: total_price(booking.nights),
     earlier_fees: booking.fees - event.fee,
@@ -86,7 +91,38 @@ fn describe(old_nights: Nights, take booking: Reservation) -> Quote {
   }
 }
 
+fn lines_for(before: Nights, after: Nights, now: HotelTime) -> List<Line> {
+  claim are_true(result, before, after, now)
+  claim result.sum(line => line.old_price else 0) == price_sum(before)
+  claim result.sum(line => line.price else 0) == price_sum(after)
+
+  dates = Set.of(before.keys() + after.keys()).keys().sorted()
+  prove every date: Date { dates.has(date) == (before.has(date) or after.has(date)) }
+  prove every j in 0..dates.size {
+    every i in 0..j { dates[i] < dates[j] }
+  }
+
+  lines = dates.map(date => line_for(date, before.get(date), after.get(date), now))
+  prove every i, date in dates { lines[i].date == date }
+  prove are_true(lines, before, after, now)
+  proof sum_by_lines(
+    lines,
+    SpecMap.of(before),
+    line => (line.old_price else 0).units,
+    (_, night) => night.price().units,
+  )
+  proof sum_by_lines(
+    lines,
+    SpecMap.of(after),
+    line => (line.price else 0).units,
+    (_, night) => night.price().units,
+  )
+  lines
+}
+
 fn line_for(date: Date, before: read Night?, after: read Night?, now: HotelTime) -> Line {
+  claim result.date == date and result.is_true(before, after, now)
+
   (outcome, rate) = match (before, after) {
     (some(was), some(night)) =>
       (if was.rate == night.rate { Outcome.kept } else { Outcome.repriced }, night.rate.name)
