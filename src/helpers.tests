@@ -1,10 +1,12 @@
 // Short ways for tests to write dates, times, rates and nights.
+import json { Json }
 import time { Date }
 import ./calendar { HotelTime, Stay }
 import ./cancellation { Deadline, Penalty }
-import ./money { Price }
+import ./money { Amount, Price }
 import ./nights { Night, Nights }
 import ./rates { LockedRate, Name, Rate, RateSheet }
+import ./reservation { Event, Reservation }
 
 // Counts from March 1, 2027, so 0 is the last day of February.
 pub fn march(day: Int) -> Date {
@@ -41,3 +43,16 @@ pub fn usual_sheet() -> RateSheet {
   flex = Rate { ..rate("Flex", 150), cancellation }
   RateSheet { rates: [flex, Rate { ..flex, name: "Saver", price: 100, min_stay: 3 }] }
 }
+
+// A reservation as a hotel might write it, with nothing to keep its parts in agreement.
+pub data Supplied { nights: Nights, fees: Amount, deposit: SuppliedDeposit, history: List<Event> }
+pub data SuppliedDeposit { paid: Amount, applied: Amount, forfeited: Amount, refunded: Amount }
+
+pub Supplied is Json
+pub SuppliedDeposit is Json
+
+pub fn Supplied.from(booking: Reservation) -> Supplied {
+  json.decode_strict<Supplied>(json.encode(booking))
+}
+
+pub fn Supplied.read(self) -> Reservation { json.decode_strict<Reservation>(json.encode(self)) }

@@ -153,17 +153,12 @@ spec fn Reservation.has_fair_free_nights(self, booked: Nights, sheet: RateSheet)
 }
 
 // The books balance across one change or cancellation. The deposit is the same money, its refund is
-// reported once, and the hotel keeps no more of it than it's owed.
+// reported once, and what was forfeited stays so.
 spec fn Reservation.follows(self, before: Reservation) -> Bool {
   event = @latest()
   @deposit.paid == before.deposit.paid
     and @deposit.refunded == before.deposit.refunded + event.refund
+    and @deposit.forfeited >= before.deposit.forfeited
     and @fees == before.fees + event.fee
     and event.difference == price_sum(@nights) - price_sum(before.nights) + event.fee
-    and @keeps_only_what_is_owed()
-}
-
-spec fn Reservation.keeps_only_what_is_owed(self) -> Bool {
-  @deposit.forfeited <= @fees
-    and @deposit.applied <= @nights.entry_list().sum(entry => entry.value.price())
 }

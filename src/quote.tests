@@ -1,5 +1,6 @@
-import ./helpers { at, march, stay, usual_sheet }
+import ./helpers { Supplied, SuppliedDeposit, at, march, stay, usual_sheet }
 import ./rates { Offer, Rate }
+import ./reservation { Event }
 
 fn sheet() -> RateSheet {
   offer = Offer { name: "4 for 3", first: march(1), last: march(31), nth: 4 }
@@ -46,18 +47,54 @@ test "a cancellation's quote keeps earlier fees apart from its own" {
     == (50, 150, 100, 0)
 }
 
+fn try_requests(supplied: Reservation, stays: [Stay], today: RateSheet, now: HotelTime) {
+  _ = change(supplied, stays, today, now) catch Refusal(_) {}
+  _ = change(supplied, stays, sheet(), at(0)) catch Refusal(_) {}
+  _ = cancel(supplied, now) catch Refusal(_) {}
+}
+
 // A hotel may write the reservation itself, so this one needn't have come from the library.
-test "any reservation gets a quote or a refusal" (
-  supplied: Reservation,
+test "any reservation is rejected as it's read, or gets a quote or a refusal" (
+  supplied: Supplied,
   today: RateSheet,
   first: u8,
   extra: u8,
   now: HotelTime,
 ) {
-  stays = [stay(first, first + 1 + Int(extra))]
-  _ = change(supplied, stays, today, now) catch Refusal(_) {}
-  _ = change(supplied, stays, sheet(), at(0)) catch Refusal(_) {}
-  _ = cancel(supplied, now) catch Refusal(_) {}
+  accepted = supplied.read() catch json.Error(_) { return }
+  try_requests(accepted, [stay(first, first + 1 + Int(extra))], today, now)
+}
+
+// Few of those agree with themselves, so this one works out the rest from any nights and amounts.
+test "any sound reservation is accepted, and gets a quote or a refusal" (
+  calendar: List<Night?>,
+  fees: Amount,
+  paid: Amount,
+  today: RateSheet,
+  first: u8,
+  extra: u8,
+  now: HotelTime,
+) {
+  var nights = Nights(), stays = List<Stay>()
+  for day, booked in calendar {
+    nights[march(day - 2)] = booked else continue
+    stays.push(stay(day - 2, day - 1))
+  }
+
+  settled = Deposit(paid).settle(fees, total_price(nights))
+  event = Event {
+    at: at(-3),
+    action: :booked,
+    stays,
+    difference: total_price(nights) + fees,
+    fee: fees,
+    refund: settled.refunded,
+  }
+
+  deposit = json.decode<SuppliedDeposit>(json.encode(settled))
+  accepted = Supplied { nights, fees, deposit, history: [event] }.read()
+  try_requests(accepted, [stay(first, first + 1 + Int(extra))], today, now)
+  try_requests(accepted, [stay(-2, Int(first % 8) - 1)], today, at(Int(extra % 8) - 2))
 }
 
 test "the calendar's first and last nights can be booked and canceled" {

@@ -28,6 +28,15 @@ pub type Reservation {
   pub readonly deposit: Deposit,
   pub readonly history: List<Event>,  // oldest first, beginning with the booking
 } where history.size > 0, "`history` has to begin with the booking"
+  // A hotel may supply the reservation, so these are also tested as it's read. They have no
+  // messages, since with one, Stet can't compare this type with the copy in saved/.
+  claim is_in_order(@history)
+  claim @fees == @history.sum(event => event.fee)
+  claim price_sum(@nights) + @fees == @history.sum(event => event.difference)
+  claim @deposit.refunded == @history.sum(event => event.refund)
+  // The deposit has paid the fees first, and then no more than the price of the nights.
+  claim @deposit.forfeited == min(@fees, @deposit.paid - @deposit.refunded)
+  claim @deposit.applied <= price_sum(@nights)
 
 pub type Action = booked | changed | canceled
 
@@ -41,6 +50,14 @@ pub data Event {
 }
 
 pub Reservation is Json { is_saved = true }
+
+// The booking comes first, nothing follows a cancellation, and no event is dated before the last.
+spec fn is_in_order(history: [Event]) -> Bool {
+  every i, event in history {
+    (event.action == :booked) == (i == 0)
+      and (i == 0 or history[i - 1].action != :canceled and history[i - 1].at <= event.at)
+  }
+}
 
 pub type Refusal =
   | no_nights
@@ -88,7 +105,6 @@ pub fn book(stays: [Stay], deposit: Amount, sheet: RateSheet, now: HotelTime) ->
     result.deposit.paid == deposit and result.latest().refund == result.deposit.refunded
   }
 
-  claim if succeeds { result.keeps_only_what_is_owed() }
   claim if succeeds { result.has_just(stays) and result.is_rated(Nights(), sheet) }
   claim if succeeds { result.has_fair_free_nights(Nights(), sheet) }
   claim if succeeds { is_sound_request(stays, Nights(), now) }
@@ -232,6 +248,8 @@ fn Reservation.after(
   take nights: Nights,
   fee: Amount,
 ) -> Reservation fails Refusal {
+  proved require @is_open(now) and action != :booked
+
   fees = Amount.of(@fees + fee) else fail :too_large
   price = total_price(nights)
   deposit = @deposit.settle(fees, price)

@@ -1,4 +1,4 @@
-import ./helpers { at, march, prices, rate, stay, usual_sheet }
+import ./helpers { Supplied, at, march, prices, rate, stay, usual_sheet }
 import ./rates { Offer, Rate }
 
 // Four nights from March 10 at 100, with a deposit of 150. Half is due from March 3, and all from
@@ -61,8 +61,11 @@ test "a request that makes no sense is refused" {
 }
 
 test "fees that can't be added up are refused" {
-  heavy = Reservation { ..booking(), fees: 40_000_000_000_000_000 }
-  expect heavy.change([stay(10, 13)], usual_sheet(), at(4)) fails :too_large
+  most: Amount = 40_000_000_000_000_000
+  var heavy = Supplied.from(booking())
+  (heavy.fees, heavy.history[0].fee, heavy.history[0].difference) = (most, most, most + 400)
+  (heavy.deposit.applied, heavy.deposit.forfeited) = (0, 150)
+  expect heavy.read().change([stay(10, 13)], usual_sheet(), at(4)) fails :too_large
 }
 
 test "a reservation reads back from its JSON" {
@@ -135,4 +138,48 @@ test "with two offers, a change before leaving early can alter which night is fr
   expect (prices(at_once.nights), at_once.total()) == ([200, 200, 200, 0], 600)
   in_two_steps = extended.change([stay(10, 14)], today, at(14))
   expect (prices(in_two_steps.nights), in_two_steps.total()) == ([200, 200, 0, 150], 550)
+}
+
+// Shortened to three nights for a fee of 50, which leaves 300 applied and 50 refunded.
+fn shortened() -> Supplied {
+  booked = book([stay(10, 14)], 400, usual_sheet(), at(1))
+  Supplied.from(booked.change([stay(10, 13)], usual_sheet(), at(4)))
+}
+
+// Alters a sound reservation, and returns why it can't then be read.
+fn complaint(alter: fn(edit Supplied)) -> Text {
+  var supplied = shortened()
+  alter(edit supplied)
+  _ = supplied.read() catch e { return "{e}" }
+  "accepted"
+}
+
+test "a deposit can't have been forfeited for fees that weren't charged" {
+  var supplied = Supplied.from(book([stay(10, 13)], 300, usual_sheet(), at(1)))
+  (supplied.deposit.applied, supplied.deposit.forfeited) = (100, 200)
+  expect supplied.read() fails json.Error { .. }
+}
+
+test "a reservation whose money contradicts itself is refused" {
+  expect complaint(_ => {}) == "accepted"
+  expect complaint(s => s.history[1].fee = 0) == `breaks a rule on "fees" and "history"`
+  expect complaint(s => s.history[1].refund = 0) == `breaks a rule on "deposit" and "history"`
+  expect complaint(s => s.history[0].difference = each(399.99, Money.units(Int.min_value())))
+    == `breaks a rule on "nights", "fees" and "history"`
+  expect complaint(s => (s.deposit.applied, s.deposit.forfeited) = each((350, 0), (250, 100)))
+    == `breaks a rule on "fees" and "deposit"`
+  expect complaint(s => (s.deposit.paid, s.deposit.applied) = (400.01, 300.01))
+    == `breaks a rule on "nights" and "deposit"`
+}
+
+test "a history that's out of order is refused" {
+  out_of_order = `breaks a rule on "history"`
+  expect complaint(s => s.history[0].at = at(4)) == "accepted"
+  expect complaint(s => s.history[0].at = at(4, "12:01")) == out_of_order
+  expect complaint(s => s.history[0].action = :changed) == out_of_order
+  expect complaint(s => s.history[1].action = :booked) == out_of_order
+  expect complaint(s => {
+    s.history[1].action = :canceled
+    s.history.push(Event { ..s.history[1], action: :changed, difference: 0, fee: 0, refund: 0 })
+  }) == out_of_order
 }
