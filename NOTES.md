@@ -20,6 +20,9 @@ SPEC.md is a brief. These are the choices that most need the owner's eye.
    before leaving can swap which is free: src/reservation.tests has a guest who pays 550.00 and not
    600.00 that way. Stopping it means withholding a free night that was earned, or recording the order
    in which they were given.
+6. **May a hotel supply a reservation with a waived condition, or with part of its history?** No. One
+   is refused if a stay is too short for a night's `min_stay` or free night, or if `history` doesn't add
+   up to the total, the fees and the refunds. To waive a minimum, lower that night's `min_stay`.
 
 ## Rules that must always hold
 1. A night that I keep keeps its booked rate and deadlines, unless my stay is now too short for that
@@ -31,6 +34,9 @@ SPEC.md is a brief. These are the choices that most need the owner's eye.
 4. Canceling a night never costs me more than its price.
 5. Nobody keeps a long-stay rate or a free night on a stay that's too short for it.
 6. A quote changes nothing, and its nights and its fee add up to the difference that it states.
+7. I get every night that I ask for, and no other.
+8. The terms that a quote states for a night are what canceling it will cost.
+9. A reservation agrees with itself, and one that doesn't is never quoted.
 
 ## Other rules
 - Stays that touch are one stay. Each part of a split has to meet minimum stays and offers by itself.
@@ -52,4 +58,5 @@ SPEC.md is a brief. These are the choices that most need the owner's eye.
 - The deposit pays fees first and then nights. Any more is refunded at once, even at booking.
 - A request is refused if it's dated before the last one, if its stays overlap, or if the reservation
   has been canceled. The caller has to pass the latest reservation.
+- A supplied reservation's latest stays may touch, or be in any order. Its earlier stays aren't checked.
 - Amounts have two decimal places. So that totals can't overflow, a night costs at most ten billion.

@@ -93,12 +93,21 @@ pub spec fn is_joining(joined: [Stay], stays: [Stay]) -> Bool {
   are_apart(joined) and every night: Date { has_night(joined, night) == has_night(stays, night) }
 }
 
+// Whether one of the stays has this night. They've been joined, so it needn't look at them all.
+pub fn is_night_of(joined: [Stay], night: Date) -> Bool {
+  claim if are_apart(joined) { result == has_night(joined, night) }
+
+  joined.get(joined.partition_point(stay => stay.departure <= night))?.has(night) == true
+}
+
 // Two stays share this night. A reservation is for one room, so it can't have a night twice.
 pub data Overlap { night: Date }
 
 // Puts stays in order, and joins any that touch, since the guest doesn't leave between those.
 pub fn join_stays(stays: [Stay]) -> List<Stay> {
   claim if succeeds { is_joining(result, stays) }
+  claim if are_apart(stays) { succeeds and result == stays }
+  claim never panics
 
   // It fails just when a night is asked for twice, and names such a night.
   claim if fails Overlap { night } { stays.count(stay => stay.has(night)) >= 2 }
@@ -108,7 +117,12 @@ pub fn join_stays(stays: [Stay]) -> List<Stay> {
 
   var joined = List<Stay>()
   sorted = stays.sorted_by(stay => stay.arrival)
+  prove if are_apart(stays) { sorted == stays } by {
+    permutation_sorted(sorted, stays, (a, b) => a.arrival < b.arrival)
+  }
+
   for i, stay in sorted {
+    invariant if are_apart(stays) { joined == stays[..i] }
     invariant is_joining(joined, sorted[..i])
     invariant every night: Date { sorted[..i].count(each => each.has(night)) <= 1 }
     invariant if joined.last() is some(last) { i > 0 and last.departure == sorted[i - 1].departure }

@@ -56,6 +56,15 @@ test "a bad file or argument exits with 2" with scenarios {
   })
 }
 
+test "a reservation that contradicts itself exits with 2" with scenarios {
+  with_booking(() => {
+    saved = read_file("booked") else panic("it was just saved")
+    write_file("booked", saved.replace("2027-03-10/2027-03-14", "2027-03-10/2027-03-15"))
+    expect run_command("cancel --booking booked --at 2027-03-02T10:00")
+      == refused(2, `booked: breaks a rule on "nights" and "history"`)
+  })
+}
+
 test "a save never replaces a file" with scenarios {
   with_booking(() => {
     before = read_file("booked")

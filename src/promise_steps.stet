@@ -1,4 +1,4 @@
-// Lemmas that only the proofs in promises.stet use.
+// Lemmas that only this module's proofs use.
 part of reservation
 
 // A guest who leaves today pays the same for the nights that have passed, whatever else is booked.
@@ -101,4 +101,74 @@ proof fn past_is_owed_in_full(
   at = all.find_where(other => other.key == last.key and other.value.price() == last.value.price())
     else return
   past_is_owed_in_full(past[..past.size - 1], all.without(at), now)
+}
+
+proof fn price_is_kept(
+  booked: Nights,
+  changed: Reservation,
+  sheet: RateSheet,
+  stay: Stay,
+  date: Date,
+  was: Night,
+) {
+  require stay.has(date) and booked.get(date) == was and was.rate.min_stay <= stay.length()
+  require not was.is_free() or nights_needed(standings_in(booked, stay)) <= stay.length()
+  require are_apart(changed.latest().stays) and changed.latest().stays.has(stay)
+  require changed.nights.has(date) and changed.is_rated(booked, sheet)
+  require is_fair_award(standings_before(stay, booked, sheet), standings_in(changed.nights, stay))
+
+  claim changed.nights.get(date) is some(night)
+    and (night.price() == was.price()
+      or night.price() == 0 and is_earned(was, standings_in(changed.nights, stay)))
+
+  before = standings_before(stay, booked, sheet)
+  prove nights_needed(before) == nights_needed(standings_in(booked, stay))
+  i = time.days_between(stay.arrival, date)
+  prove stay.nights()[i] == date
+  prove before[i] == was.standing
+  prove every other in changed.latest().stays {
+    if other.has(date) { other == stay }
+  }
+
+  prove changed.nights.get(date) is some(night) and night.rate == was.rate
+  prove changed.nights.get(date) is some(night)
+    and standings_in(changed.nights, stay)[i] == night.standing
+}
+
+// The nights that a booking or a change has priced agree with its stays.
+proof fn priced_is_sound(nights: Nights, stays: [Stay], booked: Nights, sheet: RateSheet) {
+  require are_apart(stays) and every date: Date { nights.has(date) == has_night(stays, date) }
+  require every date, night in nights {
+    any stay in stays { stay.has(date) and night.rate.min_stay <= stay.length() }
+  }
+
+  require every stay in stays { has_right_standings(nights, stay, booked, sheet) }
+
+  claim is_just(nights, stays) and every stay in stays { is_long_enough(stay, nights) }
+}
+
+// So do those that a cancellation leaves, since it doesn't cut a stay in two.
+proof fn past_is_sound(nights: Nights, stays: [Stay], past: Nights, ended: [Stay], today: Date) {
+  require are_apart(stays) and is_just(nights, stays)
+  require every stay in stays { is_long_enough(stay, nights) }
+  require not (nights.has(today)
+    and today.plus_days(-1) is some(yesterday)
+    and nights.has(yesterday))
+  require ended == stays.filter(stay => stay.departure <= today)
+  require every date: Date {
+    past.get(date) == if date < today { nights.get(date) } else { none }
+  }
+
+  claim are_apart(ended) and is_just(past, ended)
+  claim every stay in ended { is_long_enough(stay, past) }
+
+  prove every stay in stays { not (stay.arrival < today < stay.departure) } by {
+    prove if stay.arrival < today < stay.departure {
+      stay.has(today) and today.plus_days(-1) is some(yesterday) and stay.has(yesterday)
+    }
+  }
+
+  prove are_apart(ended)
+  prove every date: Date { past.has(date) == has_night(ended, date) }
+  prove every stay in ended { standings_in(past, stay) == standings_in(nights, stay) }
 }

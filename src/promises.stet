@@ -110,15 +110,8 @@ pub proof fn a_retained_night_keeps_its_price(
         or night.price() == 0 and is_earned(was, standings_in(changed.nights, stay)))
   }
 
-  before = standings_before(stay, booking.nights, sheet)
-  prove nights_needed(before) == nights_needed(standings_in(booking.nights, stay))
-  i = time.days_between(stay.arrival, date)
-  prove stay.nights()[i] == date
-  prove before[i] == was.standing
   if booking.change(stays, sheet, now) returns changed and changed.latest().stays.has(stay) {
-    prove changed.nights.get(date) is some(night)
-      and night.rate == was.rate
-      and standings_in(changed.nights, stay)[i] == night.standing
+    price_is_kept(booking.nights, changed, sheet, stay, date, was)
   }
 }
 

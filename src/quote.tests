@@ -1,5 +1,5 @@
-import ./helpers { Supplied, SuppliedDeposit, at, march, stay, usual_sheet }
-import ./rates { Offer, Rate }
+import ./helpers { Supplied, SuppliedDeposit, at, march, night, stay, usual_sheet }
+import ./rates { LockedRate, Offer, Rate }
 import ./reservation { Event }
 
 fn sheet() -> RateSheet {
@@ -65,9 +65,20 @@ test "any reservation is rejected as it's read, or gets a quote or a refusal" (
   try_requests(accepted, [stay(first, first + 1 + Int(extra))], today, now)
 }
 
+// Lowers what a night asks of its stay to what that stay has.
+fn fitted(booked: Night, length: Int, edit spare: Int) -> Night {
+  var standing = booked.standing
+  if edit standing is some(held) and held.is_free {
+    if held.offer.nth <= spare { spare -= held.offer.nth } else { held.is_free = false }
+  }
+
+  rate = LockedRate { ..booked.rate, min_stay: min(booked.rate.min_stay, length) }
+  Night { ..booked, rate, standing }
+}
+
 // Few of those agree with themselves, so this one works out the rest from any nights and amounts.
 test "any sound reservation is accepted, and gets a quote or a refusal" (
-  calendar: List<Night?>,
+  runs: List<List<Night>>,
   fees: Amount,
   paid: Amount,
   today: RateSheet,
@@ -75,10 +86,16 @@ test "any sound reservation is accepted, and gets a quote or a refusal" (
   extra: u8,
   now: HotelTime,
 ) {
-  var nights = Nights(), stays = List<Stay>()
-  for day, booked in calendar {
-    nights[march(day - 2)] = booked else continue
-    stays.push(stay(day - 2, day - 1))
+  var nights = Nights(), stays = List<Stay>(), day = -2
+  for run in runs + [[night(1)]] {
+    var spare = run.size
+    for booked in run {
+      nights[march(day)] = fitted(booked, run.size, edit spare)
+      stays.push(stay(day, day + 1))
+      day += 1
+    }
+
+    day += 1
   }
 
   settled = Deposit(paid).settle(fees, total_price(nights))

@@ -48,6 +48,6 @@ spec fn Reservation.has_nights_left(self, now: HotelTime) -> Bool {
 }
 
 // Tonight is booked, and so was last night.
-spec fn Reservation.is_mid_stay(self, now: HotelTime) -> Bool {
-  @nights.has(now.date) and any date, _ in @nights { time.days_between(date, now.date) == 1 }
+spec fn Reservation.is_mid_stay(self, today: Date) -> Bool {
+  @nights.has(today) and any date, _ in @nights { time.days_between(date, today) == 1 }
 }

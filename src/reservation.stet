@@ -2,13 +2,13 @@
 //
 // Each returns a new Reservation and leaves the old one alone, so a caller gets a quote by looking
 // at the result, and accepts it by keeping the result.
-part promises, promise_steps, refusals
+part consistency, promises, promise_steps, refusals
 
 import json { Json }
 import time { Date }
 import ./calendar {
-  HotelTime, Overlap, Stay, are_apart, ended_stay_is_in_both, has_night, is_joining, join_stays,
-  nights_of,
+  HotelTime, Overlap, Stay, are_apart, ended_stay_is_in_both, has_night, is_joining, is_night_of,
+  join_stays, nights_of,
 }
 import ./deposit { Deposit }
 import ./fees { carry_fees }
@@ -16,7 +16,7 @@ import ./money { Amount, Money }
 import ./nights {
   Night, Nights, fee_sum, min_fee_sum, price_sum, standings_in, total_fee, total_price,
 }
-import ./offers { Standing, given_by, nights_needed, sold_with }
+import ./offers { Standing, given_by, is_fair_award, nights_needed, sold_with }
 import ./rates { RateSheet }
 import ./repricing {
   NoRate, has_no_rate, has_right_standings, is_right_rate, reprice, standings_before,
@@ -31,6 +31,8 @@ pub type Reservation {
   // A hotel may supply the reservation, so these are also tested as it's read. They have no
   // messages, since with one, Stet can't compare this type with the copy in saved/.
   claim is_in_order(@history)
+  claim has_nights_of(@nights, @history[@history.size - 1])
+  claim has_long_enough_stays(@nights, @history[@history.size - 1])
   claim @fees == @history.sum(event => event.fee)
   claim price_sum(@nights) + @fees == @history.sum(event => event.difference)
   claim @deposit.refunded == @history.sum(event => event.refund)
@@ -50,14 +52,6 @@ pub data Event {
 }
 
 pub Reservation is Json { is_saved = true }
-
-// The booking comes first, nothing follows a cancellation, and no event is dated before the last.
-spec fn is_in_order(history: [Event]) -> Bool {
-  every i, event in history {
-    (event.action == :booked) == (i == 0)
-      and (i == 0 or history[i - 1].action != :canceled and history[i - 1].at <= event.at)
-  }
-}
 
 pub type Refusal =
   | no_nights
@@ -112,6 +106,7 @@ pub fn book(stays: [Stay], deposit: Amount, sheet: RateSheet, now: HotelTime) ->
 
   wanted = check_stays(stays)
   nights = price_nights(Nights(), wanted, sheet, now)
+  proof priced_is_sound(nights, wanted, Nights(), sheet)
   price = total_price(nights)
   settled = Deposit(deposit).settle(0, price)
   event = Event {
@@ -159,6 +154,7 @@ pub fn Reservation.change(self, stays: [Stay], sheet: RateSheet, now: HotelTime)
   spec priced = nights
   fee = carry_fees(@nights, edit nights, now)
   prove every stay in wanted { standings_in(nights, stay) == standings_in(priced, stay) }
+  proof priced_is_sound(nights, wanted, @nights, sheet)
   @after(:changed, now, wanted, nights, fee)
 }
 
@@ -177,24 +173,28 @@ pub fn Reservation.cancel(self, now: HotelTime) -> Reservation fails Refusal {
   }
 
   claim if succeeds {
-    @is_open(now) and @has_nights_left(now) and not @is_mid_stay(now)
+    @is_open(now) and @has_nights_left(now) and not @is_mid_stay(now.date)
   }
 
   claim if fails Refusal(reason) {
     @is_closed_by(reason, now)
       or reason == :nothing_to_cancel and not @has_nights_left(now)
-      or reason == :stay_under_way and @is_mid_stay(now)
+      or reason == :stay_under_way and @is_mid_stay(now.date)
   }
 
   @check_open(now)
   if @nights.all((date, _) => date < now.date) { fail :nothing_to_cancel }
   if @is_under_way(now.date) { fail :stay_under_way }
-  stays = @latest().stays.filter(stay => stay.departure <= now.date)
+  joined = check_stays(@latest().stays)
+  stays = joined.filter(stay => stay.departure <= now.date)
   nights = @nights.filter((date, _) => date < now.date)
+  proof past_is_sound(@nights, joined, nights, stays, now.date)
   @after(:canceled, now, stays, nights, total_fee(@nights, now) - total_price(nights))
 }
 
 fn Reservation.is_under_way(self, today: Date) -> Bool {
+  claim result == @is_mid_stay(today)
+
   @nights.has(today) and today.plus_days(-1) is some(yesterday) and @nights.has(yesterday)
 }
 
@@ -249,6 +249,13 @@ fn Reservation.after(
   fee: Amount,
 ) -> Reservation fails Refusal {
   proved require @is_open(now) and action != :booked
+  proved require are_apart(stays) and is_just(nights, stays)
+  proved require every stay in stays { is_long_enough(stay, nights) }
+  proved require if action == :canceled {
+    every date, _ in nights { date < now.date }
+  } else {
+    stays.size > 0
+  }
 
   fees = Amount.of(@fees + fee) else fail :too_large
   price = total_price(nights)

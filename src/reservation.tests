@@ -1,5 +1,5 @@
-import ./helpers { Supplied, at, march, prices, rate, stay, usual_sheet }
-import ./rates { Offer, Rate }
+import ./helpers { Supplied, at, march, night, prices, rate, stay, usual_sheet }
+import ./rates { LockedOffer, Offer, Rate }
 
 // Four nights from March 10 at 100, with a deposit of 150. Half is due from March 3, and all from
 // March 9.
@@ -182,4 +182,38 @@ test "a history that's out of order is refused" {
     s.history[1].action = :canceled
     s.history.push(Event { ..s.history[1], action: :changed, difference: 0, fee: 0, refund: 0 })
   }) == out_of_order
+}
+
+const bad_nights = `breaks a rule on "nights" and "history"`
+
+test "a reservation's nights have to be those of its latest stays" {
+  expect complaint(s => s.history[1].stays = [stay(12, 13), stay(10, 12)]) == "accepted"
+  expect complaint(s => s.history[1].stays = [stay(10, 14)]) == bad_nights
+  expect complaint(s => s.history[1].stays = [stay(10, 13), stay(20, 21)]) == bad_nights
+  expect complaint(s => s.history[1].stays = [stay(10, 13), stay(12, 13)]) == bad_nights
+  expect complaint(s => s.nights[march(each(9, 13))] = night(0)) == bad_nights
+  expect complaint(s => (s.nights, s.history[1].stays) = (Nights(), [])) == bad_nights
+  expect complaint(s => s.history[1].action = :canceled) == bad_nights
+}
+
+// Adds a free night, so the money still adds up.
+fn add_free_night(edit supplied: Supplied, nth: Int) {
+  supplied.nights[march(13)] = Night {
+    ..night(100),
+    standing: Standing { offer: LockedOffer { name: "Free", nth }, is_free: true },
+  }
+
+  supplied.history[1].stays = [stay(10, 14)]
+}
+
+test "a supplied stay has to be long enough for its rates and its free nights" {
+  expect complaint(s => s.nights[march(11)].rate.min_stay = 4) == bad_nights
+  expect complaint(s => add_free_night(edit s, 4)) == "accepted"
+  expect complaint(s => add_free_night(edit s, each(5, Int.max_value()))) == bad_nights
+}
+
+test "a canceled reservation reads back, with or without nights that were had" {
+  split = booking().change([stay(10, 13), stay(20, 21)], usual_sheet(), at(2))
+  canceled = split.cancel(at(each(3, 13)))
+  expect Supplied.from(canceled).read() == canceled
 }
