@@ -129,10 +129,7 @@ pub fn join_stays(stays: [Stay]) -> List<Stay> {
 
     if edit joined.last() is some(previous) and stay.arrival <= previous.departure {
       if stay.arrival < previous.departure {
-        prove sorted[i - 1].has(stay.arrival) and sorted[i].has(stay.arrival)
-        prove sorted[..i].count(each => each.has(stay.arrival)) >= 1
-        prove sorted[i..].count(each => each.has(stay.arrival)) >= 1
-        prove sorted.count(each => each.has(stay.arrival)) >= 2
+        proof neighbors_overlap(stays, sorted, i)
         fail Overlap { night: stay.arrival }
       }
 
@@ -143,6 +140,19 @@ pub fn join_stays(stays: [Stay]) -> List<Stay> {
   }
 
   joined
+}
+
+proof fn neighbors_overlap(stays: [Stay], sorted: [Stay], i: Int) {
+  require is_permutation(sorted, stays) and 0 < i < sorted.size
+  require sorted[i - 1].arrival <= sorted[i].arrival < sorted[i - 1].departure
+
+  claim stays.count(stay => stay.has(sorted[i].arrival)) >= 2
+
+  night = sorted[i].arrival
+  prove sorted[i - 1].has(night) and sorted[i].has(night)
+  prove sorted[..i].count(stay => stay.has(night)) >= 1
+  prove sorted[i..].count(stay => stay.has(night)) >= 1
+  prove sorted.count(stay => stay.has(night)) >= 2
 }
 
 // If two lists of joined stays have the same nights up to tonight, they have the same stays that
@@ -161,10 +171,7 @@ pub proof fn ended_stay_is_in_both(stay: Stay, a: [Stay], b: [Stay], today: Date
     prove not has_night(b, other.departure)
     prove if other.departure < stay.departure { has_night(a, other.departure) }
     prove other.departure == stay.departure
-    if stay.arrival.plus_days(-1) is some(eve) {
-      prove not has_night(a, eve)
-      prove not other.has(eve)
-    }
+    if stay.arrival.plus_days(-1) is some(eve) { prove not other.has(eve) }
 
     prove other.arrival == stay.arrival
   }

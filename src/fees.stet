@@ -79,6 +79,12 @@ fn keep_own_fees(booked: Nights, edit nights: Nights, now: HotelTime) {
   }
 
   for date, edit night in nights {
+    invariant every done, other in nights {
+      if not _rest.has(done) and done < now.date and booked.get(done) is some(was) {
+        other.min_fee == min(was.price(), other.price())
+      }
+    }
+
     night.min_fee = if booked.get(date) is some(was) {
       min(was.fee(date, now), night.price())
     } else {

@@ -79,7 +79,11 @@ fn take_back_unsupported(edit stay: List<Standing?>) -> Int {
   for i in 0..stay.size {
     invariant spare >= 0 and nights_needed(stay[..i]) + spare == stay.size
     invariant stay[i..] == (old stay)[i..]
+
+    // A stay that's long enough loses nothing.
     invariant if nights_needed(old stay) <= stay.size { stay == old stay }
+
+    // `spare` only falls, so a night that didn't fit never will.
     invariant every k in 0..i { is_same_or_lost((old stay)[k], stay[k], spare) }
 
     standing = stay[i] else continue

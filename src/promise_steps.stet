@@ -32,7 +32,6 @@ proof fn past_costs_the_same(
 
   prove every stay in ended { all.has(stay) } by {
     prove if stay.arrival <= now.date < stay.departure { has_night(ended, now.date) }
-    prove has_night(ended, stay.arrival)
     ended_stay_is_in_both(stay, ended, all, now.date)
   }
 
@@ -126,13 +125,8 @@ proof fn price_is_kept(
   i = time.days_between(stay.arrival, date)
   prove stay.nights()[i] == date
   prove before[i] == was.standing
-  prove every other in changed.latest().stays {
-    if other.has(date) { other == stay }
-  }
 
   prove changed.nights.get(date) is some(night) and night.rate == was.rate
-  prove changed.nights.get(date) is some(night)
-    and standings_in(changed.nights, stay)[i] == night.standing
 }
 
 // The nights that a booking or a change has priced agree with its stays.

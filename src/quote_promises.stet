@@ -82,8 +82,6 @@ pub proof fn stated_terms_add_up(
     line => (stated_fee(line.terms, later) else 0).units,
     (date, night) => night.fee(date, later).units,
   )
-  prove answer.lines.sum(line => stated_fee(line.terms, later) else 0)
-    == fee_sum(answer.reservation.nights, later)
 }
 
 // Adding up a figure of each line gives the same as adding it up over the nights.
@@ -107,7 +105,5 @@ proof fn sum_by_lines(
 
   if lines.last() is some(last) {
     sum_by_lines(lines[..lines.size - 1], nights.without(last.date), of_line, of_night)
-  } else {
-    prove if nights.size() > 0 { nights.has(nights.entry_list()[0].key) }
   }
 }

@@ -185,6 +185,9 @@ pub fn Reservation.cancel(self, now: HotelTime) -> Reservation fails Refusal {
   @check_open(now)
   if @nights.all((date, _) => date < now.date) { fail :nothing_to_cancel }
   if @is_under_way(now.date) { fail :stay_under_way }
+
+  // A reservation that has nights has stays, and they don't overlap, so this refuses nothing.
+  prove join_stays(@latest().stays) succeeds and @latest().stays.size > 0
   joined = check_stays(@latest().stays)
   stays = joined.filter(stay => stay.departure <= now.date)
   nights = @nights.filter((date, _) => date < now.date)
@@ -255,6 +258,10 @@ fn Reservation.after(
     every date, _ in nights { date < now.date }
   } else {
     stays.size > 0
+  }
+
+  claim if fails Refusal(reason) {
+    reason == :too_large and @fees + fee > 40_000_000_000_000_000
   }
 
   fees = Amount.of(@fees + fee) else fail :too_large

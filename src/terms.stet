@@ -44,6 +44,8 @@ pub fn Night.terms(self, date: Date, now: HotelTime) -> List<Term> {
     }
 
     fee = @fee(date, from)
+
+    // Fees never fall, so a time that isn't after the last term's adds no term.
     prove if from <= terms[terms.size - 1].from { fee <= terms[terms.size - 1].fee } by {
       fee_never_falls(self, date, from, terms[terms.size - 1].from)
     }
@@ -100,7 +102,6 @@ proof fn states_fee(
   claim stated_fee(terms, later) == night.fee(date, later)
 
   fee_rose_at_a_turning_point(night, date, times, now, later)
-  prove any term in terms { term.from <= later and term.fee >= night.fee(date, later) }
   if terms.last_where(term => term.from <= later) is some(term) {
     fee_never_falls(night, date, term.from, later)
   }
@@ -125,6 +126,7 @@ proof fn fee_rose_at_a_turning_point(
     deadline => is_reached(deadline, later)
       and percent_of(night.price(), deadline.percent) == night.fee(date, later)
   ) is some(deadline) {
+    // The deadline that sets the later fee is the turning point.
     prove night.fee(date, later) <= night.fee(date, deadline.from else now)
   }
 }
