@@ -145,11 +145,14 @@ spec fn Reservation.has_fair_free_nights(self, booked: Nights, sheet: RateSheet)
   every stay in @latest().stays { has_right_standings(@nights, stay, booked, sheet) }
 }
 
-// The books balance across one change or cancellation. The deposit is the same money, its refund is
-// reported once, and what was forfeited stays so.
-spec fn Reservation.follows(self, before: Reservation) -> Bool {
+// One change or cancellation is added to the history, and the books balance across it. The deposit
+// is the same money, its refund is reported once, and what was forfeited stays so.
+spec fn Reservation.follows(self, before: Reservation, action: Action, now: HotelTime) -> Bool {
   event = @latest()
-  @deposit.paid == before.deposit.paid
+  @history == before.history + [event]
+    and event.action == action
+    and event.at == now
+    and @deposit.paid == before.deposit.paid
     and @deposit.refunded == before.deposit.refunded + event.refund
     and @deposit.forfeited >= before.deposit.forfeited
     and @fees == before.fees + event.fee

@@ -48,6 +48,9 @@ pub fn book(stays: [Stay], deposit: Amount, sheet: RateSheet, now: HotelTime) ->
   }
 
   claim if succeeds { result.is_true(Nights(), 0, now) }
+  claim if fails Refusal(reason) {
+    reservation.book(stays, deposit, sheet, now) fails other and other == reason
+  }
 
   describe(Nights(), reservation.book(stays, deposit, sheet, now))
 }
@@ -60,6 +63,9 @@ pub fn change(booking: Reservation, stays: [Stay], sheet: RateSheet, now: HotelT
   }
 
   claim if succeeds { result.is_true(booking.nights, booking.fees, now) }
+  claim if fails Refusal(reason) {
+    booking.change(stays, sheet, now) fails other and other == reason
+  }
 
   describe(booking.nights, booking.change(stays, sheet, now))
 }
@@ -70,6 +76,7 @@ pub fn cancel(booking: Reservation, now: HotelTime) -> Quote fails Refusal {
   }
 
   claim if succeeds { result.is_true(booking.nights, booking.fees, now) }
+  claim if fails Refusal(reason) { booking.cancel(now) fails other and other == reason }
 
   describe(booking.nights, booking.cancel(now))
 }

@@ -70,6 +70,10 @@ pub fn reprice(booked: Nights, stays: [Stay], sheet: RateSheet) -> Nights {
   }
 
   claim if succeeds {
+    every _, night in result { night.min_fee == 0 }
+  }
+
+  claim if succeeds {
     every stay in stays { has_right_standings(result, stay, booked, sheet) }
   }
 
@@ -99,6 +103,7 @@ fn add_stay(edit nights: Nights, stay: Stay, booked: Nights, sheet: RateSheet) {
     every date: Date {
       if stay.has(date) {
         nights.get(date) is some(night)
+          and night.min_fee == 0
           and night.rate.min_stay <= stay.length()
           and is_right_rate(night.rate, date, stay, booked, sheet)
       } else {
@@ -122,6 +127,7 @@ fn add_stay(edit nights: Nights, stay: Stay, booked: Nights, sheet: RateSheet) {
 
     invariant every k in 0..i {
       nights.get(dates[k]) is some(night)
+        and night.min_fee == 0
         and night.standing == standings[k]
         and night.rate.min_stay <= stay.length()
         and is_right_rate(night.rate, dates[k], stay, booked, sheet)

@@ -99,6 +99,11 @@ pub fn book(stays: [Stay], deposit: Amount, sheet: RateSheet, now: HotelTime) ->
     result.deposit.paid == deposit and result.latest().refund == result.deposit.refunded
   }
 
+  claim if succeeds { result.history.size == 1 and result.latest().at == now }
+  claim if succeeds {
+    result.fees == 0 and every _, night in result.nights { night.min_fee == 0 }
+  }
+
   claim if succeeds { result.has_just(stays) and result.is_rated(Nights(), sheet) }
   claim if succeeds { result.has_fair_free_nights(Nights(), sheet) }
   claim if succeeds { is_sound_request(stays, Nights(), now) }
@@ -132,7 +137,7 @@ pub fn Reservation.change(self, stays: [Stay], sheet: RateSheet, now: HotelTime)
     @is_closed_by(reason, now) or is_true_of_request(reason, stays, @nights, sheet, now)
   }
 
-  claim if succeeds { result.follows(self) }
+  claim if succeeds { result.follows(self, :changed, now) }
 
   // Every cent that canceling would have cost is either charged or carried.
   claim if succeeds {
@@ -162,7 +167,7 @@ pub fn Reservation.change(self, stays: [Stay], sheet: RateSheet, now: HotelTime)
 // which may need other rates, so it has to be done by `change`.
 pub fn Reservation.cancel(self, now: HotelTime) -> Reservation fails Refusal {
   claim if succeeds {
-    result.total() == @cost_to_cancel(now) and result.follows(self)
+    result.total() == @cost_to_cancel(now) and result.follows(self, :canceled, now)
   }
 
   // The nights that have passed are left just as they were, and no others are left.
