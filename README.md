@@ -44,24 +44,55 @@ It lists what's on sale today to this guest, for one kind of room. See
   midnight unless it gives a time. With no `days_before`, it applies from the booking.
 - **An offer** makes every `nth` night free, of a stay's nights from `first` to `last`.
 
+## A reservation that a hotel supplies
+It's the JSON that `--save` writes. One that contradicts itself can't be read, and the error names the
+fields that disagree, as in `breaks a rule on "fees" and "deposit"`.
+
+- `history` is in order of time, with the booking first and nothing after a cancellation.
+- `nights` has just the nights of the latest event's stays, and each stay is long enough for its rates
+  and free nights. A canceled reservation has only nights that had passed. Any other has at least one.
+- The fees, refunds and differences in `history` add up to `fees`, `refunded` and the total.
+- The `deposit`'s parts add up. It has paid `fees` first, and then no more than the nights' price.
+
 [NOTES.md](NOTES.md) has the finer rules, and the open questions.
 
 ## What's proved, and what's tested
-Proved, for every request that gets an answer:
-- Moving dates and then canceling never costs less than canceling at the moment of the move. No change
-  and no waiting lowers the cost to cancel, and that cost is never above the booking's total.
-- After a change, a retained night has its booked rate and deadlines if its stay is long enough for
-  that rate. Any other night has today's cheapest rate. No night is in a stay that's too short for its
-  rate. Counting and joining the stays, which dates a rate covers, and that every night asked for is
-  booked, are only tested.
-- The deposit's applied, forfeited and refunded parts add up to what was paid. A refund is reported
-  once and never taken back, and the hotel keeps no more than it's owed.
-- The step that awards free nights gives no more than the stay's length supports, and takes none away
-  while it supports them all. Which nights earn one, and how that reaches the price, are only tested.
+The proofs cover the library's `book`, `change` and `cancel`, for every call that returns a quote or a
+refusal. That no call panics is only tested.
+
+- **Nights.** A booking or a change has every night that was asked for, and no other. Its stays are the
+  unbroken runs of those nights. A cancellation leaves just the nights that have passed, unchanged.
+- **Rates.** A retained night has its booked rate and deadlines if its stay is long enough for that
+  rate. Any other night has today's cheapest rate, with that rate's deadlines. No night is in a stay
+  that's too short for its rate. Which of two equal rates is taken is only tested.
+- **Free nights.** No stay is too short for its free nights. One is lost only if the stay is too short
+  for those that it retains. A night becomes free only if its offer has earned that, and one that's
+  earned is given if the stay has nights to spare. Otherwise a night that keeps its rate keeps its price,
+  free or paid. Which night is the one to be lost or given is only tested.
+- **Fees.** Moving dates and then canceling never costs less than canceling at the moment of the move.
+  No change and no waiting lowers the cost to cancel, and that cost is never above the booking's total.
+  How a fee is divided between a charge and the nights that carry it is only tested.
+- **Leaving early** costs what canceling would, with the nights that were had owed in full, or the
+  earlier fees plus those nights' new price if that's more. Leaving today and moving the rest of the
+  stay, to cancel it then or later, never costs less. A guest who keeps tonight in a change and leaves
+  afterward escapes no fee either, but may pay less for the nights: see question 5 in NOTES.md.
+- **The deposit's** applied, forfeited and refunded parts add up to what was paid. A refund is reported
+  once and never taken back, what's forfeited stays so, and the hotel keeps no more than it's owed.
+- **A quote** has one line for each night that was or is booked, with its true outcome and prices. The
+  lines and the fee add up to the difference, and the total and the balance follow. A night's terms
+  state what canceling it costs at every later time, and together they give the cost to cancel. The
+  summary of `offers` is only tested.
+- **Refusals.** Each is given only when its reason is true, so a sound request is never refused. One
+  that's empty, overlapping or backdated, that alters the past or follows a cancellation, gets no quote,
+  and nor does canceling halfway through a stay or after the last night. Which of several true reasons
+  is given isn't proved.
+- **Every reservation** that the library makes keeps the rules above for one that a hotel supplies.
+
+Checked as it's read: a supplied reservation, against those rules. That shows that it agrees with
+itself, and not that it's true or the latest.
 
 Checked on every call: no fee is negative, and the fee that a night carries isn't above its price.
 
-Only tested: the deadlines' dates, how a fee is divided between a charge and the nights that carry it,
-that moving the rest of a stay costs no less than leaving early, the refusals, the figures and terms in
-a quote, and the command. Generated series of changes, at changing rates, are checked against a plain
-model. A stay of all 10,000 years of the calendar takes about 15 seconds and 4 GB.
+Only tested: reading and writing dates and JSON, the printed table, and the command. Generated series of
+changes, at changing rates, are checked against a plain model of each night's price, free or paid. A
+stay of all 10,000 years of the calendar takes about 15 seconds and 4 GB.
