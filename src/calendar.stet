@@ -139,6 +139,11 @@ pub fn join_stays(stays: [Stay]) -> List<Stay> {
     }
   }
 
+  // Sorting changes no count.
+  prove every night: Date {
+    stays.count(stay => stay.has(night)) == sorted.count(stay => stay.has(night))
+  }
+
   joined
 }
 
@@ -149,9 +154,6 @@ proof fn neighbors_overlap(stays: [Stay], sorted: [Stay], i: Int) {
   claim stays.count(stay => stay.has(sorted[i].arrival)) >= 2
 
   night = sorted[i].arrival
-  prove sorted[i - 1].has(night) and sorted[i].has(night)
-  prove sorted[..i].count(stay => stay.has(night)) >= 1
-  prove sorted[i..].count(stay => stay.has(night)) >= 1
   prove sorted.count(stay => stay.has(night)) >= 2
 }
 

@@ -78,7 +78,6 @@ fn take_back_unsupported(edit stay: List<Standing?>) -> Int {
   var spare = stay.size
   for i in 0..stay.size {
     invariant spare >= 0 and nights_needed(stay[..i]) + spare == stay.size
-    invariant stay[i..] == (old stay)[i..]
 
     // A stay that's long enough loses nothing.
     invariant if nights_needed(old stay) <= stay.size { stay == old stay }

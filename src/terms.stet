@@ -46,9 +46,7 @@ pub fn Night.terms(self, date: Date, now: HotelTime) -> List<Term> {
     fee = @fee(date, from)
 
     // Fees never fall, so a time that isn't after the last term's adds no term.
-    prove if from <= terms[terms.size - 1].from { fee <= terms[terms.size - 1].fee } by {
-      fee_never_falls(self, date, from, terms[terms.size - 1].from)
-    }
+    prove if from <= terms[terms.size - 1].from { fee <= terms[terms.size - 1].fee }
 
     if fee > terms[terms.size - 1].fee { terms.push(Term { from, fee }) }
   }
@@ -102,9 +100,6 @@ proof fn states_fee(
   claim stated_fee(terms, later) == night.fee(date, later)
 
   fee_rose_at_a_turning_point(night, date, times, now, later)
-  if terms.last_where(term => term.from <= later) is some(term) {
-    fee_never_falls(night, date, term.from, later)
-  }
 }
 
 proof fn fee_rose_at_a_turning_point(
