@@ -95,6 +95,13 @@ test "moving, shortening and then canceling still costs the fee" {
   expect shortened.cancel(at(6)).total() == 200
 }
 
+test "a move stays free when a stay that's free to cancel is given up with it" {
+  booked = book([stay(10, 11), stay(80, 90)], 0, usual_sheet(), at(1))
+  moved = booked.change([stay(11, 12)], usual_sheet(), at(10))
+  expect (moved.fees, moved.total()) == (0, 150)
+  expect moved.cancel(at(10)).total() == 150
+}
+
 test "a move before the deadline takes the new dates' deadlines" {
   moved = booking().change([stay(80, 84)], usual_sheet(), at(2))
   expect [at(72), at(73), at(79)].map(now => moved.cost_to_cancel(now)) == [0, 200, 400]
