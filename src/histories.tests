@@ -265,3 +265,30 @@ fn check_cancellation(
     check_money(canceled, answer.total, paid, refunds + canceled.refund)
   }
 }
+
+// The later stay is sold on terms of its own, and is too far off to affect the others' prices.
+test "giving up one more stay in a change costs no more than its terms state" (
+  first: Request,
+  request: Request,
+  later_price: Cheap,
+  later_percent: Percent,
+) {
+  (booked, wanted) = (stays_for(first.wanted), stays_for(request.wanted))
+  if wanted.is_empty() { return }
+
+  later = stay(20, 24)
+  var sheet = first.market.sheet()
+  sheet.rates[0].last = march(days)
+  sheet.rates.push(Rate {
+    ..rate("Later", later_price),
+    first: later.arrival,
+    cancellation: [Penalty { percent: later_percent }],
+  })
+
+  answer = quote.book(booked + [later], 0, sheet, at(-4))
+  stated = answer.lines.filter(line => later.has(line.date)).sum(line => line.terms[0].fee)
+  (today, now) = (request.market.sheet(), at(request.wait - 4))
+  keeping = quote.change(answer.reservation, wanted + [later], today, now)
+  giving_up = quote.change(answer.reservation, wanted, today, now)
+  expect giving_up.fee <= keeping.fee + stated
+}
