@@ -53,6 +53,8 @@ SPEC.md is a brief. These are the choices that most need the owner's eye.
 - A free night stays free while its stay has `nth` nights for it. If there aren't enough, the latest
   is lost first, and goes back to its rate's price. If the free night is dropped and the stay still
   earns one, another becomes free.
+- If a change gives up nights with different terms, its new nights replace those with the highest
+  percentage due first. The others are charged as their own terms state.
 - If a change makes a night cheaper than its fee, the excess is treated as a dropped night's fee.
 - A fee that has been charged is never given back, even if the night is added again.
 - The deposit pays fees first and then nights. Any more is refunded at once, even at booking.

@@ -4,14 +4,12 @@
 // Each released cent goes to the first of these that has room:
 // 1. Rises in the price of booked nights, cent for cent, so that a guest who loses a rate or an
 //    offer pays the greater of the fee and the rise, and not both.
-// 2. New nights. If they're worth a third of the removed value, they carry a third of the fee.
+// 2. New nights. They replace as much removed value as they're worth, and carry that value's fee.
 // 3. A charge, made at once.
 import time { Date }
 import ./calendar { HotelTime }
 import ./money { Amount, Money, Price }
-import ./nights {
-  Night, Nights, fee_sum, min_fee_sum, price_sum, total_fee, total_min_fee, total_price,
-}
+import ./nights { Night, Nights, fee_sum, min_fee_sum, price_sum, total_fee, total_min_fee }
 
 // Sets the `min_fee` of each of `nights`, which are to replace `booked`. Returns the fee to charge.
 pub fn carry_fees(booked: Nights, edit nights: Nights, now: HotelTime) -> Amount {
@@ -46,9 +44,8 @@ pub fn carry_fees(booked: Nights, edit nights: Nights, now: HotelTime) -> Amount
     gains_fill_prices(booked, nights.entry_list())
   }
 
-  removed: Amount = total_price(booked) - total_price(nights) + rises + added
   offset = min(released, rises)
-  moved = share(released - offset, min(added, removed - offset), removed - offset, :up)
+  moved = min(released - offset, replaced_fee(losses(booked, nights, now), added))
   spread_fees(
     booked,
     edit nights,
@@ -91,6 +88,36 @@ fn keep_own_fees(booked: Nights, edit nights: Nights, now: HotelTime) {
       0
     }
   }
+}
+
+// The value that a change removes from one night, and the fee that this releases.
+data Loss { value: Price, fee: Price } where 0 < fee <= value
+
+// Lists only the losses that release a fee.
+fn losses(booked: Nights, nights: Nights, now: HotelTime) -> List<Loss> {
+  booked.filter_map((date, was) => {
+    left = nights.get(date)?.price() else 0
+    fee = was.fee(date, now)
+    if fee > left { Loss { value: was.price() - left, fee: fee - left } } else { none }
+  })
+}
+
+// The fee that goes with the value that new nights replace. They replace what's dearest to cancel
+// first, so that giving up another night as well can't cost more than that night's own fee.
+fn replaced_fee(take removed: List<Loss>, added: Amount) -> Amount {
+  removed.sort_with(has_higher_percent)
+  var room = added, fee: Amount = 0
+  for loss in removed {
+    replaced = min(room, loss.value)
+    fee += share(loss.fee, replaced, loss.value, :up)
+    room -= replaced
+  }
+
+  fee
+}
+
+fn has_higher_percent(a: Loss, b: Loss) -> Bool {
+  i128(a.fee.units) * b.value.units > i128(b.fee.units) * a.value.units
 }
 
 fn spread_fees(booked: Nights, edit nights: Nights, on_rises: Spread, on_new: Spread) {

@@ -47,6 +47,19 @@ test "a rise in price offsets a fee cent for cent, whatever else is dropped" {
   expect carry(booked, row(1, [130])) == (20, [80])
 }
 
+test "new nights replace the nights with the highest percentage due, and the rest are charged" {
+  var booked = row(2, [100], 100)
+  booked[march(each(1, 3))] = night(2000, [Deadline { percent: 10 }])
+  expect carry(booked, row(20, [100])) == (200, [100])
+  expect carry(booked, row(20, [600])) == (150, [150])
+}
+
+test "a rise in price offsets the part of a fee that new nights don't carry" {
+  var nights = row(1, [120])
+  nights[march(20)] = night(60)
+  expect carry(row(1, [100, 100], 50), nights) == (0, [70, 30])
+}
+
 test "a night that's repriced below its fee has the rest charged" {
   expect carry(row(1, [100], 100), row(1, [70])) == (30, [70])
 }
