@@ -71,7 +71,9 @@ refusal. That no call panics is only tested.
   free or paid. Which night is the one to be lost or given is only tested.
 - **Fees.** Moving dates and then canceling never costs less than canceling at the moment of the move.
   No change and no waiting lowers the cost to cancel, and that cost is never above the booking's total.
-  How a fee is divided between a charge and the nights that carry it is only tested.
+  A retained night goes on carrying its own fee, up to its price, so a change doesn't charge that. It
+  carries more only as far as its price rises. How the rest is divided between a charge, those rises
+  and new nights is only tested.
 - **Leaving early** costs what canceling would, with the nights that were had owed in full, or the
   earlier fees plus those nights' new price if that's more. Leaving today and moving the rest of the
   stay, to cancel it then or later, never costs less. A guest who keeps tonight in a change and leaves

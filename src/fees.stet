@@ -16,6 +16,7 @@ pub fn carry_fees(booked: Nights, edit nights: Nights, now: HotelTime) -> Amount
   // Every cent that canceling would have cost is either charged or carried.
   claim result + min_fee_sum(nights) == fee_sum(booked, now)
   claim differ_only_in_fees(nights, old nights)
+  claim every date, night in nights { carries_own_fee(booked, date, night, now) }
 
   // If only nights that have passed are left, their price takes the place of as much of the fee.
   claim if have_all_passed(old nights, booked, now) {
@@ -62,6 +63,15 @@ pub spec fn differ_only_in_fees(a: Nights, b: Nights) -> Bool {
   }
 }
 
+// A retained night goes on carrying its fee, as far as its price allows, so that fee isn't charged.
+// It takes on other nights' fees only as far as its price rises, so shortening can't hide them
+// there.
+pub spec fn carries_own_fee(booked: Nights, date: Date, night: Night, now: HotelTime) -> Bool {
+  was = booked.get(date) else return true
+  own = min(was.fee(date, now), night.price())
+  own <= night.min_fee <= own + max(night.price() - was.price(), 0)
+}
+
 spec fn have_all_passed(nights: Nights, booked: Nights, now: HotelTime) -> Bool {
   every date, _ in nights { booked.has(date) and date < now.date }
 }
@@ -70,15 +80,13 @@ spec fn have_all_passed(nights: Nights, booked: Nights, now: HotelTime) -> Bool 
 fn keep_own_fees(booked: Nights, edit nights: Nights, now: HotelTime) {
   claim differ_only_in_fees(nights, old nights)
   claim every date, night in nights {
-    if date < now.date and booked.get(date) is some(was) {
-      night.min_fee == min(was.price(), night.price())
-    }
+    if booked.get(date) is some(was) { night.min_fee == min(was.fee(date, now), night.price()) }
   }
 
   for date, edit night in nights {
     invariant every done, other in nights {
-      if not _rest.has(done) and done < now.date and booked.get(done) is some(was) {
-        other.min_fee == min(was.price(), other.price())
+      if not _rest.has(done) and booked.get(done) is some(was) {
+        other.min_fee == min(was.fee(done, now), other.price())
       }
     }
 
@@ -121,12 +129,17 @@ fn has_higher_percent(a: Loss, b: Loss) -> Bool {
 }
 
 fn spread_fees(booked: Nights, edit nights: Nights, on_rises: Spread, on_new: Spread) {
-  spec is_all_on_rises = on_rises.fee <= on_rises.over
-    and on_rises.over == total_gain(booked, old nights)
+  proved require on_rises.fee <= on_rises.over
+  spec is_all_on_rises = on_rises.over == total_gain(booked, old nights)
     and every date, _ in old nights { booked.has(date) }
   claim differ_only_in_fees(nights, old nights) and price_sum(nights) == price_sum(old nights)
   claim if is_all_on_rises {
     min_fee_sum(nights) == min_fee_sum(old nights) + on_rises.fee
+  }
+
+  claim every date, night in nights {
+    (old nights).get(date) is some(was)
+      and was.min_fee <= night.min_fee <= was.min_fee + gain(booked, date, night)
   }
 
   var onto_booked = on_rises, onto_new = on_new
@@ -139,7 +152,12 @@ fn spread_fees(booked: Nights, edit nights: Nights, on_rises: Spread, on_new: Sp
       min_fee_sum(nights) + onto_booked.fee == min_fee_sum(old nights) + on_rises.fee
     }
 
-    invariant if is_all_on_rises { onto_booked.fee <= onto_booked.over }
+    invariant onto_booked.fee <= onto_booked.over
+    invariant every other, carrier in nights {
+      (old nights).get(other) is some(was)
+        and was.min_fee <= carrier.min_fee <= was.min_fee + gain(booked, other, carrier)
+    }
+
     invariant if is_all_on_rises {
       onto_booked.over == before[done..].sum(entry => gain(booked, entry.key, entry.value))
     }
@@ -177,7 +195,7 @@ data Spread { fee: Amount, over: Amount }
 // Each part takes its share of what's left, so that the last one leaves no cent over.
 fn Spread.next(edit self, value: Price) -> Amount {
   claim @fee == old @fee - result and @over == old @over - value
-  claim if old @fee <= old @over { @fee <= @over }
+  claim if old @fee <= old @over { @fee <= @over and result <= value }
 
   taken = share(@fee, value, @over, :down)
   @fee -= taken

@@ -11,7 +11,7 @@ import ./calendar {
   join_stays, nights_of,
 }
 import ./deposit { Deposit }
-import ./fees { carry_fees }
+import ./fees { carries_own_fee, carry_fees }
 import ./money { Amount, Money }
 import ./nights {
   Night, Nights, fee_sum, min_fee_sum, price_sum, standings_in, total_fee, total_price,
@@ -145,6 +145,9 @@ pub fn Reservation.change(self, stays: [Stay], sheet: RateSheet, now: HotelTime)
   }
 
   claim if succeeds { result.fees >= @fees }
+  claim if succeeds {
+    every date, night in result.nights { carries_own_fee(@nights, date, night, now) }
+  }
 
   // Leaving early costs what canceling would, or the new price of the nights that were had if
   // that's more.
