@@ -80,6 +80,7 @@ refusal. That no call panics is only tested.
   afterward escapes no fee either, but may pay less for the nights: see question 5 in NOTES.md.
 - **The deposit's** applied, forfeited and refunded parts add up to what was paid. A refund is reported
   once and never taken back, what's forfeited stays so, and the hotel keeps no more than it's owed.
+  No quote refunds anything while it leaves a balance to pay.
 - **A quote** has one line for each night that was or is booked, with its true outcome and prices. The
   lines and the fee add up to the difference, and the total and the balance follow. A night's terms
   state what canceling it costs at every later time, and together they give the cost to cancel. The

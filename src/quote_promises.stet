@@ -20,6 +20,8 @@ spec fn Quote.adds_up(self) -> Bool {
     and @total == @price + @earlier_fees + @fee
     and @balance_due == @total - (@deposit.paid - @deposit.refunded)
     and @balance_due >= 0
+    // Nothing is refunded while anything is owed.
+    and (@refund == 0 or @balance_due == 0)
 }
 
 // There's one line for each night that was or is booked, in order, and each is true.
