@@ -30,7 +30,8 @@ The move is free, but the 150.00 that canceling would have cost goes with it:
 - It exits with 1 for a refused request, 2 for a bad argument or file, and 3 if it couldn't save.
 
 ## The library
-[src/quote.stet](src/quote.stet) has `book`, `change` and `cancel`. They read no clock or file. Each
+In your project, run `stet add DIR scope/hotel_stay` on this folder, and `import scope/hotel_stay`.
+[hotel_stay.stet](hotel_stay.stet) has `book`, `change` and `cancel`. They read no clock or file. Each
 returns a `Quote` or fails with a `Refusal`, and you accept a quote by keeping its `reservation`, which
 can be stored as JSON. [examples/move.stet](examples/move.stet) is the story above as a program.
 
@@ -57,8 +58,8 @@ fields that disagree, as in `breaks a rule on "fees" and "deposit"`.
 [NOTES.md](NOTES.md) has the finer rules, and the open questions.
 
 ## What's proved, and what's tested
-The proofs cover the library's `book`, `change` and `cancel`, for every call that returns a quote or a
-refusal. That no call panics is only tested.
+The proofs cover `book`, `change` and `cancel` in src/quote.stet, which hotel_stay.stet and the command
+both call, whenever they return a quote or a refusal. That no call panics is only tested.
 
 - **Nights.** A booking or a change has every night that was asked for, and no other. Its stays are the
   unbroken runs of those nights. A cancellation leaves just the nights that have passed, unchanged.

@@ -1,0 +1,69 @@
+// Reprices a shortened, extended, moved or split hotel booking, night by night.
+//
+// Each call returns a Quote and changes nothing. To accept a quote, keep its `reservation` in place
+// of the old one.
+pub module
+
+import ./src/calendar
+import ./src/cancellation
+import ./src/deposit as deposits
+import ./src/money
+import ./src/nights
+import ./src/offers
+import ./src/quote
+import ./src/rates
+import ./src/reservation
+
+pub fn book(stays: [Stay], deposit: Amount, sheet: RateSheet, now: HotelTime) -> Quote
+    fails Refusal {
+  quote.book(stays, deposit, sheet, now)
+}
+
+// `stays` is all that the guest now wants, including any nights that have passed.
+pub fn change(booking: Reservation, stays: [Stay], sheet: RateSheet, now: HotelTime) -> Quote
+    fails Refusal {
+  quote.change(booking, stays, sheet, now)
+}
+
+// Gives up every night that hasn't passed. To leave in the middle of a stay, use `change`.
+pub fn cancel(booking: Reservation, now: HotelTime) -> Quote fails Refusal {
+  quote.cancel(booking, now)
+}
+
+// Dates and money.
+pub type Stay = calendar.Stay
+pub type HotelTime = calendar.HotelTime
+pub type Money = money.Money
+pub type Price = money.Price
+pub type Amount = money.Amount
+
+// What the hotel has on sale.
+pub type RateSheet = rates.RateSheet
+pub type Rate = rates.Rate
+pub type Offer = rates.Offer
+pub type Name = rates.Name
+pub type NightCount = rates.NightCount
+pub type Nth = rates.Nth
+pub type Penalty = cancellation.Penalty
+pub type Percent = cancellation.Percent
+pub type Days = cancellation.Days
+
+// What the guest holds.
+pub type Reservation = reservation.Reservation
+pub type Event = reservation.Event
+pub type Action = reservation.Action
+pub type Deposit = deposits.Deposit
+pub type Nights = nights.Nights
+pub type Night = nights.Night
+pub type LockedRate = rates.LockedRate
+pub type Deadline = cancellation.Deadline
+pub type Standing = offers.Standing
+pub type LockedOffer = rates.LockedOffer
+
+// The answer to a request.
+pub type Quote = quote.Quote
+pub type Line = quote.Line
+pub type Outcome = quote.Outcome
+pub type Term = nights.Term
+pub type OfferResult = quote.OfferResult
+pub type Refusal = reservation.Refusal
