@@ -9,10 +9,13 @@ SPEC.md is a brief. These are the choices that most need the owner's eye.
    fee for shortening by shifting the dates too.
 2. **Does a guest who shortens pay both the fee and the higher price?** No, just the greater. When a
    lost rate or free night raises the price, the fee is carried onto that rise, cent for cent.
-   Otherwise giving back a night that can't be refunded would be penalized twice.
+   Otherwise giving back a night that can't be refunded would be penalized twice. A guest can use that
+   to shorten for less: three 100.00 nights with half due cost 200.00 if cut to one, but 150.00 if
+   they're moved into a "4 for 3" and then cut to its free night. Charging both would stop it.
 3. **Can a stay be canceled halfway?** No. Leaving early is a change, so that a guest can't keep a
    weekly rate for two nights. It can reprice nights that have passed, and then the rate sheet has to
-   cover them.
+   cover them. With a sheet that starts today, or has no rate for so short a stay, that guest can
+   neither cancel nor leave early. The alternative is a fallback price, locked at booking.
 4. **Which night is free?** The fourth of "4th night free", and not the cheapest.
 5. **Must leaving early at once be the cheapest way to leave?** No way escapes a fee, but the nights
    that were had can end up cheaper, since they're repriced on the day that the guest leaves. Rates may
@@ -23,6 +26,16 @@ SPEC.md is a brief. These are the choices that most need the owner's eye.
 6. **May a hotel supply a reservation with a waived condition, or with part of its history?** No. One
    is refused if a stay is too short for a night's `min_stay` or free night, or if `history` doesn't add
    up to the total, the fees and the refunds. To waive a minimum, lower that night's `min_stay`.
+7. **May a supplied night leave out `min_fee`?** Yes, and it's then 0. But nothing else records a carried
+   fee, so the README's moved booking then cancels for 0.00 and not 150.00. Requiring the field would be
+   safer. That breaks the accepted saved format, though `--save` has always written it.
+8. **Do an offer's dates still bind after booking?** No, only its `nth`. With "4 for 3" in March, a guest
+   who shifts March 28-31 to March 31-April 3 keeps March 31 free, which a new booking wouldn't get. The
+   alternative is to save the offer's dates, and count only the nights within them.
+9. **Does a booked night that becomes free still owe its fee?** Yes, since the cost to cancel can't
+   fall, and what no other night can carry is charged. So a guest who only extends can be charged a fee.
+   And if the free night falls on one that has passed, the quote calls the offer kept but charges that
+   night's whole price as a fee. The alternatives are to put that fee on the kept nights, or to waive it.
 
 ## Rules that must always hold
 1. A night that I keep keeps its booked rate and deadlines, unless my stay is now too short for that

@@ -28,6 +28,7 @@ The move is free, but the 150.00 that canceling would have cost goes with it:
 - `--at` and every deadline are on the hotel's own clock.
 - Without `--save` it's only a quote. `--save` never replaces a file. `--json` prints JSON.
 - It exits with 1 for a refused request, 2 for a bad argument or file, and 3 if it couldn't save.
+  It saves before it prints, so after 101 for lost output, or 141 for a closed pipe, the file is there.
 
 ## The library
 In your project, run `stet add DIR scope/hotel_stay` on this folder, and `import scope/hotel_stay`.
@@ -54,6 +55,9 @@ fields that disagree, as in `breaks a rule on "fees" and "deposit"`.
   and free nights. A canceled reservation has only nights that had passed. Any other has at least one.
 - The fees, refunds and differences in `history` add up to `fees`, `refunded` and the total.
 - The `deposit`'s parts add up. It has paid `fees` first, and then no more than the nights' price.
+
+Give each night its `min_fee`. That's the only record of the fee that it carries from earlier changes,
+and if it's left out, it's taken as 0.
 
 [NOTES.md](NOTES.md) has the finer rules, and the open questions.
 
@@ -99,4 +103,5 @@ Checked on every call: no fee is negative, and the fee that a night carries isn'
 
 Only tested: reading and writing dates and JSON, the printed table, and the command. Generated series of
 changes, at changing rates, are checked against a plain model of each night's price, free or paid. A
-stay of all 10,000 years of the calendar takes about 15 seconds and 4 GB.
+stay of all 10,000 years of the calendar takes about 15 seconds and 4 GB. Each new night looks through
+every rate, so 10,000 nights with a rate each take 0.2 seconds, and 40,000 take 6.
