@@ -118,13 +118,17 @@ pub fn join_stays(stays: [Stay]) -> List<Stay> {
   var joined = List<Stay>()
   sorted = stays.sorted_by(stay => stay.arrival)
   prove if are_apart(stays) { sorted == stays } by {
+    // No two of them arrive together, so there's only one sorted order.
     permutation_sorted(sorted, stays, (a, b) => a.arrival < b.arrival)
   }
 
   for i, stay in sorted {
+    // Stays that are already apart are only copied.
     invariant if are_apart(stays) { joined == stays[..i] }
     invariant is_joining(joined, sorted[..i])
     invariant every night: Date { sorted[..i].count(each => each.has(night)) <= 1 }
+
+    // So an overlap with the last joined stay is one with the previous sorted stay.
     invariant if joined.last() is some(last) { i > 0 and last.departure == sorted[i - 1].departure }
 
     if edit joined.last() is some(previous) and stay.arrival <= previous.departure {
