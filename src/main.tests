@@ -34,6 +34,34 @@ test "a saved move carries its fee into a later run" with scenarios {
   })
 }
 
+fn quoted(command: Str) -> Quote {
+  ran = run_command("{command} --json")
+  expect ran.stderr == ""
+  json.decode_strict<Quote>(ran.stdout)
+}
+
+// The rate and price of each night that lost its booked rate.
+fn repriced(answer: Quote) -> List<Text> {
+  answer.lines
+    .filter(line => line.outcome == :repriced)
+    .map(line => "{line.rate} {line.price else 0}")
+}
+
+// Leaves after two nights, when the sheet no longer has them.
+fn leave_early(booking: Str) -> Text {
+  write_file("today", sheet.replace("2027-03-01", "2027-03-12"))
+  "change 2027-03-10/2027-03-12 --booking {booking} --rates today --at 2027-03-12T09:00"
+}
+
+test "a guest can leave early on a sheet that has no past nights" with scenarios {
+  with_booking(() => {
+    left = quoted(leave_early("booked"))
+    expect repriced(left) == ["Flex 150.00", "Flex 150.00"]
+    expect left.offers.map(offer => offer.is_lost) == [true]
+    expect (left.fee, left.total, left.balance_due) == (0, 300, 100)
+  })
+}
+
 test "a refusal exits with 1, and saves nothing" with scenarios {
   with_booking(() => {
     expect run_command("{move_to("2027-07-01/2027-07-02")} --save moved")
