@@ -28,22 +28,23 @@ data Market {
   offer_from: Day,
 }
 
-data Request { wait: Few, wanted: [Bool; days], market: Market }
+// A night that's `sold_out` is left off the sheet, if the guest already holds it.
+data Request { wait: Few, wanted: [Bool; days], market: Market, sold_out: [Bool; days] }
 
-fn Market.sheet(self) -> RateSheet {
+fn Market.sheet(self, unlisted: [Int] = []) -> RateSheet {
   cancellation: List<Penalty> = [Penalty { percent: @percent, days_before: @days_before }]
-  var sheet = RateSheet {
-    rates: [Rate { ..rate("Saver", @saver), min_stay: 2 + @longer, cancellation }],
-  }
-
+  var sheet = RateSheet { rates: [] }
   for day in 0..days {
-    sheet.rates.push(Rate {
+    if unlisted.has(day) { continue }
+    flex = Rate {
       name: "Flex",
       first: march(day),
       last: march(day),
       price: @flex[day % 3],
       cancellation,
-    })
+    }
+
+    sheet.rates.extend([Rate { ..flex, name: "Saver", price: @saver, min_stay: 2 + @longer }, flex])
   }
 
   if @rarer is some(rarer) {
@@ -59,14 +60,14 @@ fn Market.sheet(self) -> RateSheet {
 }
 
 // What the guest was sold for one night. The offers all have one name, so `nth` tells them apart.
-data Sold { price: Price, min_stay: Int, nth: Int?, is_free: Bool = false }
+data Sold { price: Price, min_stay: Int, nth: Int?, is_free: Bool = false, added_in: Market }
 
 fn Market.sell(self, day: Int, length: Int) -> Sold {
   nth = if day >= @offer_from / 2 { @rarer.map(rarer => 2 + rarer) } else { none }
   if length >= 2 + @longer and @saver <= @flex[day % 3] {
-    Sold { price: @saver, min_stay: 2 + @longer, nth }
+    Sold { price: @saver, min_stay: 2 + @longer, nth, added_in: self }
   } else {
-    Sold { price: @flex[day % 3], min_stay: 1, nth }
+    Sold { price: @flex[day % 3], min_stay: 1, nth, added_in: self }
   }
 }
 
@@ -112,6 +113,7 @@ fn check_nights(
   held: Map<Int, Sold>,
   wanted: [Bool],
   market: Market,
+  unlisted: [Int] = [],
 ) -> Map<Int, Sold> {
   var holds = Map<Int, Sold>()
   for day in 0..days {
@@ -122,11 +124,14 @@ fn check_nights(
     }
 
     (first, end) = run_around(wanted, day)
-    today = market.sell(day, end - first)
     (outcome, sold) = match held.get(day) {
-      none => (quote.Outcome.added, today)
+      none => (quote.Outcome.added, market.sell(day, end - first))
       some(was) if was.min_stay <= end - first => (quote.Outcome.kept, was)
-      some(was) => (quote.Outcome.repriced, Sold { ..today, nth: was.nth, is_free: was.is_free })
+      some(was) => {
+        seller = if unlisted.has(day) { was.added_in } else { market }
+        Sold { price, min_stay, .. } = seller.sell(day, end - first)
+        (quote.Outcome.repriced, Sold { ..was, price, min_stay })
+      }
     }
 
     expect found?.outcome == outcome
@@ -207,7 +212,8 @@ test "every quote in a reservation's life keeps the rules" (
     check_cancellation(answer, wanted, today, highest_cost, paid, refunds)
 
     // Asking for the same nights costs nothing, whatever today's rates are.
-    sheet = request.market.sheet()
+    unlisted = held.keys().filter(day => request.sold_out[day])
+    sheet = request.market.sheet(unlisted)
     same = quote.change(answer.reservation, stays_for(wanted), sheet, now)
     expect same.fee == 0
       and same.lines.all(line => line.outcome == :kept and line.price == line.old_price)
@@ -217,7 +223,7 @@ test "every quote in a reservation's life keeps the rules" (
     if not next.has(true) { continue }
 
     changed = quote.change(answer.reservation, stays_for(next), sheet, now)
-    held = check_nights(changed, held, next, request.market)
+    held = check_nights(changed, held, next, request.market, unlisted)
     refunds += changed.refund
     check_money(changed, answer.total, paid, refunds)
     expect highest_cost <= stated_cost(changed, now) <= changed.total
@@ -278,7 +284,6 @@ test "giving up one more stay in a change costs no more than its terms state" (
 
   later = stay(20, 24)
   var sheet = first.market.sheet()
-  sheet.rates[0].last = march(days)
   sheet.rates.push(Rate {
     ..rate("Later", later_price),
     first: later.arrival,

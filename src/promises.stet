@@ -89,6 +89,25 @@ pub proof fn moving_the_rest_escapes_no_fee(
   }
 }
 
+// If the hotel had a rate for a shorter stay when it sold a night, that night is never the reason
+// to refuse such a stay, whatever is on sale by then.
+pub proof fn a_booked_night_has_a_rate_for_a_shorter_stay(
+  stays: [Stay],
+  deposit: Amount,
+  sheet: RateSheet,
+  now: HotelTime,
+  shorter: [Stay],
+  today: RateSheet,
+  later: HotelTime,
+) {
+  claim if book(stays, deposit, sheet, now) returns booked {
+    if booked.change(shorter, today, later) fails Refusal(reason)
+        and reason is :no_rate(date, length) {
+      not (booked.nights.has(date) and sheet.has_rate(date, length))
+    }
+  }
+}
+
 // A retained night keeps its price, free or paid, in a stay that's long enough for its rate and for
 // the free nights that are retained. The one exception is a night that its offer now makes free.
 pub proof fn a_retained_night_keeps_its_price(

@@ -41,6 +41,11 @@ fn Rate.is_open(self, night: Date, stay_length: Int) -> Bool {
   @first <= night <= @last and @min_stay <= stay_length
 }
 
+// Some rate is on sale for this night in a stay of this length.
+pub spec fn RateSheet.has_rate(self, night: Date, stay_length: Int) -> Bool {
+  any rate in @rates { rate.is_open(night, stay_length) }
+}
+
 // The price comes with that same rate's conditions, and its deadlines count from the stay's
 // arrival.
 spec fn LockedRate.is_copy_of(self, rate: Rate, stay: Stay) -> Bool {
