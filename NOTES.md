@@ -13,9 +13,7 @@ SPEC.md is a brief. These are the choices that most need the owner's eye.
    to shorten for less: three 100.00 nights with half due cost 200.00 if cut to one, but 150.00 if
    they're moved into a "4 for 3" and then cut to its free night. Charging both would stop it.
 3. **Can a stay be canceled halfway?** No. Leaving early is a change, so that a guest can't keep a
-   weekly rate for two nights. It can reprice nights that have passed, and then the rate sheet has to
-   cover them. With a sheet that starts today, or has no rate for so short a stay, that guest can
-   neither cancel nor leave early. The alternative is a fallback price, locked at booking.
+   weekly rate for two nights. It can reprice nights that have passed.
 4. **Which night is free?** The fourth of "4th night free", and not the cheapest.
 5. **Must leaving early at once be the cheapest way to leave?** No way escapes a fee, but the nights
    that were had can end up cheaper, since they're repriced on the day that the guest leaves. Rates may
@@ -50,12 +48,16 @@ SPEC.md is a brief. These are the choices that most need the owner's eye.
 7. I get every night that I ask for, and no other.
 8. The terms that a quote states for a night are what canceling it will cost.
 9. A reservation agrees with itself, and one that doesn't is never quoted.
+10. If the hotel had a rate for my shorter stay when it sold me the nights, shortening is never refused
+    for want of a rate.
 
 ## Other rules
 - Stays that touch are one stay. Each part of a split has to meet minimum stays and offers by itself.
 - New nights count toward a booked rate's minimum stay, and toward keeping a free night.
 - A kept night doesn't get a lower price when rates fall, or when a longer stay would qualify for one.
 - If rates tie, the first listed is taken. Cancellation terms play no part in the choice.
+- A night that loses its rate takes today's even if one that it remembers is cheaper. Being repriced
+  adds nothing to what it remembers, and a night that's dropped and added again starts afresh.
 - A new or repriced night's deadlines count from its stay's arrival. A kept night's don't move.
 - A fee starts on the stroke of its deadline. It's the highest percentage that has been reached,
   rounded down to a cent, or the night's carried fee if that's more.

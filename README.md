@@ -46,6 +46,15 @@ It lists what's on sale today to this guest, for one kind of room. See
   midnight unless it gives a time. With no `days_before`, it applies from the booking.
 - **An offer** makes every `nth` night free, of a stay's nights from `first` to `last`.
 
+The sheet needn't list past or sold-out nights, since a night remembers the rates for shorter stays
+that were on sale for it when it was added. If its stay gets too short for its rate, it takes today's
+cheapest rate, or if there's none, the cheapest that it remembers whose minimum the stay meets.
+
+**With neither, the change is refused,** as in "there's no rate for 2027-03-10 in a stay of 2 nights",
+even for a guest who's leaving early. That happens if the hotel had no rate for so short a stay, or if
+the night lists no `shorter_rates`, as in an older file. Add the missing rate to the sheet, with dates
+that cover that night even if it has passed, and ask again.
+
 ## A reservation that a hotel supplies
 It's the JSON that `--save` writes. One that contradicts itself can't be read, and the error names the
 fields that disagree, as in `breaks a rule on "fees" and "deposit"`.
@@ -59,6 +68,15 @@ fields that disagree, as in `breaks a rule on "fees" and "deposit"`.
 Give each night its `min_fee`. That's the only record of the fee that it carries from earlier changes,
 and if it's left out, it's taken as 0.
 
+To have a night remember rates, give it `shorter_rates`: the rates with a lower `min_stay` than its own
+that were on sale for its date, in the sheet's order. Each needs all four of these fields, with
+`"cancellation": []` if it has no penalty. A night without the list remembers none.
+
+    "shorter_rates": [
+      { "name": "Flex", "price": 150.00, "min_stay": 1,
+        "cancellation": [{ "percent": 100, "days_before": 1, "at": "18:00" }] }
+    ]
+
 [NOTES.md](NOTES.md) has the finer rules, and the open questions.
 
 ## What's proved, and what's tested
@@ -68,8 +86,12 @@ both call, whenever they return a quote or a refusal. That no call panics is onl
 - **Nights.** A booking or a change has every night that was asked for, and no other. Its stays are the
   unbroken runs of those nights. A cancellation leaves just the nights that have passed, unchanged.
 - **Rates.** A retained night has its booked rate and deadlines if its stay is long enough for that
-  rate. Any other night has today's cheapest rate, with that rate's deadlines. No night is in a stay
-  that's too short for its rate. Which of two equal rates is taken is only tested.
+  rate. Any other night has today's cheapest rate, or if it's retained and there's none, the cheapest
+  that it remembers, with that rate's deadlines. No night is in a stay that's too short for its rate.
+  Which of two equal rates is taken is only tested.
+- **Shortening.** If the sheet that a night was added from had a rate for it in a shorter stay, no later
+  change is refused for want of that night's rate in such a stay. That a saved file keeps the rates is
+  only tested.
 - **Free nights.** No stay is too short for its free nights. One is lost only if the stay is too short
   for those that it retains. A night becomes free only if its offer has earned that, and one that's
   earned is given if the stay has nights to spare. Otherwise a night that keeps its rate keeps its price,
@@ -103,5 +125,6 @@ Checked on every call: no fee is negative, and the fee that a night carries isn'
 
 Only tested: reading and writing dates and JSON, the printed table, and the command. Generated series of
 changes, at changing rates, are checked against a plain model of each night's price, free or paid. A
-stay of all 10,000 years of the calendar takes about 15 seconds and 4 GB. Each new night looks through
-every rate, so 10,000 nights with a rate each take 0.2 seconds, and 40,000 take 6.
+stay of all 10,000 years of the calendar takes about 15 seconds and 4 GB, or 20 seconds and 6 GB if each
+night remembers a rate. Each new night looks through every rate, so 10,000 nights with a rate each take
+0.2 seconds, and 40,000 take 6.

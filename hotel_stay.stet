@@ -56,6 +56,7 @@ pub type Deposit = deposits.Deposit
 pub type Nights = nights.Nights
 pub type Night = nights.Night
 pub type LockedRate = rates.LockedRate
+pub type NightRate = rates.NightRate
 pub type Deadline = cancellation.Deadline
 pub type Standing = offers.Standing
 pub type LockedOffer = rates.LockedOffer

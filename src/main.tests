@@ -4,6 +4,9 @@ import server/scenarios { CommandResult, check_concurrent, read_file, run_comman
 
 const sheet: [u8] = embed "../examples/rates.json"
 
+// What --save wrote for `booked`, before nights remembered any rates.
+const older_booking: [u8] = embed "../tests/older_booking.json"
+
 // The machine starts with a rate sheet, and with four nights from March 10 in the file `booked`.
 fn with_booking(scene: fn()) {
   scenarios.run(main, autostart: false, () => {
@@ -59,6 +62,103 @@ test "a guest can leave early on a sheet that has no past nights" with scenarios
     expect repriced(left) == ["Flex 150.00", "Flex 150.00"]
     expect left.offers.map(offer => offer.is_lost) == [true]
     expect (left.fee, left.total, left.balance_due) == (0, 300, 100)
+  })
+}
+
+test "a guest who leaves early takes today's rate if there is one" with scenarios {
+  with_booking(() => {
+    command = leave_early("booked")
+    write_file("today", sheet.replace("150.00", "170.00"))
+    left = quoted(command)
+    expect repriced(left) == ["Flex 170.00", "Flex 170.00"] and left.total == 340
+  })
+}
+
+const no_rates = `{"rates": []}`
+
+test "a remembered rate's deadlines count from the new arrival" with scenarios {
+  with_booking(() => {
+    write_file("rates", no_rates)
+    shifted =
+      quoted("change 2027-03-11/2027-03-13 --booking booked --rates rates --at 2027-03-02T09:00")
+    expect repriced(shifted) == ["Flex 150.00", "Flex 150.00"]
+    expect (shifted.fee, shifted.total) == (0, 300)
+    for line in shifted.lines[1..3] {
+      expect line.terms.map(term => "{term.fee} from {term.from}")
+        == ["0.00 from 2027-03-02T09:00", "150.00 from 2027-03-10T18:00"]
+    }
+  })
+}
+
+test "a new night takes no other night's remembered rate" with scenarios {
+  with_booking(() => {
+    write_file("rates", no_rates)
+    expect run_command(
+      "change 2027-03-10/2027-03-15 --booking booked --rates rates --at 2027-03-02T09:00"
+    ) == refused(1, "there's no rate for 2027-03-14 in a stay of 5 nights")
+  })
+}
+
+test "a night remembers its rates through one shortening after another" with scenarios {
+  march = `"first": "2027-03-01", "last": "2027-03-31"`
+  scenarios.run(main, autostart: false, () => {
+    write_file(
+      "rates",
+      """
+        \{"rates": [
+          \{"name": "Weekly", {march}, "price": 80.00, "min_stay": 7},
+          \{"name": "Saver", {march}, "price": 100.00, "min_stay": 3},
+          \{"name": "Flex", {march}, "price": 150.00}
+        ]}
+        """,
+    )
+    week = quoted("book 2027-03-10/2027-03-17 --rates rates --at 2027-03-01T09:00 --save week")
+    expect week.total == 560
+
+    write_file("rates", no_rates)
+    four = quoted(
+      "change 2027-03-10/2027-03-14 --booking week --rates rates --at 2027-03-02T09:00 --save four"
+    )
+    expect repriced(four) == List.filled(4, "Saver 100.00") and four.total == 400
+    two = quoted("change 2027-03-10/2027-03-12 --booking four --rates rates --at 2027-03-03T09:00")
+    expect repriced(two) == ["Flex 150.00", "Flex 150.00"] and two.total == 300
+  })
+}
+
+const no_rate_for_two = "there's no rate for 2027-03-10 in a stay of 2 nights"
+
+test "leaving early is refused if the hotel never had a rate for so short a stay" with scenarios {
+  with_booking(() => {
+    var listed = json.decode_strict<RateSheet>(sheet)
+    listed.rates.retain(rate => rate.name != "Flex")
+    write_file("rates", json.encode(listed))
+    _ = quoted(
+      "book 2027-03-10/2027-03-14 --rates rates --deposit 200 --at 2027-03-01T09:00 --save saver"
+    )
+    expect run_command(leave_early("saver")) == refused(1, no_rate_for_two)
+  })
+}
+
+test "an older file still opens, and remembers no rates" with scenarios {
+  with_booking(() => {
+    write_file("older", older_booking)
+    expect run_command(leave_early("older")) == refused(1, no_rate_for_two)
+    expect quoted("cancel --booking older --at 2027-03-04T10:00").fee == 150
+  })
+}
+
+// As README.md says to.
+test "a hotel can supply a night's rates for shorter stays" with scenarios {
+  supplied = `
+    "shorter_rates": [
+      { "name": "Walk-in", "price": 160.00, "min_stay": 1,
+        "cancellation": [{ "percent": 100, "days_before": 1, "at": "18:00" }] }
+    ],
+    "min_fee"
+    `
+  with_booking(() => {
+    write_file("supplied", older_booking.replace(`"min_fee"`, supplied))
+    expect repriced(quoted(leave_early("supplied"))) == ["Walk-in 160.00", "Walk-in 160.00"]
   })
 }
 

@@ -7,7 +7,7 @@ import ./calendar { HotelTime, Stay, midnight }
 import ./cancellation { Deadline, percent_due, percent_of }
 import ./money { Amount, Money, Price }
 import ./offers { Standing }
-import ./rates { LockedOffer, LockedRate }
+import ./rates { LockedOffer, LockedRate, NightRate }
 
 pub data Night {
   rate: LockedRate,
@@ -15,6 +15,9 @@ pub data Night {
   // Canceling costs at least this, whatever the deadlines say. It's the fee that the night had
   // already run up at the last change, plus its share of the fees of nights that were given up.
   min_fee: Price = 0,
+  // The rates with a lower minimum stay that were on sale for this night when it was added. One of
+  // them prices it if it loses its rate when today's sheet has none to give.
+  shorter_rates: List<NightRate> = [],
 } where min_fee <= price_of(rate, standing), "`min_fee` can't be more than the night's price"
 
 pub Night is Json
@@ -27,6 +30,12 @@ pub spec fn standings_in(nights: Nights, stay: Stay) -> [Standing?] {
 }
 
 pub spec fn Night.is_free(self) -> Bool { @standing is some(standing) and standing.is_free }
+
+// Whatever is on sale, this night has a rate for a stay of this length: its own, or one that it
+// remembers.
+pub spec fn Night.has_rate(self, stay_length: Int) -> Bool {
+  @rate.min_stay <= stay_length or any rate in @shorter_rates { rate.min_stay <= stay_length }
+}
 
 pub fn Night.price(self) -> Price {
   claim result == if @is_free() { 0 } else { @rate.price }

@@ -129,6 +129,19 @@ proof fn price_is_kept(
   prove changed.nights.get(date) is some(night) and night.rate == was.rate
 }
 
+proof fn fees_change_no_memory(nights: Nights, priced: Nights, booked: Nights, sheet: RateSheet) {
+  require differ_only_in_fees(nights, priced)
+  require every date, night in priced { has_right_memory(night, date, booked, sheet) }
+
+  claim every date, night in nights { has_right_memory(night, date, booked, sheet) }
+
+  prove every date, night in nights {
+    priced.get(date) is some(other)
+      and other.rate == night.rate
+      and other.shorter_rates == night.shorter_rates
+  }
+}
+
 // The nights that a booking or a change has priced agree with its stays.
 proof fn priced_is_sound(nights: Nights, stays: [Stay], booked: Nights, sheet: RateSheet) {
   require are_apart(stays) and every date: Date { nights.has(date) == has_night(stays, date) }

@@ -106,6 +106,68 @@ pub proof fn a_booked_night_has_a_rate_for_a_shorter_stay(
       not (booked.nights.has(date) and sheet.has_rate(date, length))
     }
   }
+
+  if book(stays, deposit, sheet, now) returns booked {
+    if booked.change(shorter, today, later) fails Refusal(reason)
+        and reason is :no_rate(date, length)
+        and sheet.has_rate(date, length) {
+      a_new_night_has_the_sheets_rates(booked, Nights(), sheet, date, length)
+    }
+  }
+}
+
+// The next three extend that to any series of changes. A night is added with a rate for every stay
+// that the sheet had one for, no change takes one away, and a night that has one isn't refused.
+pub proof fn a_new_night_has_the_sheets_rates(
+  booking: Reservation,
+  booked: Nights,
+  sheet: RateSheet,
+  date: Date,
+  length: Int,
+) {
+  // `book` and `change` claim this of what they return.
+  require booking.remembers_rates(booked, sheet)
+  require not booked.has(date) and sheet.has_rate(date, length)
+
+  claim if booking.nights.get(date) is some(night) { night.has_rate(length) }
+
+  if booking.nights.get(date) is some(night) and night.rate.min_stay > length {
+    on_sale = sheet.rates_on(date)
+    prove any listed in on_sale { listed.min_stay <= length }
+    if on_sale.first_where(rate => rate.min_stay <= length) is some(listed) {
+      prove night.shorter_rates.has(listed)
+    }
+  }
+}
+
+pub proof fn no_change_forgets_a_rate(
+  booking: Reservation,
+  stays: [Stay],
+  sheet: RateSheet,
+  now: HotelTime,
+  date: Date,
+  length: Int,
+) {
+  require booking.nights.get(date) is some(was) and was.has_rate(length)
+
+  claim if booking.change(stays, sheet, now) returns changed {
+    if changed.nights.get(date) is some(night) { night.has_rate(length) }
+  }
+}
+
+pub proof fn a_night_with_a_rate_is_not_refused(
+  booking: Reservation,
+  stays: [Stay],
+  sheet: RateSheet,
+  now: HotelTime,
+  date: Date,
+  length: Int,
+) {
+  require booking.nights.get(date) is some(was) and was.has_rate(length)
+
+  claim if booking.change(stays, sheet, now) fails Refusal(reason) {
+    reason != :no_rate(date, length)
+  }
 }
 
 // A retained night keeps its price, free or paid, in a stay that's long enough for its rate and for
@@ -157,6 +219,11 @@ spec fn Reservation.is_rated(self, booked: Nights, sheet: RateSheet) -> Bool {
         and is_right_rate(night.rate, date, stay, booked, sheet)
     }
   }
+}
+
+// A night remembers the rates for shorter stays that were on sale when it was added.
+spec fn Reservation.remembers_rates(self, booked: Nights, sheet: RateSheet) -> Bool {
+  every date, night in @nights { has_right_memory(night, date, booked, sheet) }
 }
 
 // No stay is too short for its free nights, and each keeps and earns those that it should.

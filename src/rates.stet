@@ -25,6 +25,10 @@ pub data Offer { name: Name, first: Date, last: Date, nth: Nth }
 
 pub data RateSheet { rates: List<Rate>, offers: List<Offer> = [] }
 
+// A rate as it's listed for one night, before a stay fixes its deadlines. A reservation saves
+// these, and no field has a default, since leaving one out would shed a minimum stay or a fee.
+pub data NightRate { name: Name, price: Price, min_stay: NightCount, cancellation: List<Penalty> }
+
 // A rate as it was sold for one night. Later rate sheets have no effect on it.
 pub data LockedRate { name: Name, price: Price, min_stay: NightCount, deadlines: List<Deadline> }
 
@@ -32,13 +36,12 @@ pub data LockedRate { name: Name, price: Price, min_stay: NightCount, deadlines:
 pub data LockedOffer { name: Name, nth: Nth }
 
 pub RateSheet is Json
+pub NightRate is Json
 pub LockedRate is Json
 pub LockedOffer is Json
 
-fn Rate.is_open(self, night: Date, stay_length: Int) -> Bool {
-  claim result == not (night < @first or night > @last or stay_length < @min_stay)
-
-  @first <= night <= @last and @min_stay <= stay_length
+spec fn Rate.is_open(self, night: Date, stay_length: Int) -> Bool {
+  not (night < @first or night > @last or stay_length < @min_stay)
 }
 
 // Some rate is on sale for this night in a stay of this length.
@@ -46,31 +49,60 @@ pub spec fn RateSheet.has_rate(self, night: Date, stay_length: Int) -> Bool {
   any rate in @rates { rate.is_open(night, stay_length) }
 }
 
+// The rates that are on sale for this night, for stays of any length, in the order listed.
+pub fn RateSheet.rates_on(self, night: Date) -> List<NightRate> {
+  claim every length: Int {
+    @has_rate(night, length) == any listed in result { listed.min_stay <= length }
+  }
+
+  claim every listed: NightRate {
+    result.has(listed) == any rate in @rates {
+      rate.is_open(night, listed.min_stay)
+        and listed.name == rate.name
+        and listed.price == rate.price
+        and listed.min_stay == rate.min_stay
+        and listed.cancellation == rate.cancellation
+    }
+  }
+
+  @rates.filter_map(rate => if rate.first <= night <= rate.last {
+    NightRate {
+      name: rate.name,
+      price: rate.price,
+      min_stay: rate.min_stay,
+      cancellation: rate.cancellation,
+    }
+  } else {
+    none
+  })
+}
+
 // The price comes with that same rate's conditions, and its deadlines count from the stay's
 // arrival.
-spec fn LockedRate.is_copy_of(self, rate: Rate, stay: Stay) -> Bool {
+spec fn LockedRate.is_copy_of(self, rate: NightRate, stay: Stay) -> Bool {
   @name == rate.name
     and @price == rate.price
     and @min_stay == rate.min_stay
     and @deadlines == rate.cancellation.map(penalty => penalty.deadline(stay.arrival))
 }
 
-// The cheapest rate that's open to this night of the stay. Of those that tie, it's the first
+// The cheapest of a night's rates whose minimum the stay meets. Of those that tie, it's the first
 // listed.
-pub fn RateSheet.best_rate(self, night: Date, stay: Stay) -> LockedRate? {
-  claim (result is none) == @rates.all(rate => not rate.is_open(night, stay.length()))
+pub fn best_rate(rates: [NightRate], stay: Stay) -> LockedRate? {
+  claim (result is none) == rates.all(rate => stay.length() < rate.min_stay)
   claim if result is some(locked) {
     locked.min_stay <= stay.length()
-      and any rate in @rates {
-        rate.is_open(night, stay.length()) and locked.is_copy_of(rate, stay)
-      }
-      and every rate in @rates {
-        if rate.is_open(night, stay.length()) { locked.price <= rate.price }
+      and any rate in rates { locked.is_copy_of(rate, stay) }
+      and every rate in rates {
+        if rate.min_stay <= stay.length() { locked.price <= rate.price }
       }
   }
 
   length = stay.length()
-  rate = try @rates.filter(rate => rate.is_open(night, length)).min_by(rate => rate.price)
+
+  // Those that the stay is too short for rank last. A filter would copy all the others.
+  rate = try rates.min_by(rate => (length < rate.min_stay, rate.price))
+  if length < rate.min_stay { return none }
   deadlines = rate.cancellation.map(penalty => penalty.deadline(stay.arrival))
   LockedRate { name: rate.name, price: rate.price, min_stay: rate.min_stay, deadlines }
 }

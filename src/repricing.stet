@@ -1,15 +1,15 @@
-// Decides which nights keep their booked rate, and which take today's.
+// Decides which nights keep their booked rate, and which take today's or one that they remember.
 import time { Date }
 import ./calendar { Stay, are_apart, has_night }
 import ./nights { Night, Nights, standings_in }
 import ./offers { Standing, award_free_nights, is_fair_award }
-import ./rates { LockedRate, RateSheet }
+import ./rates { LockedRate, NightRate, RateSheet, best_rate }
 
-// The rate sheet has no rate for this night in a stay of this length.
+// There's no rate for this night in a stay of this length.
 pub data NoRate { night: Date, stay_length: Int }
 
 // Whether `rate` is the right one for a night of `stay`: the booked rate if the stay is long enough
-// for it, and otherwise today's best.
+// for it, or else today's best, or else the best that a booked night remembers.
 pub spec fn is_right_rate(
   rate: LockedRate,
   date: Date,
@@ -19,15 +19,27 @@ pub spec fn is_right_rate(
 ) -> Bool {
   if booked.get(date) is some(was) and stay.length() >= was.rate.min_stay {
     rate == was.rate
+  } else if best_rate(sheet.rates_on(date), stay) is some(today) {
+    rate == today
   } else {
-    sheet.best_rate(date, stay) == rate
+    booked.get(date) is some(was) and best_rate(was.shorter_rates, stay) == rate
   }
 }
 
-// This night of the stay needs today's price, and there's none.
+// A booked night remembers what it did. A new one remembers each of today's rates that has a lower
+// minimum than its own, in the order listed.
+pub spec fn has_right_memory(night: Night, date: Date, booked: Nights, sheet: RateSheet) -> Bool {
+  if booked.get(date) is some(was) {
+    night.shorter_rates == was.shorter_rates
+  } else {
+    night.shorter_rates == sheet.rates_on(date).filter(rate => rate.min_stay < night.rate.min_stay)
+  }
+}
+
+// This night of the stay has no rate of its own for a stay so short, and there's none on sale.
 pub spec fn has_no_rate(date: Date, stay: Stay, booked: Nights, sheet: RateSheet) -> Bool {
-  is_locked = booked.get(date) is some(was) and stay.length() >= was.rate.min_stay
-  stay.has(date) and not is_locked and sheet.best_rate(date, stay) is none
+  has_its_own = booked.get(date) is some(was) and was.has_rate(stay.length())
+  stay.has(date) and not has_its_own and not sheet.has_rate(date, stay.length())
 }
 
 // The part that each night of `stay` has in an offer, before its free nights are decided. A booked
@@ -70,7 +82,9 @@ pub fn reprice(booked: Nights, stays: [Stay], sheet: RateSheet) -> Nights {
   }
 
   claim if succeeds {
-    every _, night in result { night.min_fee == 0 }
+    every date, night in result {
+      night.min_fee == 0 and has_right_memory(night, date, booked, sheet)
+    }
   }
 
   claim if succeeds {
@@ -106,6 +120,7 @@ fn add_stay(edit nights: Nights, stay: Stay, booked: Nights, sheet: RateSheet) {
           and night.min_fee == 0
           and night.rate.min_stay <= stay.length()
           and is_right_rate(night.rate, date, stay, booked, sheet)
+          and has_right_memory(night, date, booked, sheet)
       } else {
         nights.get(date) == (old nights).get(date)
       }
@@ -131,17 +146,34 @@ fn add_stay(edit nights: Nights, stay: Stay, booked: Nights, sheet: RateSheet) {
         and night.standing == standings[k]
         and night.rate.min_stay <= stay.length()
         and is_right_rate(night.rate, dates[k], stay, booked, sheet)
+        and has_right_memory(night, dates[k], booked, sheet)
     }
 
-    nights[date] = Night { rate: rate_for(date, stay, booked, sheet), standing: standings[i] }
+    (rate, shorter_rates) = rates_for(date, stay, booked, sheet)
+      else fail NoRate { night: date, stay_length: stay.length() }
+    nights[date] = Night { rate, standing: standings[i], shorter_rates }
   }
 
   prove standings_in(nights, stay) == standings
 }
 
-fn rate_for(date: Date, stay: Stay, booked: Nights, sheet: RateSheet) -> LockedRate {
-  if booked.get(date) is some(was) and was.rate.min_stay <= stay.length() { return was.rate }
-  sheet.best_rate(date, stay) else fail NoRate { night: date, stay_length: stay.length() }
+// Returns the night's rate, and those that it's to remember.
+fn rates_for(
+  date: Date,
+  stay: Stay,
+  booked: Nights,
+  sheet: RateSheet,
+) -> (LockedRate, List<NightRate>)? {
+  if booked.get(date) is some(was) {
+    if was.rate.min_stay <= stay.length() { return (was.rate, was.shorter_rates) }
+    rate = best_rate(sheet.rates_on(date), stay) else best_rate(was.shorter_rates, stay)
+    return (try rate, was.shorter_rates)
+  }
+
+  // A night only ever loses its rate to one with a lower minimum, so it needs no others.
+  on_sale = sheet.rates_on(date)
+  rate = try best_rate(on_sale, stay)
+  (rate, on_sale.filter(other => other.min_stay < rate.min_stay))
 }
 
 fn standings_for(stay: Stay, booked: Nights, sheet: RateSheet) -> List<Standing?> {

@@ -32,11 +32,11 @@ test "each part of a split stay has to meet the minimum by itself" {
   expect prices(changed_to([stay(1, 4), stay(5, 6)])) == [100, 100, 100, 180]
 }
 
-test "only a night that needs today's price needs a rate on sale" {
+test "only a new night needs a rate on sale" {
   sold_out = RateSheet { rates: [] }
   expect prices(changed_to([stay(2, 5)], sold_out)) == [100, 100, 100]
   expect changed_to([stay(2, 7)], sold_out) fails NoRate { night: march(6), stay_length: 5 }
-  expect changed_to([stay(2, 4)], sold_out) fails NoRate { night: march(2), stay_length: 2 }
+  expect prices(changed_to([stay(2, 4)], sold_out)) == [150, 150]
 }
 
 fn with_offer() -> RateSheet {

@@ -11,7 +11,7 @@ import ./calendar {
   join_stays, nights_of,
 }
 import ./deposit { Deposit }
-import ./fees { carries_own_fee, carry_fees }
+import ./fees { carries_own_fee, carry_fees, differ_only_in_fees }
 import ./money { Amount, Money }
 import ./nights {
   Night, Nights, fee_sum, min_fee_sum, price_sum, standings_in, total_fee, total_price,
@@ -19,7 +19,8 @@ import ./nights {
 import ./offers { Standing, given_by, is_fair_award, nights_needed, sold_with }
 import ./rates { RateSheet }
 import ./repricing {
-  NoRate, has_no_rate, has_right_standings, is_right_rate, reprice, standings_before,
+  NoRate, has_no_rate, has_right_memory, has_right_standings, is_right_rate, reprice,
+  standings_before,
 }
 
 pub type Reservation {
@@ -105,6 +106,7 @@ pub fn book(stays: [Stay], deposit: Amount, sheet: RateSheet, now: HotelTime) ->
   }
 
   claim if succeeds { result.has_just(stays) and result.is_rated(Nights(), sheet) }
+  claim if succeeds { result.remembers_rates(Nights(), sheet) }
   claim if succeeds { result.has_fair_free_nights(Nights(), sheet) }
   claim if succeeds { is_sound_request(stays, Nights(), now) }
   claim if fails Refusal(reason) { is_true_of_request(reason, stays, Nights(), sheet, now) }
@@ -131,6 +133,7 @@ pub fn book(stays: [Stay], deposit: Amount, sheet: RateSheet, now: HotelTime) ->
 pub fn Reservation.change(self, stays: [Stay], sheet: RateSheet, now: HotelTime) -> Reservation
     fails Refusal {
   claim if succeeds { result.has_just(stays) and result.is_rated(@nights, sheet) }
+  claim if succeeds { result.remembers_rates(@nights, sheet) }
   claim if succeeds { result.has_fair_free_nights(@nights, sheet) }
   claim if succeeds { @is_open(now) and is_sound_request(stays, @nights, now) }
   claim if fails Refusal(reason) {
@@ -162,6 +165,7 @@ pub fn Reservation.change(self, stays: [Stay], sheet: RateSheet, now: HotelTime)
   spec priced = nights
   fee = carry_fees(@nights, edit nights, now)
   prove every stay in wanted { standings_in(nights, stay) == standings_in(priced, stay) }
+  proof fees_change_no_memory(nights, priced, @nights, sheet)
   proof priced_is_sound(nights, wanted, @nights, sheet)
   @after(:changed, now, wanted, nights, fee)
 }
