@@ -193,6 +193,22 @@ test "a reservation that contradicts itself exits with 2" with scenarios {
   })
 }
 
+test "a night without its min_fee exits with 2, and saves nothing" with scenarios {
+  date = each("2027-06-01", "2027-06-02")
+  with_booking(() => {
+    _ = quoted("{move_to("2027-06-01/2027-06-03")} --save moved")
+    cancel = "cancel --booking moved --at 2027-03-05T10:00"
+    expect quoted(cancel).fee == 150
+
+    var supplied = json.decode<json.Tree>(read_file("moved") else panic("it was just saved"))
+    expect supplied.remove_at(["nights", date, "min_fee"]) is not none
+    write_file("moved", supplied.json())
+    expect run_command("{cancel} --save canceled")
+      == refused(2, `moved: "nights.*.min_fee": is needed`)
+    expect read_file("canceled") is none
+  })
+}
+
 test "a save never replaces a file" with scenarios {
   with_booking(() => {
     before = read_file("booked")
