@@ -219,6 +219,39 @@ test "a supplied stay has to be long enough for its rates and its free nights" {
   expect complaint(s => add_free_night(edit s, each(5, Int.max_value()))) == bad_nights
 }
 
+// The JSON with each field in turn left out, by giving it a name that `json.decode` skips.
+fn with_a_field_left_out(saved: Str) -> List<Text> {
+  var copies = List<Text>()
+  for i in 0..saved.size {
+    if saved.bytes[i..].starts_with(`":`) { copies.push("{saved[..i]}_{saved[i..]}") }
+  }
+
+  copies
+}
+
+test "no field can be left out of a reservation to make it cheaper to cancel" {
+  offer = Offer { name: "4 for 3", first: march(1), last: march(31), nth: 4 }
+  sheet = RateSheet { ..usual_sheet(), offers: [offer] }
+  (now, arrival) = (at(each(2, 4, 9)), each(10, 12, 40))
+  booked = book([stay(10, 14)], 150, sheet, at(1))
+  whole = booked.change([stay(arrival, arrival + each(2, 3, 4))], sheet, now)
+
+  // Shortening this on an empty sheet brings in the rates that it remembers.
+  (shorter, no_rates) = ([stay(arrival, arrival + 2)], RateSheet { rates: [] })
+  whole_shortened = whole.change(shorter, no_rates, now)
+  for text in with_a_field_left_out(json.encode(whole)) {
+    partial = json.try_decode<Reservation>(text) else continue
+    for day in 1..=45 {
+      expect partial.cost_to_cancel(at(day)) >= whole.cost_to_cancel(at(day))
+    }
+
+    cut = partial.change(shorter, no_rates, now) catch :no_rate(_, _) { continue }
+    for day in 1..=45 {
+      expect cut.cost_to_cancel(at(day)) >= whole_shortened.cost_to_cancel(at(day))
+    }
+  }
+}
+
 test "a canceled reservation reads back, with or without nights that were had" {
   split = booking().change([stay(10, 13), stay(20, 21)], usual_sheet(), at(2))
   canceled = split.cancel(at(each(3, 13)))
