@@ -24,9 +24,7 @@ SPEC.md is a brief. These are the choices that most need the owner's eye.
 6. **May a hotel supply a reservation with a waived condition, or with part of its history?** No. One
    is refused if a stay is too short for a night's `min_stay` or free night, or if `history` doesn't add
    up to the total, the fees and the refunds. To waive a minimum, lower that night's `min_stay`.
-7. **May a supplied night leave out `min_fee`?** Yes, and it's then 0. But nothing else records a carried
-   fee, so the README's moved booking then cancels for 0.00 and not 150.00. Requiring the field would be
-   safer. That breaks the accepted saved format, though `--save` has always written it.
+7. **May a supplied night leave out `min_fee`?** No, since nothing else records a carried fee.
 8. **Do an offer's dates still bind after booking?** No, only its `nth`. With "4 for 3" in March, a guest
    who shifts March 28-31 to March 31-April 3 keeps March 31 free, which a new booking wouldn't get. The
    alternative is to save the offer's dates, and count only the nights within them.

@@ -65,8 +65,8 @@ fields that disagree, as in `breaks a rule on "fees" and "deposit"`.
 - The fees, refunds and differences in `history` add up to `fees`, `refunded` and the total.
 - The `deposit`'s parts add up. It has paid `fees` first, and then no more than the nights' price.
 
-Give each night its `min_fee`. That's the only record of the fee that it carries from earlier changes,
-and if it's left out, it's taken as 0.
+Each night has to have its `min_fee`, even if that's 0, since it's the only record of the fee that the
+night carries from earlier changes. Without it the error is `"nights.*.min_fee": is needed`.
 
 To have a night remember rates, give it `shorter_rates`: the rates with a lower `min_stay` than its own
 that were on sale for its date, in the sheet's order. Each needs all four of these fields, with

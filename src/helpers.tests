@@ -28,7 +28,7 @@ pub fn rate(name: Name, price: Price) -> Rate {
 }
 
 pub fn night(price: Price, deadlines: List<Deadline> = []) -> Night {
-  Night { rate: LockedRate { name: "Flex", price, min_stay: 1, deadlines } }
+  Night { rate: LockedRate { name: "Flex", price, min_stay: 1, deadlines }, min_fee: 0 }
 }
 
 pub fn prices(nights: Nights) -> List<Price> { nights.map((_, each_night) => each_night.price()) }

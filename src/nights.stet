@@ -14,7 +14,8 @@ pub data Night {
   standing: Standing? = none,
   // Canceling costs at least this, whatever the deadlines say. It's the fee that the night had
   // already run up at the last change, plus its share of the fees of nights that were given up.
-  min_fee: Price = 0,
+  // Nothing else records that, so it has no default.
+  min_fee: Price,
   // The rates with a lower minimum stay that were on sale for this night when it was added. One of
   // them prices it if it loses its rate when today's sheet has none to give.
   shorter_rates: List<NightRate> = [],

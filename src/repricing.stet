@@ -151,7 +151,7 @@ fn add_stay(edit nights: Nights, stay: Stay, booked: Nights, sheet: RateSheet) {
 
     (rate, shorter_rates) = rates_for(date, stay, booked, sheet)
       else fail NoRate { night: date, stay_length: stay.length() }
-    nights[date] = Night { rate, standing: standings[i], shorter_rates }
+    nights[date] = Night { rate, standing: standings[i], min_fee: 0, shorter_rates }
   }
 
   prove standings_in(nights, stay) == standings
