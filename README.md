@@ -80,8 +80,9 @@ that were on sale for its date, in the sheet's order. Each needs all four of the
 [NOTES.md](NOTES.md) has the finer rules, and the open questions.
 
 ## What's proved, and what's tested
-The proofs cover `book`, `change` and `cancel` in src/quote.stet, which hotel_stay.stet and the command
-both call, whenever they return a quote or a refusal. That no call panics is only tested.
+The proofs cover `book`, `change` and `cancel` in src/quote.stet, whenever they return a quote or a
+refusal. The public calls in hotel_stay.stet are proved to give just the same answers. That no call
+panics is only tested.
 
 - **Nights.** A booking or a change has every night that was asked for, and no other. Its stays are the
   unbroken runs of those nights. A cancellation leaves just the nights that have passed, unchanged.

@@ -1,7 +1,8 @@
 // Reprices a shortened, extended, moved or split hotel booking, night by night.
 //
 // Each call returns a Quote and changes nothing. To accept a quote, keep its `reservation` in place
-// of the old one.
+// of the old one. Its claims say that it answers just as src/quote.stet does, where the rules are
+// proved.
 pub module
 
 import ./src/calendar
@@ -16,17 +17,39 @@ import ./src/reservation
 
 pub fn book(stays: [Stay], deposit: Amount, sheet: RateSheet, now: HotelTime) -> Quote
     fails Refusal {
+  claim if succeeds {
+    quote.book(stays, deposit, sheet, now) returns answer and identical(result, answer)
+  }
+
+  claim if fails Refusal(reason) {
+    quote.book(stays, deposit, sheet, now) fails other and other == reason
+  }
+
   quote.book(stays, deposit, sheet, now)
 }
 
 // `stays` is all that the guest now wants, including any nights that have passed.
 pub fn change(booking: Reservation, stays: [Stay], sheet: RateSheet, now: HotelTime) -> Quote
     fails Refusal {
+  claim if succeeds {
+    quote.change(booking, stays, sheet, now) returns answer and identical(result, answer)
+  }
+
+  claim if fails Refusal(reason) {
+    quote.change(booking, stays, sheet, now) fails other and other == reason
+  }
+
   quote.change(booking, stays, sheet, now)
 }
 
 // Gives up every night that hasn't passed. To leave in the middle of a stay, use `change`.
 pub fn cancel(booking: Reservation, now: HotelTime) -> Quote fails Refusal {
+  claim if succeeds {
+    quote.cancel(booking, now) returns answer and identical(result, answer)
+  }
+
+  claim if fails Refusal(reason) { quote.cancel(booking, now) fails other and other == reason }
+
   quote.cancel(booking, now)
 }
 

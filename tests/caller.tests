@@ -2,10 +2,15 @@
 import hotel_stay { HotelTime, Penalty, Rate, RateSheet, Refusal, Reservation, Stay }
 import json
 
+const usual_sheet: [u8] = embed "../examples/rates.json"
+
+fn stay(text: Str) -> Stay { Stay.read(text) else panic("{text} isn't a stay") }
+fn at(text: Str) -> HotelTime { HotelTime.read(text) else panic("{text} isn't a time") }
+
 test "another project can book, store, move and cancel a stay" {
-  march = Stay.read("2027-03-10/2027-03-12") else panic("that's a stay")
-  june = Stay.read("2027-06-01/2027-06-03") else panic("that's a stay")
-  now = HotelTime.read("2027-03-04T10:00") else panic("that's a time")
+  march = stay("2027-03-10/2027-03-12")
+  june = stay("2027-06-01/2027-06-03")
+  now = at("2027-03-04T10:00")
   flex = Rate {
     name: "Flex",
     first: march.arrival,
@@ -22,4 +27,15 @@ test "another project can book, store, move and cancel a stay" {
   canceled = hotel_stay.cancel(moved.reservation, now)
   expect (canceled.deposit.forfeited, canceled.refund) == (100, 50)
   expect hotel_stay.cancel(canceled.reservation, now) fails Refusal.already_canceled
+}
+
+test "each call charges by the time that it's given" {
+  sheet = json.decode_strict<RateSheet>(usual_sheet)
+  booked = hotel_stay.book([stay("2027-03-10/2027-03-14")], 200, sheet, at("2027-03-01T09:00"))
+  stored = json.decode_strict<Reservation>(json.encode(booked.reservation))
+  moved = hotel_stay.change(stored, [stay("2027-06-01/2027-06-03")], sheet, at("2027-03-04T10:00"))
+  expect moved.lines[4..].map(line => line.terms[0].fee) == [75, 75]
+
+  canceled = hotel_stay.cancel(moved.reservation, at("2027-05-31T18:00"))
+  expect (canceled.fee, canceled.deposit.forfeited, canceled.balance_due) == (300, 200, 100)
 }
