@@ -268,3 +268,31 @@ test "a quote names the offer that makes a night free" with scenarios {
     expect printed.contains("Offer 4 for 3: {verdict}, was 1)")
   })
 }
+
+test "the table keeps earlier fees and refunds apart from this request's" with scenarios {
+  expected = """
+    Nights              0.00
+    Earlier fees       50.00
+    Fee charged now   200.00
+    Total             250.00
+    Difference       -200.00
+
+    Deposit paid      500.00
+      applied           0.00
+      forfeited       250.00
+      refunded        250.00
+    Refund due now    200.00
+    Balance due         0.00
+    """
+  with_booking(() => {
+    _ = quoted(
+      "book 2027-03-10/2027-03-16 --rates rates --deposit 500 --at 2027-03-01T09:00 --save six"
+    )
+    five = quoted(
+      "change 2027-03-10/2027-03-15 --booking six --rates rates --at 2027-03-04T10:00 --save five"
+    )
+    expect (five.fee, five.refund) == (50, 50)
+    printed = run_command("cancel --booking five --at 2027-03-05T10:00").stdout
+    expect printed.ends_with("\n\n{expected}\n")
+  })
+}
