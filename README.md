@@ -101,7 +101,8 @@ panics is only tested.
   No change and no waiting lowers the cost to cancel, and that cost is never above the booking's total.
   A retained night goes on carrying its own fee, up to its price, so a change doesn't charge that. It
   carries more only as far as its price rises. How the rest is divided between a charge, those rises
-  and new nights is only tested.
+  and new nights is only tested, and so is that the charge is never more than the fall in the price of
+  all the nights.
 - **Leaving early** costs what canceling would, with the nights that were had owed in full, or the
   earlier fees plus those nights' new price if that's more. Leaving today and moving the rest of the
   stay, to cancel it then or later, never costs less. A guest who keeps tonight in a change and leaves

@@ -64,12 +64,37 @@ test "a night that's repriced below its fee has the rest charged" {
   expect carry(row(1, [100], 100), row(1, [70])) == (30, [70])
 }
 
+test "new nights replace only the fall in a cheaper night's price" {
+  var nights = row(1, [60])
+  nights[march(20)] = night(20)
+
+  // The fall of 40 releases 20 of the fee, and the new night replaces half of it.
+  expect carry(row(1, [100], 80), nights) == (10, [60, 10])
+}
+
 test "a move to nights that cost nothing charges the whole fee" {
   expect carry(row(1, [100], 50), row(20, [0, 0])) == (50, [0, 0])
 }
 
 test "no cent is lost when a fee doesn't divide evenly" {
   expect carry(row(1, [100], 100), row(20, [50, 50, 50])) == (0, [33.33, 33.33, 33.34])
+}
+
+type Cheap = Money where 0 <= it <= 9
+
+// With everything due, a cent of fee goes with each cent of price, so the charge is exact.
+test "a change charges no more than the fall in the price of all the nights" (
+  before: [Cheap; 3],
+  after: [Cheap; 4],
+  percent: Percent,
+) {
+  fall = max(before.sum() - after.sum(), 0)
+  for first in 1..=4 {
+    nights = row(first, after.map(price => Price(price)))
+    old_prices = before.map(price => Price(price))
+    expect carry(row(1, old_prices, percent), nights).0 <= fall
+    expect carry(row(1, old_prices, 100), nights).0 == fall
+  }
 }
 
 test "any prices can replace any others" (

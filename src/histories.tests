@@ -232,6 +232,9 @@ test "every quote in a reservation's life keeps the rules" (
     // A change never charges a higher fee than canceling would have.
     expect changed.earlier_fees + changed.fee <= highest_cost
 
+    // Nor does it charge more than it takes off the price of the nights.
+    expect changed.fee <= max(answer.price - changed.price, 0)
+
     // Halfway through a stay, the way to cancel is to leave early. Changing first can't beat that.
     if 0 < today < days and wanted[today - 1] and wanted[today] {
       past = stays_for(wanted).filter(night => night.arrival < now.date)

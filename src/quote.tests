@@ -1,4 +1,5 @@
-import ./helpers { Supplied, SuppliedDeposit, at, march, night, stay, usual_sheet }
+import ./cancellation { Penalty }
+import ./helpers { Supplied, SuppliedDeposit, at, march, night, rate, stay, usual_sheet }
 import ./rates { LockedRate, Offer, Rate }
 import ./reservation { Event }
 
@@ -37,6 +38,15 @@ test "a moved night's terms begin with the fee that it carries" {
 test "giving back a night that can't be refunded costs no more for losing the offer" {
   shortened = change(booking(), [stay(11, 14)], sheet(), at(9))
   expect (shortened.price, shortened.fee, shortened.difference) == (300, 0, 0)
+}
+
+test "a night that gets cheaper gives up only the fall in its price" {
+  pair = Rate { ..rate("Pair", 100), min_stay: 2, cancellation: [Penalty { percent: 100 }] }
+  booked = book([stay(10, 12)], 0, RateSheet { rates: [pair] }, at(1, "09:00")).reservation
+  today = RateSheet { rates: [rate("Sale", 70)] }
+  changed = change(booked, [stay(10, 11), stay(20, 22)], today, at(2, "09:00"))
+  expect (changed.fee, changed.total) == (0, 210)
+  expect changed.lines.filter_map(line => line.terms.first()?.fee) == [70, 65, 65]
 }
 
 test "a cancellation's quote keeps earlier fees apart from its own" {
