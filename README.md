@@ -77,7 +77,7 @@ that were on sale for its date, in the sheet's order. Each needs all four of the
         "cancellation": [{ "percent": 100, "days_before": 1, "at": "18:00" }] }
     ]
 
-[NOTES.md](NOTES.md) has the finer rules, and the open questions.
+[NOTES.md](NOTES.md) has the finer rules.
 
 ## What's proved, and what's tested
 The proofs cover `book`, `change` and `cancel` in src/quote.stet, whenever they return a quote or a
@@ -106,7 +106,7 @@ panics is only tested.
 - **Leaving early** costs what canceling would, with the nights that were had owed in full, or the
   earlier fees plus those nights' new price if that's more. Leaving today and moving the rest of the
   stay, to cancel it then or later, never costs less. A guest who keeps tonight in a change and leaves
-  afterward escapes no fee either, but may pay less for the nights: see question 5 in NOTES.md.
+  afterward escapes no fee either, but may pay less for the nights, as NOTES.md explains.
 - **The deposit's** applied, forfeited and refunded parts add up to what was paid. A refund is reported
   once and never taken back, what's forfeited stays so, and the hotel keeps no more than it's owed.
   No quote refunds anything while it leaves a balance to pay.

@@ -243,7 +243,7 @@ test "every quote in a reservation's life keeps the rules" (
       expect left.total >= highest_cost
       if not next[today] { expect stated_cost(changed, now) >= left.total }
 
-      // Two offers can swap which night is free: see question 5 in NOTES.md.
+      // Two offers can swap which night is free, as NOTES.md allows.
       in_two_steps = quote.change(changed.reservation, past, sheet, now)
       offers = Set.of(held.filter_map((day, sold) => if day < today { sold.nth } else { none }))
       expect in_two_steps.total >= stated_cost(changed, now)

@@ -57,14 +57,12 @@ test "a cancellation's quote keeps earlier fees apart from its own" {
     == (50, 150, 100, 0)
 }
 
-// Question 8 in NOTES.md.
 test "nights outside an offer's dates keep its free night, though they wouldn't earn it" {
   booked = book([stay(28, 32)], 0, sheet(), at(1)).reservation
   expect change(booked, [stay(31, 35)], sheet(), at(2)).total == 300
   expect book([stay(31, 35)], 0, sheet(), at(2)).total == 400
 }
 
-// Question 9 in NOTES.md.
 test "a night that has passed and then becomes free is charged as a fee" {
   extended = change(booking(), [stay(9, 14)], sheet(), at(1)).reservation
   left = change(extended, [stay(9, 13)], sheet(), at(13))

@@ -128,8 +128,8 @@ test "a stay is under way by its nights, however a hotel's own history divides t
   expect Reservation { ..booking(), history: [event] }.cancel(at(12)) fails :stay_under_way
 }
 
-// Question 5 in NOTES.md. Extending the stay earns the 3 for 2 night, and leaving then keeps that
-// in place of the cheaper 4 for 3 night. No fee is escaped, but the nights cost less.
+// Extending the stay earns the 3 for 2 night, and leaving then keeps that in place of the cheaper
+// 4 for 3 night. No fee is escaped, but the nights cost less.
 test "with two offers, a change before leaving early can alter which night is free" {
   sunday = Rate { ..rate("Sunday", 150), first: march(13), last: march(13) }
   rates: List<Rate> = [rate("Flex", 200), sunday, Rate { ..rate("Long", 100), min_stay: 6 }]
