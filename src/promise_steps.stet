@@ -124,22 +124,14 @@ proof fn price_is_kept(
   prove nights_needed(before) == nights_needed(standings_in(booked, stay))
   i = time.days_between(stay.arrival, date)
   prove stay.nights()[i] == date
-  prove before[i] == was.standing
-
-  prove changed.nights.get(date) is some(night) and night.rate == was.rate
 }
 
+// Carrying fees leaves the rates that each night remembers as they were.
 proof fn fees_change_no_memory(nights: Nights, priced: Nights, booked: Nights, sheet: RateSheet) {
   require differ_only_in_fees(nights, priced)
   require every date, night in priced { has_right_memory(night, date, booked, sheet) }
 
   claim every date, night in nights { has_right_memory(night, date, booked, sheet) }
-
-  prove every date, night in nights {
-    priced.get(date) is some(other)
-      and other.rate == night.rate
-      and other.shorter_rates == night.shorter_rates
-  }
 }
 
 // The nights that a booking or a change has priced agree with its stays.

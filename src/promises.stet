@@ -130,14 +130,6 @@ pub proof fn a_new_night_has_the_sheets_rates(
   require not booked.has(date) and sheet.has_rate(date, length)
 
   claim if booking.nights.get(date) is some(night) { night.has_rate(length) }
-
-  if booking.nights.get(date) is some(night) and night.rate.min_stay > length {
-    on_sale = sheet.rates_on(date)
-    prove any listed in on_sale { listed.min_stay <= length }
-    if on_sale.first_where(rate => rate.min_stay <= length) is some(listed) {
-      prove night.shorter_rates.has(listed)
-    }
-  }
 }
 
 pub proof fn no_change_forgets_a_rate(

@@ -99,7 +99,10 @@ pub fn reprice(booked: Nights, stays: [Stay], sheet: RateSheet) -> Nights {
 
   var nights = Nights()
   for done, stay in stays {
+    // Only the stays that are done have nights so far.
     invariant every date: Date { nights.has(date) == has_night(stays[..done], date) }
+
+    // Stays are apart, so adding one leaves the others' free nights as they were.
     invariant every earlier in stays[..done] { has_right_standings(nights, earlier, booked, sheet) }
 
     spec before = nights
