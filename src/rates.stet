@@ -65,16 +65,11 @@ pub fn RateSheet.rates_on(self, night: Date) -> List<NightRate> {
     }
   }
 
-  @rates.filter_map(rate => if rate.first <= night <= rate.last {
-    NightRate {
-      name: rate.name,
-      price: rate.price,
-      min_stay: rate.min_stay,
-      cancellation: rate.cancellation,
-    }
-  } else {
-    none
-  })
+  @rates.filter_map(rate => if rate.first <= night <= rate.last { rate.undated() } else { none })
+}
+
+fn Rate.undated(self) -> NightRate {
+  NightRate { name: @name, price: @price, min_stay: @min_stay, cancellation: @cancellation }
 }
 
 // The price comes with that same rate's conditions, and its deadlines count from the stay's
@@ -88,7 +83,7 @@ spec fn LockedRate.is_copy_of(self, rate: NightRate, stay: Stay) -> Bool {
 
 // The cheapest of a night's rates whose minimum the stay meets. Of those that tie, it's the first
 // listed.
-pub fn best_rate(rates: [NightRate], stay: Stay) -> LockedRate? {
+pub fn cheapest(rates: [NightRate], stay: Stay) -> LockedRate? {
   claim (result is none) == rates.all(rate => stay.length() < rate.min_stay)
   claim if result is some(locked) {
     locked.min_stay <= stay.length()
@@ -105,6 +100,22 @@ pub fn best_rate(rates: [NightRate], stay: Stay) -> LockedRate? {
   if length < rate.min_stay { return none }
   deadlines = rate.cancellation.map(penalty => penalty.deadline(stay.arrival))
   LockedRate { name: rate.name, price: rate.price, min_stay: rate.min_stay, deadlines }
+}
+
+// The cheapest rate that's open to this night of the stay.
+pub fn RateSheet.best_rate(self, night: Date, stay: Stay) -> LockedRate? {
+  claim (result is none) == @rates.all(rate => not rate.is_open(night, stay.length()))
+  claim if result is some(locked) {
+    locked.min_stay <= stay.length()
+      and any rate in @rates {
+        rate.is_open(night, stay.length()) and locked.is_copy_of(rate.undated(), stay)
+      }
+      and every rate in @rates {
+        if rate.is_open(night, stay.length()) { locked.price <= rate.price }
+      }
+  }
+
+  cheapest(@rates_on(night), stay)
 }
 
 // Offers don't combine, so a night takes the first listed that covers it.

@@ -1,7 +1,7 @@
 import ./helpers { at, march, rate, stay }
 
 fn best_name(rates: List<Rate>, night: Int, within: Stay) -> Text? {
-  best_rate(RateSheet { rates }.rates_on(march(night)), within).map(locked => locked.name)
+  RateSheet { rates }.best_rate(march(night), within).map(locked => locked.name)
 }
 
 test "a night takes the cheapest rate whose minimum stay is met" {
@@ -22,7 +22,7 @@ test "a rate covers its first and last nights, and no others" {
 
 test "every night's deadlines count from the stay's arrival" {
   flex = Rate { ..rate("Flex", 100), cancellation: [Penalty { percent: 50, days_before: 2 }] }
-  locked = best_rate(RateSheet { rates: [flex] }.rates_on(march(12)), stay(10, 14))
+  locked = RateSheet { rates: [flex] }.best_rate(march(12), stay(10, 14))
   expect locked?.deadlines == [Deadline { percent: 50, from: at(8, "00:00") }]
 }
 

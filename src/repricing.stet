@@ -3,7 +3,7 @@ import time { Date }
 import ./calendar { Stay, are_apart, has_night }
 import ./nights { Night, Nights, standings_in }
 import ./offers { Standing, award_free_nights, is_fair_award }
-import ./rates { LockedRate, NightRate, RateSheet, best_rate }
+import ./rates { LockedRate, NightRate, RateSheet, cheapest }
 
 // There's no rate for this night in a stay of this length.
 pub data NoRate { night: Date, stay_length: Int }
@@ -19,10 +19,10 @@ pub spec fn is_right_rate(
 ) -> Bool {
   if booked.get(date) is some(was) and stay.length() >= was.rate.min_stay {
     rate == was.rate
-  } else if best_rate(sheet.rates_on(date), stay) is some(today) {
+  } else if sheet.best_rate(date, stay) is some(today) {
     rate == today
   } else {
-    booked.get(date) is some(was) and best_rate(was.shorter_rates, stay) == rate
+    booked.get(date) is some(was) and cheapest(was.shorter_rates, stay) == rate
   }
 }
 
@@ -169,13 +169,13 @@ fn rates_for(
 ) -> (LockedRate, List<NightRate>)? {
   if booked.get(date) is some(was) {
     if was.rate.min_stay <= stay.length() { return (was.rate, was.shorter_rates) }
-    rate = best_rate(sheet.rates_on(date), stay) else best_rate(was.shorter_rates, stay)
+    rate = sheet.best_rate(date, stay) else cheapest(was.shorter_rates, stay)
     return (try rate, was.shorter_rates)
   }
 
   // A night only ever loses its rate to one with a lower minimum, so it needs no others.
   on_sale = sheet.rates_on(date)
-  rate = try best_rate(on_sale, stay)
+  rate = try cheapest(on_sale, stay)
   (rate, on_sale.filter(other => other.min_stay < rate.min_stay))
 }
 
