@@ -1,5 +1,5 @@
 #!/bin/sh
-# Moves a stay of a hundred years, at the highest price, and checks that its fee is carried whole.
+# Changes stays of a hundred years. The first is moved at the highest price, and carries its whole fee.
 set -eu
 
 cat > rates.json <<'END'
@@ -17,3 +17,15 @@ grep -q '^Fee charged now  *0.00$' out
 
 # Of 36,525 nights 5,217 are free, and the fee is half the price of the other 31,308.
 grep -q '^Total  *156540000000000.00$' out
+
+# With nothing on sale, a stay that's a night too short for its lease takes the rate it remembers.
+cat > both.json <<'END'
+{"rates": [{"name": "Lease", "first": "2000-01-01", "last": "2999-12-31", "price": 1, "min_stay": 36525},
+           {"name": "Flex", "first": "2000-01-01", "last": "2999-12-31", "price": 2}]}
+END
+"$PROGRAM" book 2000-01-01/2100-01-01 --rates both.json --at 2000-01-01T09:00 \
+  --save leased.json > out
+echo '{"rates": []}' > empty.json
+"$PROGRAM" change 2000-01-01/2099-12-31 --booking leased.json --rates empty.json \
+  --at 2099-12-31T09:00 > out
+grep -q '^Total  *73048.00$' out
