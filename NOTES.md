@@ -5,10 +5,11 @@ None.
 
 ## Rules that must always hold
 1. A night that I keep keeps its booked rate and deadlines, unless my stay is now too short for that
-   rate.
-2. Moving my dates and then canceling never costs less than canceling at the moment of the move, and
-   nor does any other series of changes. Once my stay is under way, no series costs less than the
-   nights I've had plus the fees for the rest, and moving the rest never costs less than leaving early.
+   rate. Once one of its steps has started, that goes on applying, or not applying, as it did.
+2. Moving my dates and then canceling, or not showing up, never costs less than canceling at the moment
+   of the move, and nor does any other series of changes. Once my stay is under way, no series costs
+   less than the nights I've had plus the fees for the rest, and moving the rest never costs less than
+   leaving early.
 3. Every cent of my deposit is applied, forfeited or refunded, and none is counted twice.
 4. Canceling a night never costs me more than its price.
 5. Nobody keeps a long-stay rate or a free night on a stay that's too short for it.
@@ -18,6 +19,9 @@ None.
 9. A reservation agrees with itself, and one that doesn't is never quoted.
 10. If the hotel had a rate for my shorter stay when it sold me the nights, shortening is never refused
     for want of a rate.
+11. If I give up some nights and the rest keep their rates and prices, canceling the rest at that moment
+    costs me in all just what canceling everything would have.
+12. A no-show costs me just what canceling at the end of my arrival day would have.
 
 ## Other rules
 - Stays that touch are one stay. Each part of a split has to meet minimum stays and offers by itself.
@@ -27,10 +31,21 @@ None.
 - A night that loses its rate takes today's even if one that it remembers is cheaper. Being repriced
   adds nothing to what it remembers, and a night that's dropped and added again starts afresh.
 - A new or repriced night's deadlines count from its stay's arrival. A kept night's don't move.
-- A fee starts on the stroke of its deadline. It's the highest percentage that has been reached,
-  rounded down to a cent, or the night's carried fee if that's more.
+- A fee starts on the stroke of its deadline. It's the highest percentage of the started steps that
+  apply to the night, rounded down to a cent, or the night's carried fee if that's more.
+- A step with `nights`, a first-night step, applies only to a night among the first so many paid nights
+  of its stay. Every night above 0.00 counts, whatever its rate, and even if it has passed.
+- Each stay's nights are counted at booking and at every change. Kept nights that a started first-night
+  step applies to come first, and otherwise the count is by date. A repriced night is counted afresh.
+- A kept night that becomes free isn't counted, even if a started first-night step still applies to it.
+- A first-night step with no `days_before` starts as its night is sold, so it's never counted again.
+- A kept night's step that hasn't started is counted again even if the guest has just paid for a night
+  in front of it, whose deadline was earlier.
 - A night has passed at the midnight that ends its date. It's then owed in full, and can't be added or
-  dropped. So a no-show is recorded as a cancellation on the day of arrival.
+  dropped. The one exception is the night that a no-show missed, which is dropped for its fee.
+- A no-show is accepted at any time of the day after an arrival, unless the reservation was changed
+  after the arrival day, even by a change that altered nothing. It gives up that stay and any later ones.
+  The arrival day ends at 23:59:59.999, so a deadline at the midnight after it isn't charged.
 - Leaving early is a change and not a cancellation, so a stay can't be canceled halfway, and nights
   that have passed can be repriced on the day that the guest leaves. So leaving at once needn't be the
   cheapest way to leave, though no way escapes a fee. Rates may fall, and if those nights have two
@@ -45,6 +60,9 @@ None.
   offer's dates.
 - A move inside the penalty period carries its fee onto the new nights, and is free if they're worth at
   least as much as the old. If they're worth 60% as much, 60% is carried and the rest is charged at once.
+- Fee that's carried onto new nights goes first to those that a first-night step applies to, started or
+  not, earliest first, each up to the most that those steps can cost it. The rest is shared in proportion
+  to what's left of each new night's price.
 - When a lost rate or free night raises the price, the guest pays the greater of the fee and the rise,
   and not both. The fee is carried onto the rise, cent for cent.
 - If a change gives up nights with different terms, its new nights replace those with the highest
@@ -56,8 +74,10 @@ None.
 - A fee that has been charged is never given back, even if the night is added again.
 - The deposit pays fees first and then nights. Any more is refunded at once, even at booking.
 - A request is refused if it's dated before the last one, if its stays overlap, or if the reservation
-  has been canceled. The caller has to pass the latest reservation.
+  has been closed by a cancellation or a no-show. The caller has to pass the latest reservation.
 - A supplied reservation has to agree with itself, so it can't have a waived condition or only part of
   its history. To waive a minimum stay, lower that night's `min_stay`.
 - A supplied reservation's latest stays may touch, or be in any order. Its earlier stays aren't checked.
+- Whether a supplied night's first-night step applies is taken on the hotel's word, until it's counted
+  again.
 - Amounts have two decimal places. So that totals can't overflow, a night costs at most ten billion.
