@@ -65,7 +65,7 @@ pub type RateSheet = rates.RateSheet
 pub type Rate = rates.Rate
 pub type Offer = rates.Offer
 pub type Name = rates.Name
-pub type NightCount = rates.NightCount
+pub type NightCount = calendar.NightCount
 pub type Nth = rates.Nth
 pub type Penalty = cancellation.Penalty
 pub type Percent = cancellation.Percent

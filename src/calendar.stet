@@ -3,6 +3,8 @@ import time { Date, TimeOfDay }
 
 pub const midnight: TimeOfDay = TimeOfDay { hour: 0, minute: 0, second: 0, ms: 0 }
 
+pub type NightCount = Int where it >= 1
+
 // A time on the hotel's clock, written as 2027-03-01T18:00.
 pub data HotelTime { date: Date, time: TimeOfDay }
 

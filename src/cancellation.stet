@@ -1,7 +1,7 @@
 // A rate's cancellation policy, and the deadlines that it sets for a stay.
 import json { Json }
 import time { Date, TimeOfDay }
-import ./calendar { HotelTime, midnight }
+import ./calendar { HotelTime, NightCount, midnight }
 import ./money { Price }
 
 pub type Percent = Int where 0 <= it <= 100
@@ -12,7 +12,16 @@ pub type Days = Int where it >= 0
 pub data Penalty { percent: Percent, days_before: Days? = none, at: TimeOfDay = midnight }
 
 // A Penalty that has been fixed to a stay. With no `from`, it has always applied.
-pub data Deadline { percent: Percent, from: HotelTime? = none }
+pub data Deadline {
+  percent: Percent,
+  from: HotelTime? = none,
+  // A first-night step is only for so many of a stay's paid nights, and says whether this is one.
+  // It needs both of these and `from`, since losing any of the three could shed a fee.
+  nights: NightCount? = none,
+  applies: Bool? = none,
+}
+  where if nights is none { applies is none } else { applies is not none and from is not none },
+    "a step with `nights` or `applies` needs both of them, and `from`"
 
 pub Penalty is Json
 pub Deadline is Json
@@ -38,18 +47,25 @@ pub fn Deadline.has_passed(self, now: HotelTime) -> Bool {
   if @from is some(from) { from <= now } else { true }
 }
 
-// The highest percentage of the deadlines that have passed, in whatever order they're listed.
+// An ordinary step applies to every night.
+pub fn Deadline.is_applied(self) -> Bool { @applies != false }
+
+// The highest percentage of the deadlines that apply and have passed, in whatever order they're
+// listed.
 pub fn percent_due(deadlines: [Deadline], now: HotelTime) -> Percent {
   claim every deadline in deadlines {
-    if deadline.has_passed(now) { deadline.percent <= result }
+    if deadline.is_applied() and deadline.has_passed(now) { deadline.percent <= result }
   }
 
-  claim result == 0
-    or any deadline in deadlines { deadline.has_passed(now) and deadline.percent == result }
+  claim result == 0 or any deadline in deadlines {
+    deadline.is_applied() and deadline.has_passed(now) and deadline.percent == result
+  }
 
   var percent: Percent = 0
   for deadline in deadlines {
-    if deadline.has_passed(now) { percent = max(percent, deadline.percent) }
+    if deadline.is_applied() and deadline.has_passed(now) {
+      percent = max(percent, deadline.percent)
+    }
   }
 
   percent

@@ -25,3 +25,16 @@ test "a fraction of a cent goes to the guest" {
   expect percent_of(99.99, 50) == 49.99
   expect percent_of(10_000_000_000, 100) == 10_000_000_000
 }
+
+test "a first-night step costs nothing where it doesn't apply" {
+  applies = each(false, true)
+  deadlines = [Deadline { percent: 20 }, Deadline { percent: 100, from: at(3), nights: 1, applies }]
+  expect percent_due(deadlines, at(4)) == if applies { 100 } else { 20 }
+}
+
+test "a first-night step can't be read without all of its fields" {
+  whole = `{"percent":100,"from":"2027-03-09T18:00","nights":1,"applies":false}`
+  expect json.encode(json.decode_strict<Deadline>(whole)) == whole
+  field = each(`,"from":"2027-03-09T18:00"`, `,"nights":1`, `,"applies":false`)
+  expect json.decode_strict<Deadline>(whole.replace(field, "")) fails json.Error { .. }
+}

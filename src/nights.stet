@@ -59,22 +59,22 @@ pub fn Night.fee(self, date: Date, now: HotelTime) -> Price {
   claim @min_fee <= result <= @price()
   claim if date < now.date { result == @price() }
 
-  // Until then it's the highest fee of a deadline that has been reached, or `min_fee` if that's
-  // more.
+  // Until then it's the highest fee of a deadline that applies and has been reached, or `min_fee`
+  // if that's more.
   claim every deadline in @rate.deadlines {
-    if is_reached(deadline, now) { percent_of(@price(), deadline.percent) <= result }
+    if is_due(deadline, now) { percent_of(@price(), deadline.percent) <= result }
   }
 
   claim date < now.date or result == @min_fee or any deadline in @rate.deadlines {
-    is_reached(deadline, now) and percent_of(@price(), deadline.percent) == result
+    is_due(deadline, now) and percent_of(@price(), deadline.percent) == result
   }
 
   if date < now.date { return @price() }
   max(@min_fee, percent_of(@price(), percent_due(@rate.deadlines, now)))
 }
 
-spec fn is_reached(deadline: Deadline, now: HotelTime) -> Bool {
-  not (deadline.from is some(from) and now < from)
+spec fn is_due(deadline: Deadline, now: HotelTime) -> Bool {
+  not (deadline.applies == false or deadline.from is some(from) and now < from)
 }
 
 // Waiting never makes a night cheaper to cancel.

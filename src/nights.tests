@@ -39,3 +39,15 @@ test "a night's terms state its fee at every later time" (
   stated = booked.terms(date, now).last_where(term => term.from <= later)?.fee
   expect stated == booked.fee(date, later)
 }
+
+test "a night's terms show only the steps that apply to it" {
+  deadlines: List<Deadline> = [
+    Deadline { percent: 50, from: at(3), nights: 2, applies: true },
+    Deadline { percent: 80, from: at(8), nights: 1, applies: false },
+  ]
+  expect night(100, deadlines).terms(march(10), at(1)) == [
+    Term { from: at(1), fee: 0 },
+    Term { from: at(3), fee: 50 },
+    Term { from: at(11, "00:00"), fee: 100 },
+  ]
+}

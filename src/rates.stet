@@ -1,12 +1,11 @@
 // What the hotel has on sale today, for one kind of room.
 import json { Json }
 import time { Date }
-import ./calendar { Stay }
+import ./calendar { NightCount, Stay }
 import ./cancellation { Deadline, Penalty }
 import ./money { Price }
 
 pub type Name = Text where not it.is_blank(), "can't be blank"
-pub type NightCount = Int where it >= 1
 pub type Nth = Int where it >= 2
 
 // A price for each night from `first` to `last`, including both, in a stay of `min_stay` or more.

@@ -118,7 +118,7 @@ proof fn fee_rose_at_a_turning_point(
   if date < later.date {
     prove date.plus_days(1) is some(next_day) and date < next_day <= later.date
   } else if night.rate.deadlines.first_where(
-    deadline => is_reached(deadline, later)
+    deadline => is_due(deadline, later)
       and percent_of(night.price(), deadline.percent) == night.fee(date, later)
   ) is some(deadline) {
     // The deadline that sets the later fee is the turning point.
