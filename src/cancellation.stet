@@ -9,7 +9,13 @@ pub type Days = Int where it >= 0
 
 // One step of a policy. Canceling costs `percent` of a night's price, from the time `at` on the day
 // that's `days_before` the arrival. With no `days_before`, it does so from the moment of booking.
-pub data Penalty { percent: Percent, days_before: Days? = none, at: TimeOfDay = midnight }
+// With `nights`, it's a first-night step, which applies only to so many of a stay's paid nights.
+pub data Penalty {
+  percent: Percent,
+  days_before: Days? = none,
+  at: TimeOfDay = midnight,
+  nights: NightCount? = none,
+}
 
 // A Penalty that has been fixed to a stay. With no `from`, it has always applied.
 pub data Deadline {
@@ -26,21 +32,38 @@ pub data Deadline {
 pub Penalty is Json
 pub Deadline is Json
 
+const calendar_start: HotelTime = HotelTime {
+  date: Date { year: 0, month: 1, day: 1 },
+  time: midnight,
+}
+
+// A first-night step applies until the stay's nights have been counted.
 pub fn Penalty.deadline(self, arrival: Date) -> Deadline {
-  claim result.percent == @percent
-  claim if result.from is some(from) {
+  claim result.percent == @percent and result.nights == @nights
+  claim if @start(arrival) is some(from) {
+    result.from == from
+  } else {
+    every now: HotelTime { result.has_passed(now) }
+  }
+
+  from = @start(arrival)
+  if @nights is none { return Deadline { percent: @percent, from } }
+  Deadline { percent: @percent, from: from else calendar_start, nights: @nights, applies: true }
+}
+
+// Returns none if the step has always applied.
+fn Penalty.start(self, arrival: Date) -> HotelTime? {
+  claim if result is some(from) {
     @days_before == time.days_between(from.date, arrival) and from.time == @at
   } else {
     @days_before is none
       or every day: Date { time.days_between(day, arrival) < (@days_before else 0) }
   }
 
-  always = Deadline { percent: @percent }
-  days = @days_before else return always
+  days = try @days_before
 
   // A day before the calendar begins has passed for everyone.
-  date = arrival.plus_days(-days) else return always
-  Deadline { percent: @percent, from: HotelTime { date, time: @at } }
+  HotelTime { date: try arrival.plus_days(-days), time: @at }
 }
 
 pub fn Deadline.has_passed(self, now: HotelTime) -> Bool {

@@ -38,3 +38,8 @@ test "a first-night step can't be read without all of its fields" {
   field = each(`,"from":"2027-03-09T18:00"`, `,"nights":1`, `,"applies":false`)
   expect json.decode_strict<Deadline>(whole.replace(field, "")) fails json.Error { .. }
 }
+
+test "a first-night step with no days has a start, which has always passed" {
+  penalty = Penalty { percent: 100, days_before: each(none, 1_000_000), nights: 1 }
+  expect penalty.deadline(march(10)).from == HotelTime.read("0000-01-01T00:00")
+}

@@ -5,6 +5,7 @@ import ./calendar { HotelTime, Stay }
 import ./cancellation { Deadline, Penalty }
 import ./money { Amount, Price }
 import ./nights { Night, Nights }
+import ./quote { Quote }
 import ./rates { LockedRate, Name, Rate, RateSheet }
 import ./reservation { Event, Reservation }
 
@@ -42,6 +43,22 @@ pub fn usual_sheet() -> RateSheet {
   ]
   flex = Rate { ..rate("Flex", 150), cancellation }
   RateSheet { rates: [flex, Rate { ..flex, name: "Saver", price: 100, min_stay: 3 }] }
+}
+
+// Cancel by 18:00 the day before, or pay the first night.
+pub fn first_night_step() -> Penalty {
+  Penalty { percent: 100, nights: 1, days_before: 1, at: at(1, "18:00").time }
+}
+
+// Only Flex, from March to June.
+pub fn first_night_sheet(step: Penalty = first_night_step(), price: Price = 150) -> RateSheet {
+  flex = Rate { name: "Flex", first: march(1), last: march(122), price, cancellation: [step] }
+  RateSheet { rates: [flex] }
+}
+
+// The reservation that accepting a quote leaves, once it has been saved and read back.
+pub fn saved(answer: Quote) -> Reservation {
+  json.decode_strict<Reservation>(json.encode(answer.reservation))
 }
 
 // A reservation as a hotel might write it, with nothing to keep its parts in agreement.

@@ -184,6 +184,27 @@ test "a bad file or argument exits with 2" with scenarios {
   })
 }
 
+// A sheet with only Flex, whose step is for so many nights.
+fn first_night_rates(nights: Int) -> Text {
+  """
+    \{"rates": [\{"name": "Flex", "first": "2027-03-01", "last": "2027-06-30", "price": 150.00,
+      "cancellation": [\{"percent": 100, "nights": {nights}, "days_before": 1, "at": "18:00"}]}]}
+    """
+}
+
+const book_four = "book 2027-03-10/2027-03-14 --rates rates --deposit 200 --at 2027-03-01T09:00"
+
+test "a sheet's step can be for the first night, but not for none" with scenarios {
+  with_booking(() => {
+    write_file("rates", first_night_rates(1))
+    _ = quoted("{book_four} --save flex")
+    expect quoted("cancel --booking flex --at 2027-03-09T18:00").fee == 150
+    write_file("rates", first_night_rates(0))
+    expect run_command(book_four)
+      == refused(2, `rates: "rates[0].cancellation[0].nights": must be at least 1`)
+  })
+}
+
 test "a reservation that contradicts itself exits with 2" with scenarios {
   with_booking(() => {
     saved = read_file("booked") else panic("it was just saved")

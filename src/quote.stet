@@ -8,7 +8,7 @@ import ./calendar { HotelTime, Stay }
 import ./deposit { Deposit }
 import ./money { Amount, Money, Price }
 import ./nights { Night, Nights, Term, fee_sum, price_sum, stated_fee, total_price }
-import ./rates { LockedOffer, Name, RateSheet }
+import ./rates { LockedOffer, Name, RateSheet, is_same_rate }
 import ./reservation { Refusal, Reservation }
 
 pub data Quote {
@@ -131,8 +131,10 @@ fn line_for(date: Date, before: read Night?, after: read Night?, now: HotelTime)
   claim result.date == date and result.is_true(before, after, now)
 
   (outcome, rate) = match (before, after) {
-    (some(was), some(night)) =>
-      (if was.rate == night.rate { Outcome.kept } else { Outcome.repriced }, night.rate.name)
+    (some(was), some(night)) => (
+      if was.rate.is_same_as(night.rate) { Outcome.kept } else { Outcome.repriced },
+      night.rate.name,
+    )
     (none, some(night)) => (Outcome.added, night.rate.name)
     (some(was), none) => (Outcome.dropped, was.rate.name)
     (none, none) => panic("a line's date is in one of the bookings")

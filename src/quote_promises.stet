@@ -55,7 +55,7 @@ spec fn Line.is_true(self, before: Night?, after: Night?, now: HotelTime) -> Boo
 
   @rate == night.rate.name
     and (@outcome == :added) == (before is none)
-    and (@outcome == :kept) == (before?.rate == night.rate)
+    and (@outcome == :kept) == (before is some(was) and is_same_rate(was.rate, night.rate))
     and @outcome != :dropped
     and @free_by == (if night.is_free() { night.standing?.offer.name } else { none })
     and night.is_stated_by(@terms, @date, now)

@@ -80,6 +80,33 @@ spec fn LockedRate.is_copy_of(self, rate: NightRate, stay: Stay) -> Bool {
     and @deadlines == rate.cancellation.map(penalty => penalty.deadline(stay.arrival))
 }
 
+// They differ at most in which of their first-night steps apply.
+pub spec fn is_same_rate(a: LockedRate, b: LockedRate) -> Bool {
+  a.name == b.name
+    and a.price == b.price
+    and a.min_stay == b.min_stay
+    and a.deadlines.size == b.deadlines.size
+    and every i, step in a.deadlines {
+      other = b.deadlines[i]
+      step.percent == other.percent and step.from == other.from and step.nights == other.nights
+    }
+}
+
+pub fn LockedRate.is_same_as(self, other: LockedRate) -> Bool {
+  claim result == is_same_rate(self, other)
+
+  if @name != other.name or @price != other.price or @min_stay != other.min_stay { return false }
+  if @deadlines.size != other.deadlines.size { return false }
+  for i, step in @deadlines {
+    twin = other.deadlines[i]
+    if (step.percent, step.from, step.nights) != (twin.percent, twin.from, twin.nights) {
+      return false
+    }
+  }
+
+  true
+}
+
 // The cheapest of a night's rates whose minimum the stay meets. Of those that tie, it's the first
 // listed.
 pub fn cheapest(rates: [NightRate], stay: Stay) -> LockedRate? {

@@ -3,7 +3,7 @@ import time { Date }
 import ./calendar { Stay, are_apart, has_night }
 import ./nights { Night, Nights, standings_in }
 import ./offers { Standing, award_free_nights, is_fair_award }
-import ./rates { LockedRate, NightRate, RateSheet, cheapest }
+import ./rates { LockedRate, NightRate, RateSheet, cheapest, is_same_rate }
 
 // There's no rate for this night in a stay of this length.
 pub data NoRate { night: Date, stay_length: Int }
@@ -18,11 +18,13 @@ pub spec fn is_right_rate(
   sheet: RateSheet,
 ) -> Bool {
   if booked.get(date) is some(was) and stay.length() >= was.rate.min_stay {
-    rate == was.rate
+    is_same_rate(rate, was.rate)
   } else if sheet.best_rate(date, stay) is some(today) {
-    rate == today
+    is_same_rate(rate, today)
   } else {
-    booked.get(date) is some(was) and cheapest(was.shorter_rates, stay) == rate
+    booked.get(date) is some(was)
+      and cheapest(was.shorter_rates, stay) is some(remembered)
+      and is_same_rate(rate, remembered)
   }
 }
 

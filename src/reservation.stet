@@ -12,6 +12,7 @@ import ./calendar {
 }
 import ./deposit { Deposit }
 import ./fees { carries_own_fee, carry_fees, differ_only_in_fees }
+import ./first_nights { count_first_nights }
 import ./money { Amount, Money }
 import ./nights {
   Night, Nights, fee_sum, min_fee_sum, price_sum, standings_in, total_fee, total_price,
@@ -229,9 +230,12 @@ fn price_nights(booked: Nights, stays: [Stay], sheet: RateSheet, now: HotelTime)
   proved require are_apart(stays)
 
   check_past_is_kept(booked, stays, now.date)
-  reprice(booked, stays, sheet) catch NoRate { night, stay_length } {
+  var nights = reprice(booked, stays, sheet) catch NoRate { night, stay_length } {
     fail Refusal.no_rate(night, stay_length)
   }
+
+  count_first_nights(booked, edit nights, stays, now)
+  nights
 }
 
 fn check_past_is_kept(booked: Nights, stays: [Stay], today: Date) fails Refusal {

@@ -1,0 +1,64 @@
+// Decides which nights a first-night step applies to. That's a cancellation step with `nights`.
+import ./calendar { HotelTime, Stay }
+import ./nights { Night, Nights }
+
+// When a night is counted, among those of its stay.
+type Turn = ahead | by_date | not_counted
+
+// Sets whether each first-night step of `nights` applies. They're the nights of `stays`, and are to
+// replace `booked`.
+pub fn count_first_nights(booked: Nights, edit nights: Nights, stays: [Stay], now: HotelTime) {
+  if nights.all((_, night) => night.rate.deadlines.all(step => step.nights is none)) { return }
+  for stay in stays { count_stay(booked, edit nights, stay, now) }
+}
+
+fn count_stay(booked: Nights, edit nights: Nights, stay: Stay, now: HotelTime) {
+  dates = stay.nights()
+  places = places_of(dates.map(date => turn_of(nights[date], booked.get(date), now)))
+  for i, date in dates {
+    mark_steps(edit nights[date], booked.get(date), places[i], now)
+  }
+}
+
+// A kept night that's already being charged goes first, so that a night that's added in front of it
+// brings no second charge.
+fn turn_of(night: Night, before: read Night?, now: HotelTime) -> Turn {
+  if night.price() == 0 { return :not_counted }
+  was = before else return :by_date
+  is_charged = was.rate.deadlines.any(step => step.applies == true and step.has_passed(now))
+  if is_charged and was.rate.is_same_as(night.rate) { :ahead } else { :by_date }
+}
+
+// Each night's place in the count, from 1.
+fn places_of(turns: [Turn]) -> List<Int?> {
+  var places = List<Int?>(), ahead = 0, by_date = turns.count(turn => turn == :ahead)
+  for turn in turns {
+    match turn {
+      :ahead => {
+        ahead += 1
+        places.push(ahead)
+      }
+      :by_date => {
+        by_date += 1
+        places.push(by_date)
+      }
+      :not_counted => places.push(none)
+    }
+  }
+
+  places
+}
+
+// A kept night's step stays as it was once it has started, so that a guest who drops the first
+// night late isn't charged again for the second.
+fn mark_steps(edit night: Night, before: read Night?, place: Int?, now: HotelTime) {
+  is_kept = before is some(was) and was.rate.is_same_as(night.rate)
+  for i, edit step in night.rate.deadlines {
+    limit = step.nights else continue
+    step.applies = if is_kept and before is some(was) and step.has_passed(now) {
+      was.rate.deadlines[i].applies
+    } else {
+      place is some(nth) and nth <= limit
+    }
+  }
+}

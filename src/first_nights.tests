@@ -1,0 +1,100 @@
+// Each reservation is saved and read back between one request and the next.
+import ./cancellation { Penalty }
+import ./helpers { at, first_night_sheet, first_night_step, march, rate, saved, stay }
+import ./money { Price }
+import ./quote { Quote }
+import ./rates { Offer, Rate, RateSheet }
+
+fn book(wanted: Stay = stay(10, 14), sheet: RateSheet = first_night_sheet()) -> Quote {
+  quote.book([wanted], 200, sheet, at(1, "09:00"))
+}
+
+fn change(
+  answer: Quote,
+  stays: [Stay],
+  now: HotelTime,
+  sheet: RateSheet = first_night_sheet(),
+) -> Quote {
+  quote.change(saved(answer), stays, sheet, now)
+}
+
+fn cancel(answer: Quote, now: HotelTime) -> Quote { quote.cancel(saved(answer), now) }
+
+// What each night that's held costs to cancel, as the quote states it, until it has passed.
+fn terms(answer: Quote) -> List<Text> {
+  answer.lines.filter(line => line.outcome != :dropped).map(line => {
+    rises = line.terms[1..].filter(term => term.from.date <= line.date)
+    "{line.terms[0].fee}{rises.map(term => ", {term.fee} from {term.from}").join("")}"
+  })
+}
+
+const free = "0.00"
+const from_the_ninth = "0.00, 150.00 from 2027-03-09T18:00"
+
+test "a late cancellation pays the first night" {
+  booked = book()
+  expect booked.total == 600 and terms(booked) == [from_the_ninth, free, free, free]
+  expect cancel(booked, at(9, "17:59")).total == 0
+  late = cancel(booked, at(9, "18:00"))
+  expect (late.fee, late.refund) == (150, 50)
+}
+
+test "if the first night is dropped in time, each part of a split has its own" {
+  split = change(book(), [stay(11, 12), stay(13, 15)], at(5, "09:00"))
+  expect (split.fee, split.total) == (0, 450)
+  expect split.lines.map(line => line.outcome) == [:dropped, :kept, :dropped, :kept, :added]
+  expect terms(split) == [from_the_ninth, from_the_ninth, free]
+  expect cancel(split, at(9, "18:00")).fee == 300
+}
+
+test "a guest who drops the first night late isn't charged again for the second" {
+  shortened = change(book(), [stay(11, 14)], at(9, each("18:00", "19:00")))
+  expect (shortened.fee, shortened.total) == (150, 600) and terms(shortened) == [free, free, free]
+  canceled = cancel(shortened, at(9, "20:00"))
+  expect (canceled.fee, canceled.total) == (0, 150)
+}
+
+test "a night that's added in front, late, brings no second charge" {
+  extended = change(book(), [stay(9, 14)], at(9, "19:00"))
+  expect (extended.fee, extended.total) == (0, 750)
+  expect terms(extended) == [free, "150.00", free, free, free]
+  expect cancel(extended, at(9, "20:00")).fee == 150
+}
+
+test "a night that's added in front, in time, takes the charge over" {
+  extended = change(book(), [stay(9, 12)], at(5))
+  expect terms(extended) == ["0.00, 150.00 from 2027-03-08T18:00", free, free]
+}
+
+test "a free night isn't counted" {
+  step = Penalty { ..first_night_step(), percent: 50, nights: 2 }
+  offer = Offer { name: "4 for 3", first: march(1), last: march(31), nth: 4 }
+  sheet = RateSheet { ..first_night_sheet(step), offers: [offer] }
+  booked = book(stay(10, 18), sheet)
+  shortened = change(booked, [stay(13, 18)], at(5, "09:00"), sheet)
+  expect (booked.total, shortened.total, shortened.lines[3].price) == (900, 600, 0)
+  half = "0.00, 75.00 from 2027-03-09T18:00"
+  expect terms(shortened) == [free, half, half, free, free]
+}
+
+test "a night is counted whatever its rate, unless that's 0.00" {
+  (cents, second) = each((0, from_the_ninth), (1, free))
+  var sheet = first_night_sheet()
+  sheet.rates.push(Rate { ..rate("Promo", Price.units(cents)), first: march(10), last: march(10) })
+  expect terms(book(stay(10, 12), sheet)) == [free, second]
+}
+
+test "a repriced night is counted afresh, and a remembered rate keeps its nights" {
+  var sheet = first_night_sheet()
+  sheet.rates.push(Rate { ..rate("Saver", 100), first: march(1), last: march(31), min_stay: 3 })
+  shortened =
+    change(book(stay(10, 13), sheet), [stay(11, 13)], at(5, "09:00"), RateSheet { rates: [] })
+  expect shortened.lines[1..].all(line => line.outcome == :repriced and line.rate == "Flex")
+  expect terms(shortened) == ["0.00, 150.00 from 2027-03-10T18:00", free]
+}
+
+test "a step with no days stays with the night that it was sold for" {
+  sheet = first_night_sheet(Penalty { percent: 100, nights: 1 })
+  shortened = change(book(sheet: sheet), [stay(11, 13)], at(2), sheet)
+  expect shortened.fee == 150 and terms(shortened) == [free, free]
+}
