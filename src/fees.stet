@@ -5,13 +5,16 @@
 // 1. Rises in the price of booked nights, cent for cent, so that a guest who loses a rate or an
 //    offer pays the greater of the fee and the rise, and not both.
 // 2. New nights. They replace as much removed value as they're worth, and carry that value's fee.
+//    Those that a first-night step applies to take it first, so that the guest doesn't pay both the
+//    old first night and the new.
 // 3. A charge, made at once.
 import time { Date }
 import ./calendar { HotelTime }
 import ./money { Amount, Money, Price }
 import ./nights { Night, Nights, fee_sum, min_fee_sum, price_sum, total_fee, total_min_fee }
 
-// Sets the `min_fee` of each of `nights`, which are to replace `booked`. Returns the fee to charge.
+// Sets the `min_fee` of each of `nights`, which are in order of date and are to replace `booked`.
+// Returns the fee to charge.
 pub fn carry_fees(booked: Nights, edit nights: Nights, now: HotelTime) -> Amount {
   // Every cent that canceling would have cost is either charged or carried.
   claim result + min_fee_sum(nights) == fee_sum(booked, now)
@@ -47,11 +50,12 @@ pub fn carry_fees(booked: Nights, edit nights: Nights, now: HotelTime) -> Amount
 
   offset = min(released, rises)
   moved = min(released - offset, replaced_fee(losses(booked, nights, now), added))
+  placed = fill_first_nights(booked, edit nights, moved)
   spread_fees(
     booked,
     edit nights,
     Spread { fee: offset, over: rises },
-    Spread { fee: moved, over: added },
+    Spread { fee: moved - placed, over: added - placed },
   )
   owed - total_min_fee(nights)
 }
@@ -128,6 +132,20 @@ fn has_higher_percent(a: Loss, b: Loss) -> Bool {
   i128(a.fee.units) * b.value.units > i128(b.fee.units) * a.value.units
 }
 
+// Carries `fee` onto new nights, earliest first, each up to what its first-night steps can cost it.
+// Returns how much they took.
+fn fill_first_nights(booked: Nights, edit nights: Nights, fee: Amount) -> Amount {
+  var left = fee
+  for date, edit night in nights {
+    if left == 0 { break }
+    if booked.has(date) { continue }
+    night.min_fee = min(left, night.first_night_fee())
+    left -= night.min_fee
+  }
+
+  fee - left
+}
+
 fn spread_fees(booked: Nights, edit nights: Nights, on_rises: Spread, on_new: Spread) {
   proved require on_rises.fee <= on_rises.over
   spec is_all_on_rises = on_rises.over == total_gain(booked, old nights)
@@ -163,8 +181,12 @@ fn spread_fees(booked: Nights, edit nights: Nights, on_rises: Spread, on_new: Sp
     }
 
     prove before[done].key == date and before[done].value == night
-    edit spread = if booked.has(date) { onto_booked } else { onto_new }
-    night.min_fee += spread.next(gain(booked, date, night))
+    night.min_fee += if booked.has(date) {
+      onto_booked.next(gain(booked, date, night))
+    } else {
+      onto_new.next(night.price() - night.min_fee)
+    }
+
     spec done += 1
   }
 }

@@ -80,6 +80,38 @@ test "no cent is lost when a fee doesn't divide evenly" {
   expect carry(row(1, [100], 100), row(20, [50, 50, 50])) == (0, [33.33, 33.33, 33.34])
 }
 
+// A night with a first-night step that hasn't started.
+fn first_night(price: Price, percent: Percent, applies: Bool = true) -> Night {
+  night(price, [Deadline { percent, from: at(19), nights: 2, applies }])
+}
+
+test "a fee goes first to the earliest first nights, and then by what's left of each price" {
+  nights = Map.of_pairs([
+    (march(20), first_night(100, 50)),
+    (march(21), first_night(100, 50)),
+    (march(22), first_night(100, 50, false)),
+  ])
+  expect carry(row(1, [70], 100), nights) == (0, [50, 20, 0])
+  expect carry(row(1, [140], 100), nights) == (0, [60, 60, 20])
+  expect carry(row(1, [400], 100), nights) == (100, [100, 100, 100])
+}
+
+test "a first night takes what its highest first-night step can cost, and not an ordinary step's" {
+  var nights = Map.of_pairs([(march(20), first_night(100, 60)), (march(21), night(40))])
+  nights[march(20)].rate.deadlines.extend([
+    Deadline { percent: 20, from: at(18), nights: 2, applies: true },
+    Deadline { percent: 100, from: at(20) },
+  ])
+  expect carry(row(1, [80], 100), nights) == (0, [70, 10])
+}
+
+test "a kept first night takes no other night's fee" {
+  var booked = row(1, [100], 100)
+  booked[march(20)] = first_night(100, 100)
+  nights = Map.of_pairs([(march(20), first_night(100, 100)), (march(21), night(100))])
+  expect carry(booked, nights) == (0, [0, 100])
+}
+
 type Cheap = Money where 0 <= it <= 9
 
 // With everything due, a cent of fee goes with each cent of price, so the charge is exact.

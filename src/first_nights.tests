@@ -98,3 +98,15 @@ test "a step with no days stays with the night that it was sold for" {
   shortened = change(book(sheet: sheet), [stay(11, 13)], at(2), sheet)
   expect shortened.fee == 150 and terms(shortened) == [free, free]
 }
+
+// Day 93 is June 1.
+test "a late move carries its fee onto the new first night, so that it's paid once" {
+  moved = change(book(), [stay(93, 96)], at(9, "19:00"))
+  expect moved.fee == 0 and terms(moved) == ["150.00", free, free]
+  expect cancel(moved, at(92, "18:00")).fee == 150
+}
+
+test "what a cheaper first night can't carry is shared by the others" {
+  moved = change(book(), [stay(93, 96)], at(9, "19:00"), first_night_sheet(price: 100))
+  expect moved.fee == 0 and terms(moved) == ["100.00", "25.00", "25.00"]
+}

@@ -4,7 +4,7 @@ part terms
 import json { Json }
 import time { Date }
 import ./calendar { HotelTime, Stay, midnight }
-import ./cancellation { Deadline, percent_due, percent_of }
+import ./cancellation { Deadline, Percent, percent_due, percent_of }
 import ./money { Amount, Money, Price }
 import ./offers { Standing }
 import ./rates { LockedOffer, LockedRate, NightRate }
@@ -71,6 +71,16 @@ pub fn Night.fee(self, date: Date, now: HotelTime) -> Price {
 
   if date < now.date { return @price() }
   max(@min_fee, percent_of(@price(), percent_due(@rate.deadlines, now)))
+}
+
+// The most that the first-night steps that apply to this night can cost it, started or not.
+pub fn Night.first_night_fee(self) -> Price {
+  var percent: Percent = 0
+  for step in @rate.deadlines {
+    if step.applies == true { percent = max(percent, step.percent) }
+  }
+
+  percent_of(@price(), percent)
 }
 
 spec fn is_due(deadline: Deadline, now: HotelTime) -> Bool {
