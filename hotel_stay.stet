@@ -53,6 +53,18 @@ pub fn cancel(booking: Reservation, now: HotelTime) -> Quote fails Refusal {
   quote.cancel(booking, now)
 }
 
+// The hotel's word that the guest didn't come for the stay that began yesterday. Gives up that stay
+// and any later ones, for what canceling at the last moment of its arrival day would have cost.
+pub fn no_show(booking: Reservation, now: HotelTime) -> Quote fails Refusal {
+  claim if succeeds {
+    quote.no_show(booking, now) returns answer and identical(result, answer)
+  }
+
+  claim if fails Refusal(reason) { quote.no_show(booking, now) fails other and other == reason }
+
+  quote.no_show(booking, now)
+}
+
 // Dates and money.
 pub type Stay = calendar.Stay
 pub type HotelTime = calendar.HotelTime

@@ -10,6 +10,14 @@ pub data HotelTime { date: Date, time: TimeOfDay }
 
 pub HotelTime is Ordered
 
+// The last moment of a day.
+pub fn end_of(date: Date) -> HotelTime {
+  claim result.date == date
+  claim every other: HotelTime { (other <= result) == (other.date <= date) }
+
+  HotelTime { date, time: TimeOfDay { hour: 23, minute: 59, second: 59, ms: 999 } }
+}
+
 pub HotelTime is Shown {
   fn text(self) -> Text {
     is_whole_minute = @time.second == 0 and @time.ms == 0

@@ -2,24 +2,37 @@
 // take more than a few steps for each night.
 part of reservation
 
-// The booking comes first, nothing follows a cancellation, and no event is dated before the last.
+// The booking comes first, and each other event may follow the one before it.
 spec fn is_in_order(history: [Event]) -> Bool {
   every i, event in history {
-    (event.action == :booked) == (i == 0)
-      and (i == 0 or history[i - 1].action != :canceled and history[i - 1].at <= event.at)
+    (event.action == :booked) == (i == 0) and (i == 0 or may_follow(history[i - 1], event))
   }
 }
 
-// The nights are those of the latest stays, which may touch but not overlap. A cancellation leaves
-// only nights that have passed, and anything else leaves at least one night.
+// Nothing follows a cancellation or a no-show, and no event is dated before the last. A no-show is
+// on a later day, since nothing was changed after the arrival day.
+spec fn may_follow(last: Event, next: Event) -> Bool {
+  not closes(last.action)
+    and last.at <= next.at
+    and (next.action != :no_show or last.at.date < next.at.date)
+}
+
+spec fn closes(action: Action) -> Bool { action == :canceled or action == :no_show }
+
+// The nights are those of the latest stays, which may touch but not overlap.
 spec fn has_nights_of(nights: Nights, latest: Event) -> Bool {
   joined = join_stays(latest.stays) catch _ { return false }
-  is_just(nights, joined)
-    and if latest.action == :canceled {
-      every date, _ in nights { date < latest.at.date }
-    } else {
-      joined.size > 0
-    }
+  is_just(nights, joined) and may_leave(latest.action, latest.at.date, nights, joined)
+}
+
+// A cancellation leaves only nights that have passed. A no-show leaves neither last night, which
+// was the arrival, nor the one before. Anything else leaves at least one night.
+spec fn may_leave(action: Action, today: Date, nights: Nights, joined: [Stay]) -> Bool {
+  match action {
+    :canceled => every date, _ in nights { date < today }
+    :no_show => every date, _ in nights { time.days_between(date, today) > 2 }
+    :booked | :changed => joined.size > 0
+  }
 }
 
 spec fn is_just(nights: Nights, joined: [Stay]) -> Bool {

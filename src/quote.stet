@@ -81,6 +81,17 @@ pub fn cancel(booking: Reservation, now: HotelTime) -> Quote fails Refusal {
   describe(booking.nights, booking.cancel(now))
 }
 
+pub fn no_show(booking: Reservation, now: HotelTime) -> Quote fails Refusal {
+  claim if succeeds {
+    booking.no_show(now) returns closed and result.reservation == closed
+  }
+
+  claim if succeeds { result.is_true(booking.nights, booking.fees, now) }
+  claim if fails Refusal(reason) { booking.no_show(now) fails other and other == reason }
+
+  describe(booking.nights, booking.no_show(now))
+}
+
 fn describe(old_nights: Nights, take booking: Reservation) -> Quote {
   event = booking.latest()
   Quote {

@@ -73,6 +73,7 @@ fn try_requests(supplied: Reservation, stays: [Stay], today: RateSheet, now: Hot
   _ = change(supplied, stays, today, now) catch Refusal(_) {}
   _ = change(supplied, stays, sheet(), at(0)) catch Refusal(_) {}
   _ = cancel(supplied, now) catch Refusal(_) {}
+  _ = no_show(supplied, now) catch Refusal(_) {}
 }
 
 // A hotel may write the reservation itself, so this one needn't have come from the library.
@@ -143,4 +144,7 @@ test "the calendar's first and last nights can be booked and canceled" {
   now = HotelTime { date: edge.arrival, time: at(1).time }
   booked = book([edge], 0, RateSheet { rates: [always] }, now)
   expect cancel(booked.reservation, now).total == 300
+  expect no_show(booked.reservation, now) fails Refusal.no_arrival_yesterday
+  next_day = HotelTime { ..now, date: edge.nights()[1] }
+  expect no_show(booked.reservation, next_day).total == 300
 }

@@ -31,12 +31,13 @@ spec fn alters_past(night: Date, stays: [Stay], booked: Nights, today: Date) -> 
 }
 
 spec fn Reservation.is_open(self, now: HotelTime) -> Bool {
-  @latest().action != :canceled and @latest().at <= now
+  not closes(@latest().action) and @latest().at <= now
 }
 
 spec fn Reservation.is_closed_by(self, reason: Refusal, now: HotelTime) -> Bool {
   match reason {
     :already_canceled => @latest().action == :canceled
+    :already_no_show => @latest().action == :no_show
     :before_last_change(at) => at == @latest().at and now < at
     :too_large => @fees + fee_sum(@nights, now) > 40_000_000_000_000_000
     else => false

@@ -1,4 +1,4 @@
-// A reservation, and the three things that can be done: booking, changing and canceling.
+// A reservation, and what can be done: booking, changing, canceling and recording a no-show.
 //
 // Each returns a new Reservation and leaves the old one alone, so a caller gets a quote by looking
 // at the result, and accepts it by keeping the result.
@@ -7,8 +7,8 @@ part consistency, promises, promise_steps, refusals
 import json { Json }
 import time { Date }
 import ./calendar {
-  HotelTime, Overlap, Stay, are_apart, ended_stay_is_in_both, has_night, is_joining, is_night_of,
-  join_stays, nights_of,
+  HotelTime, Overlap, Stay, are_apart, end_of, ended_stay_is_in_both, has_night, is_joining,
+  is_night_of, join_stays, nights_of,
 }
 import ./deposit { Deposit }
 import ./fees { carries_own_fee, carry_fees, differ_only_in_fees }
@@ -42,7 +42,7 @@ pub type Reservation {
   claim @deposit.forfeited == min(@fees, @deposit.paid - @deposit.refunded)
   claim @deposit.applied <= price_sum(@nights)
 
-pub type Action = booked | changed | canceled
+pub type Action = booked | changed | canceled | no_show
 
 pub data Event {
   at: HotelTime,
@@ -64,6 +64,9 @@ pub type Refusal =
   | already_canceled
   | stay_under_way
   | nothing_to_cancel
+  | already_no_show
+  | no_arrival_yesterday
+  | changed_after_arrival(at: HotelTime)
   | too_large
 
 pub Refusal is Shown {
@@ -78,6 +81,10 @@ pub Refusal is Shown {
       :already_canceled => "the reservation has been canceled"
       :stay_under_way => "a stay that's under way can't be canceled: to leave early, change it"
       :nothing_to_cancel => "every night has passed, so there's nothing to cancel"
+      :already_no_show => "the reservation has been closed by a no-show"
+      :no_arrival_yesterday =>
+        "no stay began yesterday: a no-show is recorded the day after arrival"
+      :changed_after_arrival(at) => "the reservation was changed after the arrival day, at {at}"
       :too_large => "the fees are too large to add up"
     }
   }
@@ -198,14 +205,29 @@ pub fn Reservation.cancel(self, now: HotelTime) -> Reservation fails Refusal {
   @check_open(now)
   if @nights.all((date, _) => date < now.date) { fail :nothing_to_cancel }
   if @is_under_way(now.date) { fail :stay_under_way }
+  @close(:canceled, now, now)
+}
 
+// The guest didn't come for the stay that began yesterday. Gives up that stay and any later ones,
+// as canceling at the last moment of its arrival day would have.
+pub fn Reservation.no_show(self, now: HotelTime) -> Reservation fails Refusal {
+  @check_open(now)
+  arrival = now.date.plus_days(-1) else fail :no_arrival_yesterday
+  if not @nights.has(arrival) or @is_under_way(arrival) { fail :no_arrival_yesterday }
+  if @latest().at.date > arrival { fail :changed_after_arrival(@latest().at) }
+  @close(:no_show, now, end_of(arrival))
+}
+
+// Gives up the nights that hadn't passed at `as_of`, for their fees at that time.
+fn Reservation.close(self, action: Action, now: HotelTime, as_of: HotelTime) -> Reservation
+    fails Refusal {
   // A reservation that has nights has stays, and they don't overlap, so this refuses nothing.
   prove join_stays(@latest().stays) succeeds and @latest().stays.size > 0
   joined = check_stays(@latest().stays)
-  stays = joined.filter(stay => stay.departure <= now.date)
-  nights = @nights.filter((date, _) => date < now.date)
-  proof past_is_sound(@nights, joined, nights, stays, now.date)
-  @after(:canceled, now, stays, nights, total_fee(@nights, now) - total_price(nights))
+  stays = joined.filter(stay => stay.departure <= as_of.date)
+  nights = @nights.filter((date, _) => date < as_of.date)
+  proof past_is_sound(@nights, joined, nights, stays, as_of.date)
+  @after(action, now, stays, nights, total_fee(@nights, as_of) - total_price(nights))
 }
 
 fn Reservation.is_under_way(self, today: Date) -> Bool {
@@ -217,6 +239,7 @@ fn Reservation.is_under_way(self, today: Date) -> Bool {
 // Fees rise with time, so a backdated request could shed them.
 fn Reservation.check_open(self, now: HotelTime) fails Refusal {
   if @latest().action == :canceled { fail :already_canceled }
+  if @latest().action == :no_show { fail :already_no_show }
   if now < @latest().at { fail :before_last_change(@latest().at) }
 }
 
@@ -270,11 +293,8 @@ fn Reservation.after(
   proved require @is_open(now) and action != :booked
   proved require are_apart(stays) and is_just(nights, stays)
   proved require every stay in stays { is_long_enough(stay, nights) }
-  proved require if action == :canceled {
-    every date, _ in nights { date < now.date }
-  } else {
-    stays.size > 0
-  }
+  proved require may_leave(action, now.date, nights, stays)
+  proved require action != :no_show or @latest().at.date < now.date
 
   claim if fails Refusal(reason) {
     reason == :too_large and @fees + fee > 40_000_000_000_000_000

@@ -39,3 +39,10 @@ test "each call charges by the time that it's given" {
   canceled = hotel_stay.cancel(moved.reservation, at("2027-05-31T18:00"))
   expect (canceled.fee, canceled.deposit.forfeited, canceled.balance_due) == (300, 200, 100)
 }
+
+test "another project can record a no-show" {
+  sheet = json.decode_strict<RateSheet>(usual_sheet)
+  booked = hotel_stay.book([stay("2027-03-10/2027-03-14")], 200, sheet, at("2027-03-01T09:00"))
+  missed = hotel_stay.no_show(booked.reservation, at("2027-03-11T02:00"))
+  expect (missed.fee, missed.reservation.latest().action) == (300, :no_show)
+}
