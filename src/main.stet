@@ -23,6 +23,7 @@ type Command =
   | book(stays: Stays, Book)      // make a reservation
   | change(stays: Stays, Change)  // replace all of a reservation's dates with these
   | cancel(Cancel)                // give up every night that hasn't passed
+  | no_show(Cancel)               // the guest didn't come for the stay that began yesterday
 
 type Stays = List<Stay> where it.size > 0
 
@@ -58,6 +59,7 @@ fn ask(command: Command, now: HotelTime) -> Quote {
     :change(stays, given) =>
       quote.change(load<Reservation>(given.booking), stays, load<RateSheet>(given.rates), now)
     :cancel(given) => quote.cancel(load<Reservation>(given.booking), now)
+    :no_show(given) => quote.no_show(load<Reservation>(given.booking), now)
   }
 }
 

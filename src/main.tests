@@ -205,6 +205,43 @@ test "a sheet's step can be for the first night, but not for none" with scenario
   })
 }
 
+// As README.md says to.
+test "a hotel can supply a night's first-night step, but not part of one" with scenarios {
+  with_booking(() => {
+    step = `"from": "2027-03-09T00:00"`
+    cancel = "cancel --booking supplied --at 2027-03-10T09:00"
+    write_file("supplied", older_booking.replace(step, `"nights": 1, "applies": false, ` + step))
+    expect quoted(cancel).fee == 150
+    write_file("supplied", older_booking.replace(step, `"nights": 1, ` + step))
+    rule = "a step with `nights` or `applies` needs both of them, and `from`"
+    expect run_command(cancel)
+      == refused(2, "supplied: \"nights.*.rate.deadlines[1], line 17\": {rule}")
+  })
+}
+
+test "a no-show is saved, and closes the reservation" with scenarios {
+  with_booking(() => {
+    write_file("older", older_booking)
+    missed = quoted("no-show --booking older --at 2027-03-11T02:00 --save missed")
+    expect (missed.fee, missed.balance_due) == (300, 100)
+    expect read_file("missed")?.contains(`"action": "no_show"`) == true
+    expect run_command("{each("cancel", "no-show")} --booking missed --at 2027-03-11T03:00")
+      == refused(1, "the reservation has been closed by a no-show")
+  })
+}
+
+test "a no-show that's refused exits with 1, and says why" with scenarios {
+  with_booking(() => {
+    expect run_command("no-show --booking booked --at 2027-03-10T23:00")
+      == refused(1, "no stay began yesterday: a no-show is recorded the day after arrival")
+    _ = quoted(
+      "change 2027-03-10/2027-03-13 --booking booked --rates rates --at 2027-03-11T01:00 --save late"
+    )
+    expect run_command("no-show --booking late --at 2027-03-11T02:00")
+      == refused(1, "the reservation was changed after the arrival day, at 2027-03-11T01:00")
+  })
+}
+
 test "a reservation that contradicts itself exits with 2" with scenarios {
   with_booking(() => {
     saved = read_file("booked") else panic("it was just saved")
