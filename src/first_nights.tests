@@ -93,6 +93,21 @@ test "a repriced night is counted afresh, and a remembered rate keeps its nights
   expect terms(shortened) == ["0.00, 150.00 from 2027-03-10T18:00", free]
 }
 
+test "a repriced night isn't counted ahead, though it carries the fee that it had" {
+  var sheet = first_night_sheet()
+  sheet.rates.push(Rate { ..sheet.rates[0], name: "Saver", price: 100, min_stay: 3 })
+  shifted = change(book(stay(10, 13), sheet), [stay(9, 11)], at(9, "19:00"), sheet)
+  expect shifted.lines[1].outcome == :repriced and terms(shifted) == ["150.00", "100.00"]
+}
+
+test "a kept night that becomes free isn't counted, and its fee goes to the new first night" {
+  offer = Offer { name: "2 for 1", first: march(1), last: march(31), nth: 2 }
+  sheet = RateSheet { ..first_night_sheet(), offers: [offer] }
+  extended = change(book(stay(10, 11), sheet), [stay(9, 11)], at(9, "19:00"), sheet)
+  expect saved(extended).nights[march(9)].rate.deadlines[0].applies == true
+  expect (extended.fee, extended.total) == (0, 150) and terms(extended) == ["150.00", free]
+}
+
 test "a step with no days stays with the night that it was sold for" {
   sheet = first_night_sheet(Penalty { percent: 100, nights: 1 })
   shortened = change(book(sheet: sheet), [stay(11, 13)], at(2), sheet)

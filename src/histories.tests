@@ -18,12 +18,14 @@ type Few = Int where 0 <= it <= 3
 type Cheap = Money where 0 <= it <= 9
 
 // Saver needs 2 + `longer` nights, and every 2 + `rarer` nights of the offer earn a free one.
+// With `more_nights`, the cancellation step is only for a stay's first 1 + `more_nights`.
 data Market {
   flex: [Cheap; 3],
   saver: Cheap,
   longer: Few,
   percent: Percent,
   days_before: Day?,
+  more_nights: Few?,
   rarer: Few?,
   offer_from: Day,
 }
@@ -32,7 +34,8 @@ data Market {
 data Request { wait: Few, wanted: [Bool; days], market: Market, sold_out: [Bool; days] }
 
 fn Market.sheet(self, unlisted: [Int] = []) -> RateSheet {
-  cancellation: List<Penalty> = [Penalty { percent: @percent, days_before: @days_before }]
+  nights = @more_nights.map(more => 1 + more)
+  cancellation: List<Penalty> = [Penalty { percent: @percent, days_before: @days_before, nights }]
   var sheet = RateSheet { rates: [] }
   for day in 0..days {
     if unlisted.has(day) { continue }

@@ -1,4 +1,7 @@
-import ./helpers { Supplied, at, march, night, prices, rate, stay, usual_sheet }
+import ./cancellation { Penalty }
+import ./helpers {
+  Supplied, at, first_night_sheet, first_night_step, march, night, prices, rate, stay, usual_sheet,
+}
 import ./rates { LockedOffer, Offer, Rate }
 
 // Four nights from March 10 at 100, with a deposit of 150. Half is due from March 3, and all from
@@ -231,7 +234,9 @@ fn with_a_field_left_out(saved: Str) -> List<Text> {
 
 test "no field can be left out of a reservation to make it cheaper to cancel" {
   offer = Offer { name: "4 for 3", first: march(1), last: march(31), nth: 4 }
-  sheet = RateSheet { ..usual_sheet(), offers: [offer] }
+  var sheet = RateSheet { ..usual_sheet(), offers: [offer] }
+  nights: Int? = each(none, 1)
+  for edit listed in sheet.rates { listed.cancellation[1].nights = nights }
   (now, arrival) = (at(each(2, 4, 9)), each(10, 12, 40))
   booked = book([stay(10, 14)], 150, sheet, at(1))
   whole = booked.change([stay(arrival, arrival + each(2, 3, 4))], sheet, now)
@@ -248,6 +253,21 @@ test "no field can be left out of a reservation to make it cheaper to cancel" {
     cut = partial.change(shorter, no_rates, now) catch :no_rate(_, _) { continue }
     for day in 1..=45 {
       expect cut.cost_to_cancel(at(day)) >= whole_shortened.cost_to_cancel(at(day))
+    }
+  }
+}
+
+test "no field of a first-night step can be left out to shed its charge in the next count" {
+  sheet = first_night_sheet(Penalty { ..first_night_step(), days_before: each(1, none) })
+  booked = book([stay(10, 13)], 0, sheet, at(1))
+  (now, wanted) = (at(each(5, 9), "19:00"), [stay(each(9, 11), 13)])
+  today = first_night_sheet(price: each(100, 200))
+  whole = booked.change(wanted, today, now)
+  for text in with_a_field_left_out(json.encode(booked)) {
+    partial = json.try_decode<Reservation>(text) else continue
+    changed = partial.change(wanted, today, now)
+    for day in 5..=13 {
+      expect changed.cost_to_cancel(at(day)) >= whole.cost_to_cancel(at(day))
     }
   }
 }
