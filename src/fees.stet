@@ -50,6 +50,8 @@ pub fn carry_fees(booked: Nights, edit nights: Nights, now: HotelTime) -> Amount
 
   offset = min(released, rises)
   moved = min(released - offset, replaced_fee(losses(booked, nights, now), added))
+  prove if is_leaving { added == 0 }
+  prove if is_leaving { moved == 0 }
   placed = fill_first_nights(booked, edit nights, moved)
   spread_fees(
     booked,
@@ -117,6 +119,8 @@ fn losses(booked: Nights, nights: Nights, now: HotelTime) -> List<Loss> {
 // The fee that goes with the value that new nights replace. They replace what's dearest to cancel
 // first, so that giving up another night as well can't cost more than that night's own fee.
 fn replaced_fee(take removed: List<Loss>, added: Amount) -> Amount {
+  claim result <= added
+
   removed.sort_with(has_higher_percent)
   var room = added, fee: Amount = 0
   for loss in removed {
@@ -135,6 +139,13 @@ fn has_higher_percent(a: Loss, b: Loss) -> Bool {
 // Carries `fee` onto new nights, earliest first, each up to what its first-night steps can cost it.
 // Returns how much they took.
 fn fill_first_nights(booked: Nights, edit nights: Nights, fee: Amount) -> Amount {
+  claim differ_only_in_fees(nights, old nights)
+  claim every date: Date {
+    if booked.has(date) { nights.get(date) == (old nights).get(date) }
+  }
+
+  claim if fee == 0 { identical(nights, old nights) }
+
   var left = fee
   for date, edit night in nights {
     if left == 0 { break }

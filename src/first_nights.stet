@@ -1,18 +1,41 @@
 // Decides which nights a first-night step applies to. That's a cancellation step with `nights`.
+import time { Date }
 import ./calendar { HotelTime, Stay }
 import ./nights { Night, Nights }
+import ./rates { is_same_rate }
 
 // When a night is counted, among those of its stay.
 type Turn = ahead | by_date | not_counted
 
+pub spec fn differ_only_in_counts(a: Nights, b: Nights) -> Bool {
+  every date: Date {
+    if a.get(date) is some(night) {
+      b.get(date) is some(other) and is_same_but_for_count(night, other)
+    } else {
+      not b.has(date)
+    }
+  }
+}
+
+spec fn is_same_but_for_count(a: Night, b: Night) -> Bool {
+  is_same_rate(a.rate, b.rate)
+    and a.standing == b.standing
+    and a.min_fee == b.min_fee
+    and a.shorter_rates == b.shorter_rates
+}
+
 // Sets whether each first-night step of `nights` applies. They're the nights of `stays`, and are to
 // replace `booked`.
 pub fn count_first_nights(booked: Nights, edit nights: Nights, stays: [Stay], now: HotelTime) {
+  claim differ_only_in_counts(nights, old nights)
+
   if nights.all((_, night) => night.rate.deadlines.all(step => step.nights is none)) { return }
   for stay in stays { count_stay(booked, edit nights, stay, now) }
 }
 
 fn count_stay(booked: Nights, edit nights: Nights, stay: Stay, now: HotelTime) {
+  claim differ_only_in_counts(nights, old nights)
+
   dates = stay.nights()
   places = places_of(dates.map(date => turn_of(nights[date], booked.get(date), now)))
   for i, date in dates {
@@ -52,6 +75,8 @@ fn places_of(turns: [Turn]) -> List<Int?> {
 // A kept night's step stays as it was once it has started, so that a guest who drops the first
 // night late isn't charged again for the second.
 fn mark_steps(edit night: Night, before: read Night?, place: Int?, now: HotelTime) {
+  claim is_same_but_for_count(night, old night)
+
   is_kept = before is some(was) and was.rate.is_same_as(night.rate)
   for i, edit step in night.rate.deadlines {
     limit = step.nights else continue

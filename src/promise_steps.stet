@@ -126,12 +126,70 @@ proof fn price_is_kept(
   prove stay.nights()[i] == date
 }
 
-// Carrying fees leaves the rates that each night remembers as they were.
-proof fn fees_change_no_memory(nights: Nights, priced: Nights, booked: Nights, sheet: RateSheet) {
-  require differ_only_in_fees(nights, priced)
-  require every date, night in priced { has_right_memory(night, date, booked, sheet) }
+proof fn waiting_never_lowers_fees(nights: Nights, now: HotelTime, later: HotelTime) {
+  require now <= later
 
-  claim every date, night in nights { has_right_memory(night, date, booked, sheet) }
+  claim fee_sum(nights, now) <= fee_sum(nights, later)
+
+  sum_le(
+    nights.entry_list(),
+    entry => entry.value.fee(entry.key, now).units,
+    entry => entry.value.fee(entry.key, later).units,
+  )
+}
+
+// All that `reprice` claims of the nights' rates and offers.
+spec fn is_priced(nights: Nights, stays: [Stay], booked: Nights, sheet: RateSheet) -> Bool {
+  (every date: Date { nights.has(date) == has_night(stays, date) })
+    and (every date, night in nights { is_rated_in(night, date, stays, booked, sheet) })
+    and (every date, night in nights { has_right_memory(night, date, booked, sheet) })
+    and every stay in stays { has_right_standings(nights, stay, booked, sheet) }
+}
+
+// Neither counting first nights nor carrying fees alters a night's rate, offer or memory.
+proof fn still_priced(
+  nights: Nights,
+  priced: Nights,
+  stays: [Stay],
+  booked: Nights,
+  sheet: RateSheet,
+) {
+  require differ_only_in_counts(nights, priced) or differ_only_in_fees(nights, priced)
+  require is_priced(priced, stays, booked, sheet)
+
+  claim is_priced(nights, stays, booked, sheet)
+
+  prove every stay in stays { standings_in(nights, stay) == standings_in(priced, stay) }
+  prove every date, night in nights { is_rated_in(night, date, stays, booked, sheet) } by {
+    if priced.get(date) is some(was) { rated_alike(night, was, date, stays, booked, sheet) }
+  }
+}
+
+spec fn is_rated_in(
+  night: Night,
+  date: Date,
+  stays: [Stay],
+  booked: Nights,
+  sheet: RateSheet,
+) -> Bool {
+  any stay in stays {
+    stay.has(date)
+      and night.rate.min_stay <= stay.length()
+      and is_right_rate(night.rate, date, stay, booked, sheet)
+  }
+}
+
+proof fn rated_alike(
+  a: Night,
+  b: Night,
+  date: Date,
+  stays: [Stay],
+  booked: Nights,
+  sheet: RateSheet,
+) {
+  require is_same_rate(a.rate, b.rate) and is_rated_in(b, date, stays, booked, sheet)
+
+  claim is_rated_in(a, date, stays, booked, sheet)
 }
 
 // The nights that a booking or a change has priced agree with its stays.

@@ -18,6 +18,25 @@ pub proof fn moving_escapes_no_fee(
   no_change_lowers_the_cost_to_cancel(booking, stays, sheet, now, later)
 }
 
+// Nor does moving them and then not showing up.
+pub proof fn moving_and_not_showing_up_escapes_no_fee(
+  booking: Reservation,
+  stays: [Stay],
+  sheet: RateSheet,
+  now: HotelTime,
+  later: HotelTime,
+) {
+  claim if booking.change(stays, sheet, now) returns moved {
+    if moved.no_show(later) returns missed and booking.cancel(now) returns at_once {
+      missed.total() >= at_once.total()
+    }
+  }
+
+  if later.date.plus_days(-1) is some(arrival) {
+    no_change_lowers_the_cost_to_cancel(booking, stays, sheet, now, end_of(arrival))
+  }
+}
+
 // The next three extend that to any series of changes, and to a guest who stays in the end.
 pub proof fn no_change_lowers_the_cost_to_cancel(
   booking: Reservation,
@@ -45,16 +64,28 @@ pub proof fn waiting_never_lowers_the_cost_to_cancel(
     before <= after
   }
 
-  sum_le(
-    booking.nights.entry_list(),
-    entry => entry.value.fee(entry.key, now).units,
-    entry => entry.value.fee(entry.key, later).units,
-  )
+  waiting_never_lowers_fees(booking.nights, now, later)
 }
 
 pub proof fn canceling_never_costs_more_than_staying(booking: Reservation, now: HotelTime) {
   claim if booking.cost_to_cancel(now) returns cost and booking.total() returns total {
     cost <= total
+  }
+}
+
+// A no-show costs just what canceling at the end of the arrival day would have, and leaves the same
+// nights.
+pub proof fn a_no_show_costs_what_canceling_would_have(
+  booking: Reservation,
+  arrival: Date,
+  now: HotelTime,
+) {
+  require time.days_between(arrival, now.date) == 1
+
+  claim if booking.no_show(now) returns missed
+      and booking.cancel(end_of(arrival)) returns canceled {
+    missed.total() == canceled.total()
+      and every date: Date { missed.nights.get(date) == canceled.nights.get(date) }
   }
 }
 
@@ -202,6 +233,18 @@ spec fn Reservation.has_just(self, asked: [Stay]) -> Bool {
     and every date: Date { @nights.has(date) == has_night(asked, date) }
 }
 
+// The deposit has paid for everything.
+spec fn Reservation.is_paid(self) -> Bool {
+  @deposit.forfeited == @fees and @deposit.applied == price_sum(@nights)
+}
+
+// The nights before this day are left just as they were, and no others are left.
+spec fn Reservation.has_nights_before(self, day: Date, booked: Nights) -> Bool {
+  every date: Date {
+    @nights.get(date) == if date < day { booked.get(date) } else { none }
+  }
+}
+
 // A night keeps its rate, deadlines included, exactly when its stay is long enough for that rate.
 spec fn Reservation.is_rated(self, booked: Nights, sheet: RateSheet) -> Bool {
   every date, night in @nights {
@@ -223,7 +266,7 @@ spec fn Reservation.has_fair_free_nights(self, booked: Nights, sheet: RateSheet)
   every stay in @latest().stays { has_right_standings(@nights, stay, booked, sheet) }
 }
 
-// One change or cancellation is added to the history, and the books balance across it. The deposit
+// One event is added to the history, and the books balance across it. The deposit
 // is the same money, its refund is reported once, and what was forfeited stays so.
 spec fn Reservation.follows(self, before: Reservation, action: Action, now: HotelTime) -> Bool {
   event = @latest()

@@ -52,3 +52,8 @@ spec fn Reservation.has_nights_left(self, now: HotelTime) -> Bool {
 spec fn Reservation.is_mid_stay(self, today: Date) -> Bool {
   @nights.has(today) and any date, _ in @nights { time.days_between(date, today) == 1 }
 }
+
+// A stay begins on this date.
+spec fn Reservation.is_arrival(self, date: Date) -> Bool {
+  @nights.has(date) and not @is_mid_stay(date)
+}

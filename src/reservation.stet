@@ -12,13 +12,13 @@ import ./calendar {
 }
 import ./deposit { Deposit }
 import ./fees { carries_own_fee, carry_fees, differ_only_in_fees }
-import ./first_nights { count_first_nights }
+import ./first_nights { count_first_nights, differ_only_in_counts }
 import ./money { Amount, Money }
 import ./nights {
   Night, Nights, fee_sum, min_fee_sum, price_sum, standings_in, total_fee, total_price,
 }
 import ./offers { Standing, given_by, is_fair_award, nights_needed, sold_with }
-import ./rates { RateSheet }
+import ./rates { RateSheet, is_same_rate }
 import ./repricing {
   NoRate, has_no_rate, has_right_memory, has_right_standings, is_right_rate, reprice,
   standings_before,
@@ -172,8 +172,7 @@ pub fn Reservation.change(self, stays: [Stay], sheet: RateSheet, now: HotelTime)
   var nights = price_nights(@nights, wanted, sheet, now)
   spec priced = nights
   fee = carry_fees(@nights, edit nights, now)
-  prove every stay in wanted { standings_in(nights, stay) == standings_in(priced, stay) }
-  proof fees_change_no_memory(nights, priced, @nights, sheet)
+  proof still_priced(nights, priced, wanted, @nights, sheet)
   proof priced_is_sound(nights, wanted, @nights, sheet)
   @after(:changed, now, wanted, nights, fee)
 }
@@ -185,13 +184,7 @@ pub fn Reservation.cancel(self, now: HotelTime) -> Reservation fails Refusal {
     result.total() == @cost_to_cancel(now) and result.follows(self, :canceled, now)
   }
 
-  // The nights that have passed are left just as they were, and no others are left.
-  claim if succeeds {
-    every date: Date {
-      result.nights.get(date) == if date < now.date { @nights.get(date) } else { none }
-    }
-  }
-
+  claim if succeeds { result.has_nights_before(now.date, @nights) }
   claim if succeeds {
     @is_open(now) and @has_nights_left(now) and not @is_mid_stay(now.date)
   }
@@ -211,6 +204,23 @@ pub fn Reservation.cancel(self, now: HotelTime) -> Reservation fails Refusal {
 // The guest didn't come for the stay that began yesterday. Gives up that stay and any later ones,
 // as canceling at the last moment of its arrival day would have.
 pub fn Reservation.no_show(self, now: HotelTime) -> Reservation fails Refusal {
+  claim if succeeds { result.follows(self, :no_show, now) }
+  claim if succeeds { result.latest().refund == 0 or result.is_paid() }
+  claim if succeeds {
+    now.date.plus_days(-1) is some(arrival)
+      and @is_open(end_of(arrival))
+      and @is_arrival(arrival)
+      and result.total() == @cost_to_cancel(end_of(arrival))
+      and result.has_nights_before(arrival, @nights)
+  }
+
+  claim if fails Refusal(reason) {
+    @is_closed_by(reason, now)
+      or reason == :no_arrival_yesterday
+        and not (now.date.plus_days(-1) is some(yesterday) and @is_arrival(yesterday))
+      or reason == :changed_after_arrival(@latest().at) and @latest().at.date >= now.date
+  }
+
   @check_open(now)
   arrival = now.date.plus_days(-1) else fail :no_arrival_yesterday
   if not @nights.has(arrival) or @is_under_way(arrival) { fail :no_arrival_yesterday }
@@ -221,12 +231,26 @@ pub fn Reservation.no_show(self, now: HotelTime) -> Reservation fails Refusal {
 // Gives up the nights that hadn't passed at `as_of`, for their fees at that time.
 fn Reservation.close(self, action: Action, now: HotelTime, as_of: HotelTime) -> Reservation
     fails Refusal {
+  proved require @is_open(now) and as_of <= now and not @is_mid_stay(as_of.date)
+  proved require action == :canceled and as_of == now
+    or action == :no_show
+      and time.days_between(as_of.date, now.date) == 1
+      and @nights.has(as_of.date)
+      and @latest().at.date < now.date
+
+  claim if succeeds { result.total() == @cost_to_cancel(as_of) }
+  claim if succeeds { result.follows(self, action, now) }
+  claim if succeeds { result.has_nights_before(as_of.date, @nights) }
+  claim if succeeds { result.latest().refund == 0 or result.is_paid() }
+  claim if fails Refusal(reason) { reason == :too_large and @is_closed_by(reason, now) }
+
   // A reservation that has nights has stays, and they don't overlap, so this refuses nothing.
   prove join_stays(@latest().stays) succeeds and @latest().stays.size > 0
   joined = check_stays(@latest().stays)
   stays = joined.filter(stay => stay.departure <= as_of.date)
   nights = @nights.filter((date, _) => date < as_of.date)
   proof past_is_sound(@nights, joined, nights, stays, as_of.date)
+  proof waiting_never_lowers_fees(@nights, as_of, now)
   @after(action, now, stays, nights, total_fee(@nights, as_of) - total_price(nights))
 }
 
@@ -244,6 +268,8 @@ fn Reservation.check_open(self, now: HotelTime) fails Refusal {
 }
 
 fn check_stays(stays: [Stay]) -> List<Stay> fails Refusal {
+  claim if succeeds { result.size > 0 }
+
   if stays.is_empty() { fail :no_nights }
   join_stays(stays) catch Overlap { night } { fail Refusal.overlap(night) }
 }
@@ -251,13 +277,19 @@ fn check_stays(stays: [Stay]) -> List<Stay> fails Refusal {
 fn price_nights(booked: Nights, stays: [Stay], sheet: RateSheet, now: HotelTime) -> Nights
     fails Refusal {
   proved require are_apart(stays)
+  claim if succeeds { is_priced(result, stays, booked, sheet) }
+  claim if succeeds {
+    every _, night in result { night.min_fee == 0 }
+  }
 
   check_past_is_kept(booked, stays, now.date)
   var nights = reprice(booked, stays, sheet) catch NoRate { night, stay_length } {
     fail Refusal.no_rate(night, stay_length)
   }
 
+  spec priced = nights
   count_first_nights(booked, edit nights, stays, now)
+  proof still_priced(nights, priced, stays, booked, sheet)
   nights
 }
 
