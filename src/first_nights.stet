@@ -1,6 +1,9 @@
 // Decides which nights a first-night step applies to. That's a cancellation step with `nights`.
+part first_night_promises
+
 import time { Date }
-import ./calendar { HotelTime, Stay }
+import ./calendar { HotelTime, Stay, are_apart, has_night }
+import ./cancellation { Deadline }
 import ./nights { Night, Nights }
 import ./rates { is_same_rate }
 
@@ -27,25 +30,65 @@ spec fn is_same_but_for_count(a: Night, b: Night) -> Bool {
 // Sets whether each first-night step of `nights` applies. They're the nights of `stays`, and are to
 // replace `booked`.
 pub fn count_first_nights(booked: Nights, edit nights: Nights, stays: [Stay], now: HotelTime) {
+  proved require are_apart(stays)
+    and every date: Date { nights.has(date) == has_night(stays, date) }
   claim differ_only_in_counts(nights, old nights)
+  claim every stay in stays { is_counted(nights, stay, booked, now) }
+  claim every date, night in nights { keeps_started_steps(night, booked.get(date), now) }
 
   if nights.all((_, night) => night.rate.deadlines.all(step => step.nights is none)) { return }
-  for stay in stays { count_stay(booked, edit nights, stay, now) }
+  for done, stay in stays {
+    invariant differ_only_in_counts(nights, old nights)
+    invariant every earlier in stays[..done] { is_counted(nights, earlier, booked, now) }
+    invariant every date, night in nights {
+      if has_night(stays[..done], date) { keeps_started_steps(night, booked.get(date), now) }
+    }
+
+    spec before = nights
+    count_stay(booked, edit nights, stay, now)
+    prove every earlier in stays[..done] { is_counted(nights, earlier, booked, now) } by {
+      still_counted(nights, before, earlier, booked, now)
+    }
+  }
 }
 
 fn count_stay(booked: Nights, edit nights: Nights, stay: Stay, now: HotelTime) {
-  claim differ_only_in_counts(nights, old nights)
+  claim differ_only_in_counts(nights, old nights) and is_counted(nights, stay, booked, now)
+  claim every date: Date {
+    if stay.has(date) {
+      nights.get(date) is some(night) and keeps_started_steps(night, booked.get(date), now)
+    } else {
+      nights.get(date) == (old nights).get(date)
+    }
+  }
 
   dates = stay.nights()
-  places = places_of(dates.map(date => turn_of(nights[date], booked.get(date), now)))
+  turns = dates.map(date => turn_of(nights[date], booked.get(date), now))
+  prove turns == turns_in(nights, stay, booked, now)
+  places = places_of(turns)
   for i, date in dates {
+    invariant differ_only_in_counts(nights, old nights)
+    invariant every other: Date {
+      if not stay.has(other) { nights.get(other) == (old nights).get(other) }
+    }
+
+    invariant every k in 0..i {
+      nights.get(dates[k]) is some(night)
+        and has_place(night, booked.get(dates[k]), places[k], now)
+        and keeps_started_steps(night, booked.get(dates[k]), now)
+    }
+
     mark_steps(edit nights[date], booked.get(date), places[i], now)
   }
+
+  prove turns == turns_in(nights, stay, booked, now)
 }
 
 // A kept night that's already being charged goes first, so that a night that's added in front of it
 // brings no second charge.
 fn turn_of(night: Night, before: read Night?, now: HotelTime) -> Turn {
+  claim result == right_turn(night, before, now)
+
   if night.price() == 0 { return :not_counted }
   was = before else return :by_date
   is_charged = was.rate.deadlines.any(step => step.applies == true and step.has_passed(now))
@@ -54,8 +97,15 @@ fn turn_of(night: Night, before: read Night?, now: HotelTime) -> Turn {
 
 // Each night's place in the count, from 1.
 fn places_of(turns: [Turn]) -> List<Int?> {
+  claim result.size == turns.size and every i, place in result { place == place_in(turns, i) }
+
   var places = List<Int?>(), ahead = 0, by_date = turns.count(turn => turn == :ahead)
-  for turn in turns {
+  for done, turn in turns {
+    invariant ahead == turns[..done].count(each => each == :ahead)
+    invariant by_date
+      == turns.count(each => each == :ahead) + turns[..done].count(each => each == :by_date)
+    invariant places.size == done and every i, place in places { place == place_in(turns, i) }
+
     match turn {
       :ahead => {
         ahead += 1
@@ -76,6 +126,7 @@ fn places_of(turns: [Turn]) -> List<Int?> {
 // night late isn't charged again for the second.
 fn mark_steps(edit night: Night, before: read Night?, place: Int?, now: HotelTime) {
   claim is_same_but_for_count(night, old night)
+  claim has_place(night, before, place, now) and keeps_started_steps(night, before, now)
 
   is_kept = before is some(was) and was.rate.is_same_as(night.rate)
   for i, edit step in night.rate.deadlines {

@@ -192,6 +192,37 @@ proof fn rated_alike(
   claim is_rated_in(a, date, stays, booked, sheet)
 }
 
+proof fn fees_change_no_count(
+  nights: Nights,
+  counted: Nights,
+  stays: [Stay],
+  booked: Nights,
+  now: HotelTime,
+) {
+  require differ_only_in_fees(nights, counted) and are_counted(counted, stays, booked, now)
+
+  claim are_counted(nights, stays, booked, now)
+
+  prove every stay in stays { is_counted(nights, stay, booked, now) } by {
+    still_counted(nights, counted, stay, booked, now)
+  }
+}
+
+proof fn kept_night_costs_what_it_carries(
+  booked: Nights,
+  date: Date,
+  night: Night,
+  now: HotelTime,
+) {
+  require booked.get(date) is some(was)
+    and is_same_rate(was.rate, night.rate)
+    and was.price() == night.price()
+  require carries_own_fee(booked, date, night, now)
+    and keeps_started_steps(night, booked.get(date), now)
+
+  claim night.fee(date, now) == night.min_fee
+}
+
 // The nights that a booking or a change has priced agree with its stays.
 proof fn priced_is_sound(nights: Nights, stays: [Stay], booked: Nights, sheet: RateSheet) {
   require are_apart(stays) and every date: Date { nights.has(date) == has_night(stays, date) }

@@ -73,6 +73,39 @@ pub proof fn canceling_never_costs_more_than_staying(booking: Reservation, now: 
   }
 }
 
+// If I give up some nights and the rest keep their rates and prices, canceling the rest at that
+// moment costs me in all just what canceling everything would have.
+pub proof fn giving_up_nights_in_two_steps_costs_the_same(
+  booking: Reservation,
+  stays: [Stay],
+  sheet: RateSheet,
+  now: HotelTime,
+) {
+  claim if booking.change(stays, sheet, now) returns rest
+      and are_all_kept(rest.nights, booking.nights) {
+    if rest.cost_to_cancel(now) returns after and booking.cost_to_cancel(now) returns before {
+      after == before
+    }
+  }
+
+  if booking.change(stays, sheet, now) returns rest and are_all_kept(rest.nights, booking.nights) {
+    prove every date, night in rest.nights { night.fee(date, now) == night.min_fee } by {
+      kept_night_costs_what_it_carries(booking.nights, date, night, now)
+    }
+
+    prove fee_sum(rest.nights, now) == min_fee_sum(rest.nights)
+  }
+}
+
+// Each of these nights was booked, at the same rate and price.
+spec fn are_all_kept(nights: Nights, booked: Nights) -> Bool {
+  every date, night in nights {
+    booked.get(date) is some(was)
+      and is_same_rate(was.rate, night.rate)
+      and was.price() == night.price()
+  }
+}
+
 // A no-show costs just what canceling at the end of the arrival day would have, and leaves the same
 // nights.
 pub proof fn a_no_show_costs_what_canceling_would_have(
@@ -264,6 +297,16 @@ spec fn Reservation.remembers_rates(self, booked: Nights, sheet: RateSheet) -> B
 // No stay is too short for its free nights, and each keeps and earns those that it should.
 spec fn Reservation.has_fair_free_nights(self, booked: Nights, sheet: RateSheet) -> Bool {
   every stay in @latest().stays { has_right_standings(@nights, stay, booked, sheet) }
+}
+
+// Each first-night step applies to just the nights that it should.
+spec fn Reservation.has_right_first_nights(self, booked: Nights, now: HotelTime) -> Bool {
+  are_counted(@nights, @latest().stays, booked, now)
+}
+
+spec fn are_counted(nights: Nights, stays: [Stay], booked: Nights, now: HotelTime) -> Bool {
+  (every stay in stays { is_counted(nights, stay, booked, now) })
+    and every date, night in nights { keeps_started_steps(night, booked.get(date), now) }
 }
 
 // One event is added to the history, and the books balance across it. The deposit

@@ -12,7 +12,9 @@ import ./calendar {
 }
 import ./deposit { Deposit }
 import ./fees { carries_own_fee, carry_fees, differ_only_in_fees }
-import ./first_nights { count_first_nights, differ_only_in_counts }
+import ./first_nights {
+  count_first_nights, differ_only_in_counts, is_counted, keeps_started_steps, still_counted,
+}
 import ./money { Amount, Money }
 import ./nights {
   Night, Nights, fee_sum, min_fee_sum, price_sum, standings_in, total_fee, total_price,
@@ -116,6 +118,7 @@ pub fn book(stays: [Stay], deposit: Amount, sheet: RateSheet, now: HotelTime) ->
   claim if succeeds { result.has_just(stays) and result.is_rated(Nights(), sheet) }
   claim if succeeds { result.remembers_rates(Nights(), sheet) }
   claim if succeeds { result.has_fair_free_nights(Nights(), sheet) }
+  claim if succeeds { result.has_right_first_nights(Nights(), now) }
   claim if succeeds { is_sound_request(stays, Nights(), now) }
   claim if fails Refusal(reason) { is_true_of_request(reason, stays, Nights(), sheet, now) }
 
@@ -143,6 +146,7 @@ pub fn Reservation.change(self, stays: [Stay], sheet: RateSheet, now: HotelTime)
   claim if succeeds { result.has_just(stays) and result.is_rated(@nights, sheet) }
   claim if succeeds { result.remembers_rates(@nights, sheet) }
   claim if succeeds { result.has_fair_free_nights(@nights, sheet) }
+  claim if succeeds { result.has_right_first_nights(@nights, now) }
   claim if succeeds { @is_open(now) and is_sound_request(stays, @nights, now) }
   claim if fails Refusal(reason) {
     @is_closed_by(reason, now) or is_true_of_request(reason, stays, @nights, sheet, now)
@@ -173,6 +177,7 @@ pub fn Reservation.change(self, stays: [Stay], sheet: RateSheet, now: HotelTime)
   spec priced = nights
   fee = carry_fees(@nights, edit nights, now)
   proof still_priced(nights, priced, wanted, @nights, sheet)
+  proof fees_change_no_count(nights, priced, wanted, @nights, now)
   proof priced_is_sound(nights, wanted, @nights, sheet)
   @after(:changed, now, wanted, nights, fee)
 }
@@ -278,6 +283,7 @@ fn price_nights(booked: Nights, stays: [Stay], sheet: RateSheet, now: HotelTime)
     fails Refusal {
   proved require are_apart(stays)
   claim if succeeds { is_priced(result, stays, booked, sheet) }
+  claim if succeeds { are_counted(result, stays, booked, now) }
   claim if succeeds {
     every _, night in result { night.min_fee == 0 }
   }
