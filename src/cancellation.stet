@@ -66,6 +66,21 @@ fn Penalty.start(self, arrival: Date) -> HotelTime? {
   HotelTime { date: try arrival.plus_days(-days), time: @at }
 }
 
+const more_days_than_the_calendar = 4_000_000
+
+// The same step, as a night remembers it.
+pub fn Penalty.spelled_out(self) -> Penalty {
+  claim result.is_spelled_out()
+  claim every arrival: Date { result.deadline(arrival) == @deadline(arrival) }
+
+  if @is_spelled_out() { return self }
+  Penalty { ..self, days_before: more_days_than_the_calendar }
+}
+
+// A first-night step that lost its `days_before` would start at once, and its night could then
+// never take on the charge of one that's dropped.
+pub fn Penalty.is_spelled_out(self) -> Bool { @nights is none or @days_before is not none }
+
 pub fn Deadline.has_passed(self, now: HotelTime) -> Bool {
   if @from is some(from) { from <= now } else { true }
 }

@@ -27,6 +27,7 @@ pub data RateSheet { rates: List<Rate>, offers: List<Offer> = [] }
 // A rate as it's listed for one night, before a stay fixes its deadlines. A reservation saves
 // these, and no field has a default, since leaving one out would shed a minimum stay or a fee.
 pub data NightRate { name: Name, price: Price, min_stay: NightCount, cancellation: List<Penalty> }
+  where cancellation.all(step => step.is_spelled_out()), "a step with `nights` needs `days_before`"
 
 // A rate as it was sold for one night. Later rate sheets have no effect on it.
 pub data LockedRate { name: Name, price: Price, min_stay: NightCount, deadlines: List<Deadline> }
@@ -60,7 +61,7 @@ pub fn RateSheet.rates_on(self, night: Date) -> List<NightRate> {
         and listed.name == rate.name
         and listed.price == rate.price
         and listed.min_stay == rate.min_stay
-        and listed.cancellation == rate.cancellation
+        and listed.cancellation == rate.cancellation.map(step => step.spelled_out())
     }
   }
 
@@ -68,7 +69,8 @@ pub fn RateSheet.rates_on(self, night: Date) -> List<NightRate> {
 }
 
 fn Rate.undated(self) -> NightRate {
-  NightRate { name: @name, price: @price, min_stay: @min_stay, cancellation: @cancellation }
+  cancellation = @cancellation.map(step => step.spelled_out())
+  NightRate { name: @name, price: @price, min_stay: @min_stay, cancellation }
 }
 
 // The price comes with that same rate's conditions, and its deadlines count from the stay's

@@ -272,6 +272,24 @@ test "no field of a first-night step can be left out to shed its charge in the n
   }
 }
 
+test "a remembered first-night step can't be made to start days early by leaving out a field" {
+  var sheet = first_night_sheet(Penalty { ..first_night_step(), days_before: each(1, none) })
+  sheet.rates.push(Rate { ..rate("Saver", 100), min_stay: 3 })
+  booked = book([stay(10, 13)], 0, sheet, at(1))
+  whole = drop_two_nights(booked)
+  for text in with_a_field_left_out(json.encode(booked)) {
+    partial = json.try_decode<Reservation>(text) else continue
+    cut = drop_two_nights(partial) catch :no_rate(_, _) { continue }
+    expect cut.cost_to_cancel(at(11)) >= whole.cost_to_cancel(at(11))
+  }
+}
+
+// The first change brings in the remembered rate, and the second is the day before its deadline.
+fn drop_two_nights(booked: Reservation) -> Reservation {
+  no_rates = RateSheet { rates: [] }
+  booked.change([stay(11, 13)], no_rates, at(5)).change([stay(12, 13)], no_rates, at(9))
+}
+
 test "a canceled reservation reads back, with or without nights that were had" {
   split = booking().change([stay(10, 13), stay(20, 21)], usual_sheet(), at(2))
   canceled = split.cancel(at(each(3, 13)))
