@@ -1,7 +1,12 @@
 # Notes
 
 ## Open questions
-None.
+- Should a first night whose rate has no first-night step use up the count? As the ticket says, it does.
+  So a guest who adds a night with no penalty in front, in time, can then cancel the whole stay for free.
+- Should a remembered first-night step need its `at`? Left out, it means midnight, as in older files, and
+  that can't be refused without a new version of the saved form. It lowers no fee when the night is
+  repriced. But if the night before is dropped between that midnight and the true deadline, the step has
+  already started, so its night doesn't take on the charge.
 
 ## Rules that must always hold
 1. A night that I keep keeps its booked rate and deadlines, unless my stay is now too short for that

@@ -25,6 +25,9 @@ The move is free, but the 150.00 that canceling would have cost goes with it:
     2027-06-02  added    Flex        -  150.00  75.00 now, 150.00 from 2027-05-31T18:00
 
 - A stay is ARRIVAL/DEPARTURE. `change` takes all the stays that the guest now wants, so two split it.
+- `no-show` has the options of `cancel`. It's the hotel's word that the guest didn't come for the stay
+  that began yesterday, at any time of the day after that arrival. It gives up that stay and any later
+  ones for what canceling at the end of the arrival day would have cost, and closes the reservation.
 - `--at` and every deadline are on the hotel's own clock.
 - Without `--save` it's only a quote. `--save` never replaces a file. `--json` prints JSON.
 - It exits with 1 for a refused request, 2 for a bad argument or file, and 3 if it couldn't save.
@@ -32,9 +35,10 @@ The move is free, but the 150.00 that canceling would have cost goes with it:
 
 ## The library
 In your project, run `stet add DIR scope/hotel_stay` on this folder, and `import scope/hotel_stay`.
-[hotel_stay.stet](hotel_stay.stet) has `book`, `change` and `cancel`. They read no clock or file. Each
-returns a `Quote` or fails with a `Refusal`, and you accept a quote by keeping its `reservation`, which
-can be stored as JSON. [examples/move.stet](examples/move.stet) is the story above as a program.
+[hotel_stay.stet](hotel_stay.stet) has `book`, `change`, `cancel` and `no_show`. They read no clock or
+file. Each returns a `Quote` or fails with a `Refusal`, and you accept a quote by keeping its
+`reservation`, which can be stored as JSON. [examples/move.stet](examples/move.stet) is the story above
+as a program.
 
 ## The rate sheet
 It lists what's on sale today to this guest, for one kind of room. See
@@ -44,6 +48,10 @@ It lists what's on sale today to this guest, for one kind of room. See
   and a `cancellation` list. A new night takes the cheapest rate whose minimum its stay meets.
 - **A step of `cancellation`** costs `percent` of the night's price from `days_before` the arrival, `at`
   midnight unless it gives a time. With no `days_before`, it applies from the booking.
+- **A first-night step** also gives `nights`, from 1, and applies only to the first so many paid nights
+  of a stay. They're counted again at each change, but a kept night's step stays as it is once it has
+  started. "Cancel by 18:00 the day before, or pay the first night" is
+  `{ "percent": 100, "nights": 1, "days_before": 1, "at": "18:00" }`.
 - **An offer** makes every `nth` night free, of a stay's nights from `first` to `last`.
 
 The sheet needn't list past or sold-out nights, since a night remembers the rates for shorter stays
@@ -59,18 +67,29 @@ that cover that night even if it has passed, and ask again.
 It's the JSON that `--save` writes. One that contradicts itself can't be read, and the error names the
 fields that disagree, as in `breaks a rule on "fees" and "deposit"`.
 
-- `history` is in order of time, with the booking first and nothing after a cancellation.
+- `history` is in order of time, with the booking first and nothing after a cancellation or a
+  `no_show`. A `no_show` is on a later day than the event before it.
 - `nights` has just the nights of the latest event's stays, and each stay is long enough for its rates
-  and free nights. A canceled reservation has only nights that had passed. Any other has at least one.
+  and free nights. A canceled reservation has only nights that had passed, and a no-show has only those
+  of stays that ended before the missed arrival day. Any other has at least one.
 - The fees, refunds and differences in `history` add up to `fees`, `refunded` and the total.
 - The `deposit`'s parts add up. It has paid `fees` first, and then no more than the nights' price.
 
 Each night has to have its `min_fee`, even if that's 0, since it's the only record of the fee that the
 night carries from earlier changes. Without it the error is `"nights.*.min_fee": is needed`.
 
+To give a night a first-night step, put `nights`, `applies` and `from` in one of its rate's `deadlines`.
+List the step on every night of that rate, with `"applies": false` on those that aren't among the first,
+so that they can take on the charge after a change. If the step has always applied, give any `from` that
+has passed. A step with only some of the three can't be read, so leaving one out never lowers a fee.
+
+    "deadlines": [{ "percent": 100, "from": "2027-03-09T18:00", "nights": 1, "applies": true }]
+
 To have a night remember rates, give it `shorter_rates`: the rates with a lower `min_stay` than its own
 that were on sale for its date, in the sheet's order. Each needs all four of these fields, with
-`"cancellation": []` if it has no penalty. A night without the list remembers none.
+`"cancellation": []` if it has no penalty. Its steps are written as on the sheet, so one without `nights`
+applies to every night, and one without `at` starts at midnight. One with `nights` needs `days_before`,
+which is 4000000 if it applies from the booking. A night without the list remembers none.
 
     "shorter_rates": [
       { "name": "Flex", "price": 150.00, "min_stay": 1,
@@ -80,8 +99,8 @@ that were on sale for its date, in the sheet's order. Each needs all four of the
 [NOTES.md](NOTES.md) has the finer rules.
 
 ## What's proved, and what's tested
-The proofs cover `book`, `change` and `cancel` in src/quote.stet, whenever they return a quote or a
-refusal. The public calls in hotel_stay.stet are proved to give just the same answers. That no call
+The proofs cover `book`, `change`, `cancel` and `no_show` in src/quote.stet, whenever they return a quote
+or a refusal. The public calls in hotel_stay.stet are proved to give just the same answers. That no call
 panics is only tested.
 
 - **Nights.** A booking or a change has every night that was asked for, and no other. Its stays are the
@@ -97,12 +116,20 @@ panics is only tested.
   for those that it retains. A night becomes free only if its offer has earned that, and one that's
   earned is given if the stay has nights to spare. Otherwise a night that keeps its rate keeps its price,
   free or paid. Which night is the one to be lost or given is only tested.
-- **Fees.** Moving dates and then canceling never costs less than canceling at the moment of the move.
-  No change and no waiting lowers the cost to cancel, and that cost is never above the booking's total.
+- **First nights.** After a booking or a change, a first-night step applies to just the first so many
+  paid nights of its stay, with the kept nights that a started one applies to counted ahead. The
+  exception is a kept night's step that has started, which applies or not as it did. A step that doesn't
+  apply costs nothing.
+- **Fees.** Moving dates and then canceling, or not showing up, never costs less than canceling at the
+  moment of the move. If a change only gives up nights, and the rest keep their rates and prices, the
+  cost in all to cancel at that moment is just what it was. No change and no waiting lowers the cost to
+  cancel, and that cost is never above the booking's total.
   A retained night goes on carrying its own fee, up to its price, so a change doesn't charge that. It
   carries more only as far as its price rises. How the rest is divided between a charge, those rises
-  and new nights is only tested, and so is that the charge is never more than the fall in the price of
-  all the nights.
+  and new nights is only tested, including that new first nights take it first. So is that the charge is
+  never more than the fall in the price of all the nights.
+- **A no-show** costs just what canceling at the end of the arrival day would have. It leaves the nights
+  before that day unchanged, and no others, and is added to the history at the time given.
 - **Leaving early** costs what canceling would, with the nights that were had owed in full, or the
   earlier fees plus those nights' new price if that's more. Leaving today and moving the rest of the
   stay, to cancel it then or later, never costs less. A guest who keeps tonight in a change and leaves
@@ -115,18 +142,19 @@ panics is only tested.
   state what canceling it costs at every later time, and together they give the cost to cancel. The
   summary of `offers` is only tested.
 - **Refusals.** Each is given only when its reason is true, so a sound request is never refused. One
-  that's empty, overlapping or backdated, that alters the past or follows a cancellation, gets no quote,
-  and nor does canceling halfway through a stay or after the last night. Which of several true reasons
-  is given isn't proved.
+  that's empty, overlapping or backdated, that alters the past or follows a cancellation or a no-show,
+  gets no quote. Nor does canceling halfway through a stay or after the last night, or a no-show if no
+  stay began yesterday or there was a change after that day. Which of several true reasons is given
+  isn't proved.
 - **Every reservation** that the library makes keeps the rules above for one that a hotel supplies.
 
 Checked as it's read: a supplied reservation, against those rules. That shows that it agrees with
-itself, and not that it's true or the latest.
+itself, and not that it's true or the latest, or that its first nights were counted rightly.
 
 Checked on every call: no fee is negative, and the fee that a night carries isn't above its price.
 
 Only tested: reading and writing dates and JSON, the printed table, and the command. Generated series of
-changes, at changing rates, are checked against a plain model of each night's price, free or paid. A
-stay of all 10,000 years of the calendar takes about 15 seconds and 4 GB, or 20 seconds and 6 GB if each
-night remembers a rate. Each new night looks through every rate, so 10,000 nights with a rate each take
-0.2 seconds, and 40,000 take 6.
+changes, at changing rates, are checked against a plain model of each night's price, free or paid, and
+another of what each night costs to cancel. A stay of all 10,000 years of the calendar takes about 15
+seconds and 4 GB, or 20 seconds and 6 GB if each night remembers a rate. Each new night looks through
+every rate, so 10,000 nights with a rate each take 0.2 seconds, and 40,000 take 6.
