@@ -1,12 +1,12 @@
 # Notes
 
 ## Open questions
-- Should a first night whose rate has no first-night step use up the count? As the ticket says, it does.
-  So a guest who adds a night with no penalty in front, in time, can then cancel the whole stay for free.
-- Should a remembered first-night step need its `at`? Left out, it means midnight, as in older files, and
-  that can't be refused without a new version of the saved form. It lowers no fee when the night is
-  repriced. But if the night before is dropped between that midnight and the true deadline, the step has
-  already started, so its night doesn't take on the charge.
+- What should a repriced night take when the sheet has no open rate of the chosen name? The ticket
+  refuses only for an added night, and rule 10 forbids it here. So the night takes a rate of that name that
+  it remembers, unless that's cheaper than today's cheapest, which would let a move beat leaving early
+  (rule 2). Otherwise it's priced as if no rate were named, and its line in the quote shows which it got.
+- Should the choice reach a repriced night that has passed? As the ticket says, it does. So a guest who
+  leaves early and names a dearer rate pays more, for nights that can no longer be canceled.
 
 ## Rules that must always hold
 1. A night that I keep keeps its booked rate and deadlines, unless my stay is now too short for that
@@ -14,7 +14,7 @@
 2. Moving my dates and then canceling, or not showing up, never costs less than canceling at the moment
    of the move, and nor does any other series of changes. Once my stay is under way, no series costs
    less than the nights I've had plus the fees for the rest, and moving the rest never costs less than
-   leaving early.
+   leaving early, unless I choose a dearer rate to leave at.
 3. Every cent of my deposit is applied, forfeited or refunded, and none is counted twice.
 4. Canceling a night never costs me more than its price.
 5. Nobody keeps a long-stay rate or a free night on a stay that's too short for it.
@@ -27,12 +27,18 @@
 11. If I give up some nights and the rest keep their rates and prices, canceling the rest at that moment
     costs me in all just what canceling everything would have.
 12. A no-show costs me just what canceling at the end of my arrival day would have.
+13. If I name a rate, every night that I add is at that rate, or I'm refused and told why.
+14. If I name none, I get just the answer that I got before rates could be chosen.
 
 ## Other rules
 - Stays that touch are one stay. Each part of a split has to meet minimum stays and offers by itself.
 - New nights count toward a booked rate's minimum stay.
 - A kept night doesn't get a lower price when rates fall, or when a longer stay would qualify for one.
 - If rates tie, the first listed is taken. Cancellation terms play no part in the choice.
+- A chosen name isn't trimmed. It isn't looked up unless a night is added or repriced, so a change that
+  only drops nights is accepted even if the name is on no sheet.
+- A night that's added at a chosen rate remembers the shorter stays' rates of every name.
+- If several nights can't be priced, the refusal is for the earliest, whether it's added or repriced.
 - A night that loses its rate takes today's even if one that it remembers is cheaper. Being repriced
   adds nothing to what it remembers, and a night that's dropped and added again starts afresh.
 - A new or repriced night's deadlines count from its stay's arrival. A kept night's don't move.
@@ -40,6 +46,7 @@
   apply to the night, rounded down to a cent, or the night's carried fee if that's more.
 - A step with `nights`, a first-night step, applies only to a night among the first so many paid nights
   of its stay. Every night above 0.00 counts, whatever its rate, and even if it has passed.
+- A remembered step without `at` starts at midnight, on the hotel's word.
 - Each stay's nights are counted at booking and at every change. Kept nights that a started first-night
   step applies to come first, and otherwise the count is by date. A repriced night is counted afresh.
 - A kept night that becomes free isn't counted, even if a started first-night step still applies to it.
