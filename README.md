@@ -52,6 +52,8 @@ It lists what's on sale today to this guest, for one kind of room. See
   of a stay. They're counted again at each change, but a kept night's step stays as it is once it has
   started. "Cancel by 18:00 the day before, or pay the first night" is
   `{ "percent": 100, "nights": 1, "days_before": 1, "at": "18:00" }`.
+  **Take care if you also sell a rate with no penalty.** A paid night uses up the count, whatever its
+  rate. So a guest who adds a no-penalty night in front, in time, can make the whole stay free to cancel.
 - **An offer** makes every `nth` night free, of a stay's nights from `first` to `last`.
 
 The sheet needn't list past or sold-out nights, since a night remembers the rates for shorter stays
@@ -95,6 +97,10 @@ which is 4000000 if it applies from the booking. A night without the list rememb
       { "name": "Flex", "price": 150.00, "min_stay": 1,
         "cancellation": [{ "percent": 100, "days_before": 1, "at": "18:00" }] }
     ]
+
+**That midnight is the limit to "leaving out a field never lowers a fee".** A remembered step without `at`
+is taken on the hotel's word, so it may start before the true deadline. If it's a first-night step, and
+the night before is dropped between the two, its night doesn't take on the charge. So always give `at`.
 
 [NOTES.md](NOTES.md) has the finer rules.
 

@@ -84,6 +84,13 @@ test "a night is counted whatever its rate, unless that's 0.00" {
   expect terms(book(stay(10, 12), sheet)) == [free, second]
 }
 
+test "a night with no penalty that's added in front, in time, makes the stay free to cancel" {
+  var sheet = first_night_sheet()
+  sheet.rates.push(Rate { ..rate("Basic", 120), first: march(9), last: march(9) })
+  extended = change(book(), [stay(9, 14)], at(5), sheet)
+  expect cancel(extended, at(9, "19:00")).total == 0
+}
+
 test "a repriced night is counted afresh, and a remembered rate keeps its nights" {
   var sheet = first_night_sheet()
   sheet.rates.push(Rate { ..rate("Saver", 100), first: march(1), last: march(31), min_stay: 3 })

@@ -284,6 +284,17 @@ test "a remembered first-night step can't be made to start days early by leaving
   }
 }
 
+test "a remembered step without its time starts at midnight" {
+  var sheet = first_night_sheet()
+  sheet.rates.push(Rate { ..rate("Saver", 100), min_stay: 3 })
+  var supplied = json.decode<json.Tree>(json.encode(book([stay(10, 13)], 0, sheet, at(1))))
+  step = ["nights", "2027-03-11", "shorter_rates", "0", "cancellation", "0"]
+  expect supplied.remove_at(step + ["at"]) is not none
+  shortened = json.decode_strict<Reservation>(supplied.json())
+    .change([stay(11, 13)], RateSheet { rates: [] }, at(5))
+  expect shortened.nights[march(11)].rate.deadlines[0].from == at(10, "00:00")
+}
+
 // The first change brings in the remembered rate, and the second is the day before its deadline.
 fn drop_two_nights(booked: Reservation) -> Reservation {
   no_rates = RateSheet { rates: [] }
