@@ -15,31 +15,44 @@ import ./src/quote
 import ./src/rates
 import ./src/reservation
 
-pub fn book(stays: [Stay], deposit: Amount, sheet: RateSheet, now: HotelTime) -> Quote
-    fails Refusal {
+// With a `choice`, every night takes the rate of that name and not the cheapest, or the booking is
+// refused.
+pub fn book(
+  stays: [Stay],
+  deposit: Amount,
+  sheet: RateSheet,
+  now: HotelTime,
+  choice: Name? = none,
+) -> Quote fails Refusal {
   claim if succeeds {
-    quote.book(stays, deposit, sheet, now) returns answer and identical(result, answer)
+    quote.book(stays, deposit, sheet, now, choice) returns answer and identical(result, answer)
   }
 
   claim if fails Refusal(reason) {
-    quote.book(stays, deposit, sheet, now) fails other and other == reason
+    quote.book(stays, deposit, sheet, now, choice) fails other and other == reason
   }
 
-  quote.book(stays, deposit, sheet, now)
+  quote.book(stays, deposit, sheet, now, choice)
 }
 
-// `stays` is all that the guest now wants, including any nights that have passed.
-pub fn change(booking: Reservation, stays: [Stay], sheet: RateSheet, now: HotelTime) -> Quote
-    fails Refusal {
+// `stays` is all that the guest now wants, including any nights that have passed. A `choice` is
+// as in `book`, for the nights that are added, and lasts for this request alone.
+pub fn change(
+  booking: Reservation,
+  stays: [Stay],
+  sheet: RateSheet,
+  now: HotelTime,
+  choice: Name? = none,
+) -> Quote fails Refusal {
   claim if succeeds {
-    quote.change(booking, stays, sheet, now) returns answer and identical(result, answer)
+    quote.change(booking, stays, sheet, now, choice) returns answer and identical(result, answer)
   }
 
   claim if fails Refusal(reason) {
-    quote.change(booking, stays, sheet, now) fails other and other == reason
+    quote.change(booking, stays, sheet, now, choice) fails other and other == reason
   }
 
-  quote.change(booking, stays, sheet, now)
+  quote.change(booking, stays, sheet, now, choice)
 }
 
 // Gives up every night that hasn't passed. To leave in the middle of a stay, use `change`.

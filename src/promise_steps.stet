@@ -9,6 +9,7 @@ proof fn past_costs_the_same(
   moved: Reservation,
   stays: [Stay],
   sheet: RateSheet,
+  choice: Name?,
   now: HotelTime,
   later: HotelTime,
 ) {
@@ -16,8 +17,8 @@ proof fn past_costs_the_same(
   require not has_night(stays, now.date) and now <= later
   require left.has_just(had) and is_sound_request(had, booked, now)
   require moved.has_just(stays) and is_sound_request(stays, booked, now)
-  require left.is_rated(booked, sheet) and left.has_fair_free_nights(booked, sheet)
-  require moved.is_rated(booked, sheet) and moved.has_fair_free_nights(booked, sheet)
+  require left.is_rated(booked, sheet, choice) and left.has_fair_free_nights(booked, sheet)
+  require moved.is_rated(booked, sheet, choice) and moved.has_fair_free_nights(booked, sheet)
 
   claim price_sum(left.nights) <= fee_sum(moved.nights, later)
 
@@ -42,7 +43,7 @@ proof fn past_costs_the_same(
   prove every date, night in left.nights {
     date < later.date and moved.nights.get(date) is some(other) and other.price() == night.price()
   } by {
-    priced_alike(left, moved, booked, sheet, date)
+    priced_alike(left, moved, booked, sheet, choice, date)
   }
 
   past_is_owed_in_full(left.nights.entry_list(), moved.nights.entry_list(), later)
@@ -53,9 +54,10 @@ proof fn priced_alike(
   b: Reservation,
   booked: Nights,
   sheet: RateSheet,
+  choice: Name?,
   date: Date,
 ) {
-  require a.is_rated(booked, sheet) and b.is_rated(booked, sheet)
+  require a.is_rated(booked, sheet, choice) and b.is_rated(booked, sheet, choice)
   require are_apart(a.latest().stays) and are_apart(b.latest().stays)
   require every stay in a.latest().stays {
     b.latest().stays.has(stay) and standings_in(a.nights, stay) == standings_in(b.nights, stay)
@@ -106,6 +108,7 @@ proof fn price_is_kept(
   booked: Nights,
   changed: Reservation,
   sheet: RateSheet,
+  choice: Name?,
   stay: Stay,
   date: Date,
   was: Night,
@@ -113,7 +116,7 @@ proof fn price_is_kept(
   require stay.has(date) and booked.get(date) == was and was.rate.min_stay <= stay.length()
   require not was.is_free() or nights_needed(standings_in(booked, stay)) <= stay.length()
   require are_apart(changed.latest().stays) and changed.latest().stays.has(stay)
-  require changed.nights.has(date) and changed.is_rated(booked, sheet)
+  require changed.nights.has(date) and changed.is_rated(booked, sheet, choice)
   require is_fair_award(standings_before(stay, booked, sheet), standings_in(changed.nights, stay))
 
   claim changed.nights.get(date) is some(night)
@@ -139,9 +142,15 @@ proof fn waiting_never_lowers_fees(nights: Nights, now: HotelTime, later: HotelT
 }
 
 // All that `reprice` claims of the nights' rates and offers.
-spec fn is_priced(nights: Nights, stays: [Stay], booked: Nights, sheet: RateSheet) -> Bool {
+spec fn is_priced(
+  nights: Nights,
+  stays: [Stay],
+  booked: Nights,
+  sheet: RateSheet,
+  choice: Name?,
+) -> Bool {
   (every date: Date { nights.has(date) == has_night(stays, date) })
-    and (every date, night in nights { is_rated_in(night, date, stays, booked, sheet) })
+    and (every date, night in nights { is_rated_in(night, date, stays, booked, sheet, choice) })
     and (every date, night in nights { has_right_memory(night, date, booked, sheet) })
     and every stay in stays { has_right_standings(nights, stay, booked, sheet) }
 }
@@ -153,15 +162,16 @@ proof fn still_priced(
   stays: [Stay],
   booked: Nights,
   sheet: RateSheet,
+  choice: Name?,
 ) {
   require differ_only_in_counts(nights, priced) or differ_only_in_fees(nights, priced)
-  require is_priced(priced, stays, booked, sheet)
+  require is_priced(priced, stays, booked, sheet, choice)
 
-  claim is_priced(nights, stays, booked, sheet)
+  claim is_priced(nights, stays, booked, sheet, choice)
 
   prove every stay in stays { standings_in(nights, stay) == standings_in(priced, stay) }
-  prove every date, night in nights { is_rated_in(night, date, stays, booked, sheet) } by {
-    if priced.get(date) is some(was) { rated_alike(night, was, date, stays, booked, sheet) }
+  prove every date, night in nights { is_rated_in(night, date, stays, booked, sheet, choice) } by {
+    if priced.get(date) is some(was) { rated_alike(night, was, date, stays, booked, sheet, choice) }
   }
 }
 
@@ -171,11 +181,12 @@ spec fn is_rated_in(
   stays: [Stay],
   booked: Nights,
   sheet: RateSheet,
+  choice: Name?,
 ) -> Bool {
   any stay in stays {
     stay.has(date)
       and night.rate.min_stay <= stay.length()
-      and is_right_rate(night.rate, date, stay, booked, sheet)
+      and is_right_rate(night.rate, date, stay, booked, sheet, choice)
   }
 }
 
@@ -186,10 +197,11 @@ proof fn rated_alike(
   stays: [Stay],
   booked: Nights,
   sheet: RateSheet,
+  choice: Name?,
 ) {
-  require is_same_rate(a.rate, b.rate) and is_rated_in(b, date, stays, booked, sheet)
+  require is_same_rate(a.rate, b.rate) and is_rated_in(b, date, stays, booked, sheet, choice)
 
-  claim is_rated_in(a, date, stays, booked, sheet)
+  claim is_rated_in(a, date, stays, booked, sheet, choice)
 }
 
 proof fn fees_change_no_count(

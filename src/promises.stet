@@ -7,15 +7,16 @@ pub proof fn moving_escapes_no_fee(
   stays: [Stay],
   sheet: RateSheet,
   now: HotelTime,
+  choice: Name?,
   later: HotelTime,
 ) {
-  claim if booking.change(stays, sheet, now) returns moved {
+  claim if booking.change(stays, sheet, now, choice) returns moved {
     if moved.cancel(later) returns canceled and booking.cancel(now) returns at_once {
       canceled.total() >= at_once.total()
     }
   }
 
-  no_change_lowers_the_cost_to_cancel(booking, stays, sheet, now, later)
+  no_change_lowers_the_cost_to_cancel(booking, stays, sheet, now, choice, later)
 }
 
 // Nor does moving them and then not showing up.
@@ -24,16 +25,17 @@ pub proof fn moving_and_not_showing_up_escapes_no_fee(
   stays: [Stay],
   sheet: RateSheet,
   now: HotelTime,
+  choice: Name?,
   later: HotelTime,
 ) {
-  claim if booking.change(stays, sheet, now) returns moved {
+  claim if booking.change(stays, sheet, now, choice) returns moved {
     if moved.no_show(later) returns missed and booking.cancel(now) returns at_once {
       missed.total() >= at_once.total()
     }
   }
 
   if later.date.plus_days(-1) is some(arrival) {
-    no_change_lowers_the_cost_to_cancel(booking, stays, sheet, now, end_of(arrival))
+    no_change_lowers_the_cost_to_cancel(booking, stays, sheet, now, choice, end_of(arrival))
   }
 }
 
@@ -43,9 +45,10 @@ pub proof fn no_change_lowers_the_cost_to_cancel(
   stays: [Stay],
   sheet: RateSheet,
   now: HotelTime,
+  choice: Name?,
   later: HotelTime,
 ) {
-  claim if booking.change(stays, sheet, now) returns changed {
+  claim if booking.change(stays, sheet, now, choice) returns changed {
     if booking.cost_to_cancel(now) returns before and changed.cost_to_cancel(later) returns after {
       before <= after
     }
@@ -80,15 +83,17 @@ pub proof fn giving_up_nights_in_two_steps_costs_the_same(
   stays: [Stay],
   sheet: RateSheet,
   now: HotelTime,
+  choice: Name?,
 ) {
-  claim if booking.change(stays, sheet, now) returns rest
+  claim if booking.change(stays, sheet, now, choice) returns rest
       and are_all_kept(rest.nights, booking.nights) {
     if rest.cost_to_cancel(now) returns after and booking.cost_to_cancel(now) returns before {
       after == before
     }
   }
 
-  if booking.change(stays, sheet, now) returns rest and are_all_kept(rest.nights, booking.nights) {
+  if booking.change(stays, sheet, now, choice) returns rest
+      and are_all_kept(rest.nights, booking.nights) {
     prove every date, night in rest.nights { night.fee(date, now) == night.min_fee } by {
       kept_night_costs_what_it_carries(booking.nights, date, night, now)
     }
@@ -131,19 +136,20 @@ pub proof fn moving_the_rest_escapes_no_fee(
   stays: [Stay],
   sheet: RateSheet,
   now: HotelTime,
+  choice: Name?,
   later: HotelTime,
 ) {
   require every stay in had { stay.departure <= now.date }
   require not has_night(stays, now.date) and now <= later
 
-  claim if booking.change(had, sheet, now) returns left
-      and booking.change(stays, sheet, now) returns moved {
+  claim if booking.change(had, sheet, now, choice) returns left
+      and booking.change(stays, sheet, now, choice) returns moved {
     if left.total() returns at_once and moved.cost_to_cancel(later) returns cost { at_once <= cost }
   }
 
-  if booking.change(had, sheet, now) returns left
-      and booking.change(stays, sheet, now) returns moved {
-    past_costs_the_same(booking.nights, left, had, moved, stays, sheet, now, later)
+  if booking.change(had, sheet, now, choice) returns left
+      and booking.change(stays, sheet, now, choice) returns moved {
+    past_costs_the_same(booking.nights, left, had, moved, stays, sheet, choice, now, later)
     prove min_fee_sum(moved.nights) <= fee_sum(moved.nights, later)
     prove left.fees + price_sum(left.nights) <= moved.fees + fee_sum(moved.nights, later)
     prove if left.total() returns at_once { at_once == left.fees + price_sum(left.nights) }
@@ -160,19 +166,21 @@ pub proof fn a_booked_night_has_a_rate_for_a_shorter_stay(
   deposit: Amount,
   sheet: RateSheet,
   now: HotelTime,
+  choice: Name?,
   shorter: [Stay],
   today: RateSheet,
   later: HotelTime,
+  later_choice: Name?,
 ) {
-  claim if book(stays, deposit, sheet, now) returns booked {
-    if booked.change(shorter, today, later) fails Refusal(reason)
+  claim if book(stays, deposit, sheet, now, choice) returns booked {
+    if booked.change(shorter, today, later, later_choice) fails Refusal(reason)
         and reason is :no_rate(date, length) {
       not (booked.nights.has(date) and sheet.has_rate(date, length))
     }
   }
 
-  if book(stays, deposit, sheet, now) returns booked {
-    if booked.change(shorter, today, later) fails Refusal(reason)
+  if book(stays, deposit, sheet, now, choice) returns booked {
+    if booked.change(shorter, today, later, later_choice) fails Refusal(reason)
         and reason is :no_rate(date, length)
         and sheet.has_rate(date, length) {
       a_new_night_has_the_sheets_rates(booked, Nights(), sheet, date, length)
@@ -201,12 +209,13 @@ pub proof fn no_change_forgets_a_rate(
   stays: [Stay],
   sheet: RateSheet,
   now: HotelTime,
+  choice: Name?,
   date: Date,
   length: Int,
 ) {
   require booking.nights.get(date) is some(was) and was.has_rate(length)
 
-  claim if booking.change(stays, sheet, now) returns changed {
+  claim if booking.change(stays, sheet, now, choice) returns changed {
     if changed.nights.get(date) is some(night) { night.has_rate(length) }
   }
 }
@@ -216,12 +225,13 @@ pub proof fn a_night_with_a_rate_is_not_refused(
   stays: [Stay],
   sheet: RateSheet,
   now: HotelTime,
+  choice: Name?,
   date: Date,
   length: Int,
 ) {
   require booking.nights.get(date) is some(was) and was.has_rate(length)
 
-  claim if booking.change(stays, sheet, now) fails Refusal(reason) {
+  claim if booking.change(stays, sheet, now, choice) fails Refusal(reason) {
     reason != :no_rate(date, length)
   }
 }
@@ -233,6 +243,7 @@ pub proof fn a_retained_night_keeps_its_price(
   stays: [Stay],
   sheet: RateSheet,
   now: HotelTime,
+  choice: Name?,
   stay: Stay,
   date: Date,
   was: Night,
@@ -241,14 +252,16 @@ pub proof fn a_retained_night_keeps_its_price(
   require was.rate.min_stay <= stay.length()
   require not was.is_free() or nights_needed(standings_in(booking.nights, stay)) <= stay.length()
 
-  claim if booking.change(stays, sheet, now) returns changed and changed.latest().stays.has(stay) {
+  claim if booking.change(stays, sheet, now, choice) returns changed
+      and changed.latest().stays.has(stay) {
     changed.nights.get(date) is some(night)
       and (night.price() == was.price()
         or night.price() == 0 and is_earned(was, standings_in(changed.nights, stay)))
   }
 
-  if booking.change(stays, sheet, now) returns changed and changed.latest().stays.has(stay) {
-    price_is_kept(booking.nights, changed, sheet, stay, date, was)
+  if booking.change(stays, sheet, now, choice) returns changed
+      and changed.latest().stays.has(stay) {
+    price_is_kept(booking.nights, changed, sheet, choice, stay, date, was)
   }
 }
 
@@ -279,12 +292,12 @@ spec fn Reservation.has_nights_before(self, day: Date, booked: Nights) -> Bool {
 }
 
 // A night keeps its rate, deadlines included, exactly when its stay is long enough for that rate.
-spec fn Reservation.is_rated(self, booked: Nights, sheet: RateSheet) -> Bool {
+spec fn Reservation.is_rated(self, booked: Nights, sheet: RateSheet, choice: Name?) -> Bool {
   every date, night in @nights {
     any stay in @latest().stays {
       stay.has(date)
         and night.rate.min_stay <= stay.length()
-        and is_right_rate(night.rate, date, stay, booked, sheet)
+        and is_right_rate(night.rate, date, stay, booked, sheet, choice)
     }
   }
 }

@@ -41,33 +41,44 @@ pub data OfferResult { name: Name, old_free_nights: Int, free_nights: Int, is_lo
 
 pub Quote is Json
 
-pub fn book(stays: [Stay], deposit: Amount, sheet: RateSheet, now: HotelTime) -> Quote
-    fails Refusal {
+pub fn book(
+  stays: [Stay],
+  deposit: Amount,
+  sheet: RateSheet,
+  now: HotelTime,
+  choice: Name? = none,
+) -> Quote fails Refusal {
   claim if succeeds {
-    reservation.book(stays, deposit, sheet, now) returns booked and result.reservation == booked
+    reservation.book(stays, deposit, sheet, now, choice) returns booked
+      and result.reservation == booked
   }
 
   claim if succeeds { result.is_true(Nights(), 0, now) }
   claim if fails Refusal(reason) {
-    reservation.book(stays, deposit, sheet, now) fails other and other == reason
+    reservation.book(stays, deposit, sheet, now, choice) fails other and other == reason
   }
 
-  describe(Nights(), reservation.book(stays, deposit, sheet, now))
+  describe(Nights(), reservation.book(stays, deposit, sheet, now, choice))
 }
 
 // `stays` is all that the guest now wants, including any nights that have passed.
-pub fn change(booking: Reservation, stays: [Stay], sheet: RateSheet, now: HotelTime) -> Quote
-    fails Refusal {
+pub fn change(
+  booking: Reservation,
+  stays: [Stay],
+  sheet: RateSheet,
+  now: HotelTime,
+  choice: Name? = none,
+) -> Quote fails Refusal {
   claim if succeeds {
-    booking.change(stays, sheet, now) returns changed and result.reservation == changed
+    booking.change(stays, sheet, now, choice) returns changed and result.reservation == changed
   }
 
   claim if succeeds { result.is_true(booking.nights, booking.fees, now) }
   claim if fails Refusal(reason) {
-    booking.change(stays, sheet, now) fails other and other == reason
+    booking.change(stays, sheet, now, choice) fails other and other == reason
   }
 
-  describe(booking.nights, booking.change(stays, sheet, now))
+  describe(booking.nights, booking.change(stays, sheet, now, choice))
 }
 
 pub fn cancel(booking: Reservation, now: HotelTime) -> Quote fails Refusal {

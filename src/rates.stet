@@ -40,6 +40,11 @@ pub NightRate is Json
 pub LockedRate is Json
 pub LockedOffer is Json
 
+// The guest chose the rate of this name, or left the choice open.
+spec fn is_wanted(name: Name, choice: Name?) -> Bool {
+  not (choice is some(chosen) and chosen != name)
+}
+
 spec fn Rate.is_open(self, night: Date, stay_length: Int) -> Bool {
   not (night < @first or night > @last or stay_length < @min_stay)
 }
@@ -47,6 +52,11 @@ spec fn Rate.is_open(self, night: Date, stay_length: Int) -> Bool {
 // Some rate is on sale for this night in a stay of this length.
 pub spec fn RateSheet.has_rate(self, night: Date, stay_length: Int) -> Bool {
   any rate in @rates { rate.is_open(night, stay_length) }
+}
+
+// Some rate of this name is.
+pub spec fn RateSheet.has_named_rate(self, name: Name, night: Date, stay_length: Int) -> Bool {
+  any rate in @rates { rate.name == name and rate.is_open(night, stay_length) }
 }
 
 // The rates that are on sale for this night, for stays of any length, in the order listed.
@@ -109,41 +119,53 @@ pub fn LockedRate.is_same_as(self, other: LockedRate) -> Bool {
   true
 }
 
-// The cheapest of a night's rates whose minimum the stay meets. Of those that tie, it's the first
-// listed.
-pub fn cheapest(rates: [NightRate], stay: Stay) -> LockedRate? {
-  claim (result is none) == rates.all(rate => stay.length() < rate.min_stay)
+fn NightRate.is_ruled_out(self, stay_length: Int, choice: Name?) -> Bool {
+  stay_length < @min_stay or choice is some(name) and @name != name
+}
+
+// The cheapest of a night's rates whose minimum the stay meets, and that has the chosen name if
+// there is one. Of those that tie, it's the first listed.
+pub fn cheapest(rates: [NightRate], stay: Stay, choice: Name? = none) -> LockedRate? {
+  claim (result is none)
+    == rates.all(rate => stay.length() < rate.min_stay or not is_wanted(rate.name, choice))
   claim if result is some(locked) {
     locked.min_stay <= stay.length()
+      and is_wanted(locked.name, choice)
       and any rate in rates { locked.is_copy_of(rate, stay) }
       and every rate in rates {
-        if rate.min_stay <= stay.length() { locked.price <= rate.price }
+        if rate.min_stay <= stay.length() and is_wanted(rate.name, choice) {
+          locked.price <= rate.price
+        }
       }
   }
 
   length = stay.length()
 
-  // Those that the stay is too short for rank last. A filter would copy all the others.
-  rate = try rates.min_by(rate => (length < rate.min_stay, rate.price))
-  if length < rate.min_stay { return none }
+  // Those that are ruled out rank last. A filter would copy all the others.
+  rate = try rates.min_by(rate => (rate.is_ruled_out(length, choice), rate.price))
+  if rate.is_ruled_out(length, choice) { return none }
   deadlines = rate.cancellation.map(penalty => penalty.deadline(stay.arrival))
   LockedRate { name: rate.name, price: rate.price, min_stay: rate.min_stay, deadlines }
 }
 
-// The cheapest rate that's open to this night of the stay.
-pub fn RateSheet.best_rate(self, night: Date, stay: Stay) -> LockedRate? {
-  claim (result is none) == @rates.all(rate => not rate.is_open(night, stay.length()))
+// The cheapest rate that's open to this night of the stay, and has the chosen name if there is one.
+pub fn RateSheet.best_rate(self, night: Date, stay: Stay, choice: Name? = none) -> LockedRate? {
+  claim (result is none)
+    == @rates.all(rate => not (rate.is_open(night, stay.length()) and is_wanted(rate.name, choice)))
   claim if result is some(locked) {
     locked.min_stay <= stay.length()
+      and is_wanted(locked.name, choice)
       and any rate in @rates {
         rate.is_open(night, stay.length()) and locked.is_copy_of(rate.undated(), stay)
       }
       and every rate in @rates {
-        if rate.is_open(night, stay.length()) { locked.price <= rate.price }
+        if rate.is_open(night, stay.length()) and is_wanted(rate.name, choice) {
+          locked.price <= rate.price
+        }
       }
   }
 
-  cheapest(@rates_on(night), stay)
+  cheapest(@rates_on(night), stay, choice)
 }
 
 // Offers don't combine, so a night takes the first listed that covers it.

@@ -13,15 +13,32 @@ spec fn is_true_of_request(
   booked: Nights,
   sheet: RateSheet,
   now: HotelTime,
+  choice: Name?,
 ) -> Bool {
   match reason {
     :no_nights => stays.size == 0
     :overlap(night) => stays.count(stay => stay.has(night)) >= 2
     :night_has_passed(night) => alters_past(night, stays, booked, now.date)
-    :no_rate(night, length) => join_stays(stays) returns joined and any stay in joined {
-      stay.length() == length and has_no_rate(night, stay, booked, sheet)
-    }
+    :no_rate(night, length) => (choice is none or booked.has(night))
+      and lacks_rate(night, length, stays, booked, sheet, choice)
+    :no_named_rate(name, night, length) => choice == name
+      and not booked.has(night)
+      and lacks_rate(night, length, stays, booked, sheet, choice)
     else => false
+  }
+}
+
+// The night is in a stay of this length, and has no rate for it.
+spec fn lacks_rate(
+  night: Date,
+  length: Int,
+  stays: [Stay],
+  booked: Nights,
+  sheet: RateSheet,
+  choice: Name?,
+) -> Bool {
+  join_stays(stays) returns joined and any stay in joined {
+    stay.length() == length and has_no_rate(night, stay, booked, sheet, choice)
   }
 }
 

@@ -3,28 +3,31 @@ import time { Date }
 import ./calendar { Stay, are_apart, has_night }
 import ./nights { Night, Nights, standings_in }
 import ./offers { Standing, award_free_nights, is_fair_award }
-import ./rates { LockedRate, NightRate, RateSheet, cheapest, is_same_rate }
+import ./rates { LockedRate, Name, NightRate, RateSheet, cheapest, is_same_rate }
 
 // There's no rate for this night in a stay of this length.
 pub data NoRate { night: Date, stay_length: Int }
 
 // Whether `rate` is the right one for a night of `stay`: the booked rate if the stay is long enough
-// for it, or else today's best, or else the best that a booked night remembers.
+// for it, or else today's best, or else the best that a booked night remembers. A new night takes
+// only a rate of the chosen name, if there is one.
 pub spec fn is_right_rate(
   rate: LockedRate,
   date: Date,
   stay: Stay,
   booked: Nights,
   sheet: RateSheet,
+  choice: Name?,
 ) -> Bool {
-  if booked.get(date) is some(was) and stay.length() >= was.rate.min_stay {
+  was = booked.get(date)
+    else return sheet.best_rate(date, stay, choice) is some(today) and is_same_rate(rate, today)
+
+  if stay.length() >= was.rate.min_stay {
     is_same_rate(rate, was.rate)
   } else if sheet.best_rate(date, stay) is some(today) {
     is_same_rate(rate, today)
   } else {
-    booked.get(date) is some(was)
-      and cheapest(was.shorter_rates, stay) is some(remembered)
-      and is_same_rate(rate, remembered)
+    cheapest(was.shorter_rates, stay) is some(remembered) and is_same_rate(rate, remembered)
   }
 }
 
@@ -38,10 +41,23 @@ pub spec fn has_right_memory(night: Night, date: Date, booked: Nights, sheet: Ra
   }
 }
 
-// This night of the stay has no rate of its own for a stay so short, and there's none on sale.
-pub spec fn has_no_rate(date: Date, stay: Stay, booked: Nights, sheet: RateSheet) -> Bool {
+// This night of the stay has no rate of its own for a stay so short, and there's none on sale. For
+// a new night, only those of the chosen name count.
+pub spec fn has_no_rate(
+  date: Date,
+  stay: Stay,
+  booked: Nights,
+  sheet: RateSheet,
+  choice: Name?,
+) -> Bool {
   has_its_own = booked.get(date) is some(was) and was.has_rate(stay.length())
-  stay.has(date) and not has_its_own and not sheet.has_rate(date, stay.length())
+  is_on_sale = if choice is some(name) and not booked.has(date) {
+    sheet.has_named_rate(name, date, stay.length())
+  } else {
+    sheet.has_rate(date, stay.length())
+  }
+
+  stay.has(date) and not has_its_own and not is_on_sale
 }
 
 // The part that each night of `stay` has in an offer, before its free nights are decided. A booked
@@ -67,7 +83,7 @@ pub spec fn has_right_standings(
 }
 
 // Prices each night of `stays`, which `join_stays` has put in order.
-pub fn reprice(booked: Nights, stays: [Stay], sheet: RateSheet) -> Nights {
+pub fn reprice(booked: Nights, stays: [Stay], sheet: RateSheet, choice: Name? = none) -> Nights {
   proved require are_apart(stays)
   claim if succeeds {
     every date: Date { result.has(date) == has_night(stays, date) }
@@ -78,7 +94,7 @@ pub fn reprice(booked: Nights, stays: [Stay], sheet: RateSheet) -> Nights {
       any stay in stays {
         stay.has(date)
           and night.rate.min_stay <= stay.length()
-          and is_right_rate(night.rate, date, stay, booked, sheet)
+          and is_right_rate(night.rate, date, stay, booked, sheet, choice)
       }
     }
   }
@@ -95,7 +111,7 @@ pub fn reprice(booked: Nights, stays: [Stay], sheet: RateSheet) -> Nights {
 
   claim if fails NoRate { night, stay_length } {
     any stay in stays {
-      stay.length() == stay_length and has_no_rate(night, stay, booked, sheet)
+      stay.length() == stay_length and has_no_rate(night, stay, booked, sheet, choice)
     }
   }
 
@@ -108,7 +124,7 @@ pub fn reprice(booked: Nights, stays: [Stay], sheet: RateSheet) -> Nights {
     invariant every earlier in stays[..done] { has_right_standings(nights, earlier, booked, sheet) }
 
     spec before = nights
-    add_stay(edit nights, stay, booked, sheet)
+    add_stay(edit nights, stay, booked, sheet, choice)
     prove every earlier in stays[..done] {
       standings_in(nights, earlier) == standings_in(before, earlier)
     }
@@ -117,14 +133,14 @@ pub fn reprice(booked: Nights, stays: [Stay], sheet: RateSheet) -> Nights {
   nights
 }
 
-fn add_stay(edit nights: Nights, stay: Stay, booked: Nights, sheet: RateSheet) {
+fn add_stay(edit nights: Nights, stay: Stay, booked: Nights, sheet: RateSheet, choice: Name?) {
   claim if succeeds {
     every date: Date {
       if stay.has(date) {
         nights.get(date) is some(night)
           and night.min_fee == 0
           and night.rate.min_stay <= stay.length()
-          and is_right_rate(night.rate, date, stay, booked, sheet)
+          and is_right_rate(night.rate, date, stay, booked, sheet, choice)
           and has_right_memory(night, date, booked, sheet)
       } else {
         nights.get(date) == (old nights).get(date)
@@ -135,7 +151,7 @@ fn add_stay(edit nights: Nights, stay: Stay, booked: Nights, sheet: RateSheet) {
   claim if succeeds { has_right_standings(nights, stay, booked, sheet) }
 
   claim if fails NoRate { night, stay_length } {
-    stay.length() == stay_length and has_no_rate(night, stay, booked, sheet)
+    stay.length() == stay_length and has_no_rate(night, stay, booked, sheet, choice)
   }
 
   dates = stay.nights()
@@ -150,11 +166,11 @@ fn add_stay(edit nights: Nights, stay: Stay, booked: Nights, sheet: RateSheet) {
         and night.min_fee == 0
         and night.standing == standings[k]
         and night.rate.min_stay <= stay.length()
-        and is_right_rate(night.rate, dates[k], stay, booked, sheet)
+        and is_right_rate(night.rate, dates[k], stay, booked, sheet, choice)
         and has_right_memory(night, dates[k], booked, sheet)
     }
 
-    (rate, shorter_rates) = rates_for(date, stay, booked, sheet)
+    (rate, shorter_rates) = rates_for(date, stay, booked, sheet, choice)
       else fail NoRate { night: date, stay_length: stay.length() }
     nights[date] = Night { rate, standing: standings[i], min_fee: 0, shorter_rates }
   }
@@ -168,6 +184,7 @@ fn rates_for(
   stay: Stay,
   booked: Nights,
   sheet: RateSheet,
+  choice: Name?,
 ) -> (LockedRate, List<NightRate>)? {
   if booked.get(date) is some(was) {
     if was.rate.min_stay <= stay.length() { return (was.rate, was.shorter_rates) }
@@ -177,7 +194,7 @@ fn rates_for(
 
   // A night only ever loses its rate to one with a lower minimum, so it needs no others.
   on_sale = sheet.rates_on(date)
-  rate = try cheapest(on_sale, stay)
+  rate = try cheapest(on_sale, stay, choice)
   (rate, on_sale.filter(other => other.min_stay < rate.min_stay))
 }
 

@@ -20,7 +20,7 @@ import ./nights {
   Night, Nights, fee_sum, min_fee_sum, price_sum, standings_in, total_fee, total_price,
 }
 import ./offers { Standing, given_by, is_fair_award, nights_needed, sold_with }
-import ./rates { RateSheet, is_same_rate }
+import ./rates { Name, RateSheet, is_same_rate }
 import ./repricing {
   NoRate, has_no_rate, has_right_memory, has_right_standings, is_right_rate, reprice,
   standings_before,
@@ -61,6 +61,7 @@ pub type Refusal =
   | no_nights
   | overlap(night: Date)
   | no_rate(night: Date, stay_length: Int)
+  | no_named_rate(name: Name, night: Date, stay_length: Int)
   | night_has_passed(night: Date)
   | before_last_change(at: HotelTime)
   | already_canceled
@@ -78,6 +79,10 @@ pub Refusal is Shown {
       :overlap(night) => "two of the stays share the night of {night}"
       :no_rate(night, length) =>
         "there's no rate for {night} in a stay of {length.with_noun("night", "nights")}"
+      :no_named_rate(name, night, length) => {
+        nights = length.with_noun("night", "nights")
+        "there's no rate named \"{name}\" for {night} in a stay of {nights}"
+      }
       :night_has_passed(night) => "the night of {night} has passed, so it can't be added or dropped"
       :before_last_change(at) => "that time is before the last change, at {at}"
       :already_canceled => "the reservation has been canceled"
@@ -104,8 +109,13 @@ pub fn Reservation.balance_due(self) -> Money { @total() - @deposit.applied - @d
 // fee for each other night.
 pub fn Reservation.cost_to_cancel(self, now: HotelTime) -> Money { total_fee(@nights, now) + @fees }
 
-pub fn book(stays: [Stay], deposit: Amount, sheet: RateSheet, now: HotelTime) -> Reservation
-    fails Refusal {
+pub fn book(
+  stays: [Stay],
+  deposit: Amount,
+  sheet: RateSheet,
+  now: HotelTime,
+  choice: Name? = none,
+) -> Reservation fails Refusal {
   claim if succeeds {
     result.deposit.paid == deposit and result.latest().refund == result.deposit.refunded
   }
@@ -115,15 +125,20 @@ pub fn book(stays: [Stay], deposit: Amount, sheet: RateSheet, now: HotelTime) ->
     result.fees == 0 and every _, night in result.nights { night.min_fee == 0 }
   }
 
-  claim if succeeds { result.has_just(stays) and result.is_rated(Nights(), sheet) }
+  claim if succeeds {
+    result.has_just(stays) and result.is_rated(Nights(), sheet, choice)
+  }
+
   claim if succeeds { result.remembers_rates(Nights(), sheet) }
   claim if succeeds { result.has_fair_free_nights(Nights(), sheet) }
   claim if succeeds { result.has_right_first_nights(Nights(), now) }
   claim if succeeds { is_sound_request(stays, Nights(), now) }
-  claim if fails Refusal(reason) { is_true_of_request(reason, stays, Nights(), sheet, now) }
+  claim if fails Refusal(reason) {
+    is_true_of_request(reason, stays, Nights(), sheet, now, choice)
+  }
 
   wanted = check_stays(stays)
-  nights = price_nights(Nights(), wanted, sheet, now)
+  nights = price_nights(Nights(), wanted, sheet, now, choice)
   proof priced_is_sound(nights, wanted, Nights(), sheet)
   price = total_price(nights)
   settled = Deposit(deposit).settle(0, price)
@@ -141,15 +156,23 @@ pub fn book(stays: [Stay], deposit: Amount, sheet: RateSheet, now: HotelTime) ->
 
 // `stays` is all that the guest now wants, including any nights that have passed. So this one call
 // shortens, extends, moves and splits.
-pub fn Reservation.change(self, stays: [Stay], sheet: RateSheet, now: HotelTime) -> Reservation
-    fails Refusal {
-  claim if succeeds { result.has_just(stays) and result.is_rated(@nights, sheet) }
+pub fn Reservation.change(
+  self,
+  stays: [Stay],
+  sheet: RateSheet,
+  now: HotelTime,
+  choice: Name? = none,
+) -> Reservation fails Refusal {
+  claim if succeeds {
+    result.has_just(stays) and result.is_rated(@nights, sheet, choice)
+  }
+
   claim if succeeds { result.remembers_rates(@nights, sheet) }
   claim if succeeds { result.has_fair_free_nights(@nights, sheet) }
   claim if succeeds { result.has_right_first_nights(@nights, now) }
   claim if succeeds { @is_open(now) and is_sound_request(stays, @nights, now) }
   claim if fails Refusal(reason) {
-    @is_closed_by(reason, now) or is_true_of_request(reason, stays, @nights, sheet, now)
+    @is_closed_by(reason, now) or is_true_of_request(reason, stays, @nights, sheet, now, choice)
   }
 
   claim if succeeds { result.follows(self, :changed, now) }
@@ -173,10 +196,10 @@ pub fn Reservation.change(self, stays: [Stay], sheet: RateSheet, now: HotelTime)
 
   @check_open(now)
   wanted = check_stays(stays)
-  var nights = price_nights(@nights, wanted, sheet, now)
+  var nights = price_nights(@nights, wanted, sheet, now, choice)
   spec priced = nights
   fee = carry_fees(@nights, edit nights, now)
-  proof still_priced(nights, priced, wanted, @nights, sheet)
+  proof still_priced(nights, priced, wanted, @nights, sheet, choice)
   proof fees_change_no_count(nights, priced, wanted, @nights, now)
   proof priced_is_sound(nights, wanted, @nights, sheet)
   @after(:changed, now, wanted, nights, fee)
@@ -279,23 +302,32 @@ fn check_stays(stays: [Stay]) -> List<Stay> fails Refusal {
   join_stays(stays) catch Overlap { night } { fail Refusal.overlap(night) }
 }
 
-fn price_nights(booked: Nights, stays: [Stay], sheet: RateSheet, now: HotelTime) -> Nights
-    fails Refusal {
+fn price_nights(
+  booked: Nights,
+  stays: [Stay],
+  sheet: RateSheet,
+  now: HotelTime,
+  choice: Name?,
+) -> Nights fails Refusal {
   proved require are_apart(stays)
-  claim if succeeds { is_priced(result, stays, booked, sheet) }
+  claim if succeeds { is_priced(result, stays, booked, sheet, choice) }
   claim if succeeds { are_counted(result, stays, booked, now) }
   claim if succeeds {
     every _, night in result { night.min_fee == 0 }
   }
 
   check_past_is_kept(booked, stays, now.date)
-  var nights = reprice(booked, stays, sheet) catch NoRate { night, stay_length } {
+  var nights = reprice(booked, stays, sheet, choice) catch NoRate { night, stay_length } {
+    if choice is some(name) and not booked.has(night) {
+      fail Refusal.no_named_rate(name, night, stay_length)
+    }
+
     fail Refusal.no_rate(night, stay_length)
   }
 
   spec priced = nights
   count_first_nights(booked, edit nights, stays, now)
-  proof still_priced(nights, priced, stays, booked, sheet)
+  proof still_priced(nights, priced, stays, booked, sheet, choice)
   nights
 }
 

@@ -46,3 +46,13 @@ test "another project can record a no-show" {
   missed = hotel_stay.no_show(booked.reservation, at("2027-03-11T02:00"))
   expect (missed.fee, missed.reservation.latest().action) == (300, :no_show)
 }
+
+test "another project can choose the rate, and is told if it can't be had" {
+  sheet = json.decode_strict<RateSheet>(usual_sheet)
+  (three, now) = (stay("2027-03-10/2027-03-13"), at("2027-03-01T09:00"))
+  booked = hotel_stay.book([three], 0, sheet, now, choice: "Flex")
+  longer = [stay("2027-03-09/2027-03-13")]
+  extended = hotel_stay.change(booked.reservation, longer, sheet, now, choice: "Flex")
+  expect extended.lines.map(line => line.rate) == List.filled(4, "Flex")
+  expect hotel_stay.book([three], 0, sheet, now, "Crew") fails Refusal.no_named_rate("Crew", _, 3)
+}

@@ -1,0 +1,113 @@
+// A guest names a rate. Each reservation is saved and read back between one request and the next.
+import json
+import ./calendar { Stay }
+import ./helpers { at, march, rate, saved, stay }
+import ./quote { Quote }
+import ./rates { Name, Rate, RateSheet }
+import ./reservation { Refusal }
+
+const example_sheet: [u8] = embed "../examples/rates.json"
+
+// README.md's sheet, which lists Flex and then Saver, with these rates after them.
+fn sheet_with(others: [Rate] = []) -> RateSheet {
+  var sheet = json.decode_strict<RateSheet>(example_sheet)
+  sheet.rates.extend(others)
+  sheet
+}
+
+fn book(wanted: Stay, choice: Name? = none, sheet: RateSheet = sheet_with()) -> Quote {
+  quote.book([wanted], 200, sheet, at(1, "09:00"), choice)
+}
+
+fn change(
+  answer: Quote,
+  stays: [Stay],
+  choice: Name? = none,
+  sheet: RateSheet = sheet_with(),
+) -> Quote {
+  quote.change(saved(answer), stays, sheet, at(2, "09:00"), choice)
+}
+
+// The outcome, rate and price of each night that's held.
+fn held(answer: Quote) -> List<Text> {
+  answer.lines.filter_map(line => "{line.outcome.name} {line.rate} {try line.price}")
+}
+
+fn terms(answer: Quote, line: Int) -> List<Text> {
+  answer.lines[line].terms.map(term => "{term.fee} from {term.from}")
+}
+
+test "a guest who names Flex gets its price and its steps, though Saver is cheaper" {
+  flex = book(stay(10, 14), "Flex")
+  expect held(flex) == List<Text>.filled(3, "added Flex 150.00") + ["added Flex 0.00"]
+  expect (flex.lines[3].free_by, flex.total, flex.balance_due) == ("4 for 3", 450, 250)
+  expect terms(flex, each(0..3)) == ["0.00 from 2027-03-01T09:00", "150.00 from 2027-03-09T18:00"]
+  expect quote.cancel(saved(flex), at(9, "17:59")).refund == 200
+
+  saver = book(stay(10, 14))
+  expect saver.lines.all(line => line.rate == "Saver") and saver.total == 300
+}
+
+test "a night with no open rate of that name is refused" {
+  expect book(stay(10, 12), "Saver") fails Refusal.no_named_rate("Saver", march(10), 2)
+  expect book(stay(30, 34), "Saver") fails Refusal.no_named_rate("Saver", march(32), 4)
+  expect book(stay(200, 201), "Flex") fails Refusal.no_named_rate("Flex", march(200), 1)
+}
+
+test "the name has to match exactly" {
+  name: Name = each("flex", "Flex ", "Fle")
+  expect book(stay(10, 14), name) fails Refusal.no_named_rate(name, march(10), 4)
+}
+
+test "the refusal is for the earliest added night, and the length of its own stay" {
+  stays = [stay(40, 44), stay(21, 22), stay(10, 14), stay(20, 21)]
+  expect change(book(stay(10, 13)), stays, "Saver") fails Refusal.no_named_rate(
+    "Saver",
+    march(20),
+    2,
+  )
+}
+
+test "a change adds nights at the named rate, and the others keep theirs" {
+  booked = book(stay(10, 13))
+  extended = change(booked, [stay(10, 15)], "Flex")
+  expect held(extended)
+    == List<Text>.filled(3, "kept Saver 100.00") + ["added Flex 0.00", "added Flex 150.00"]
+  expect (booked.total, extended.fee, extended.total) == (300, 0, 450)
+}
+
+test "the choice is for one request alone" {
+  extended = change(book(stay(10, 14), "Flex"), [stay(10, 15)])
+  expect held(extended)
+    == List<Text>.filled(3, "kept Flex 150.00") + ["kept Flex 0.00", "added Saver 100.00"]
+  expect extended.total == 550
+}
+
+test "of several rates of that name, a night takes the cheapest" {
+  second = Rate { name: "Flex", first: march(11), last: march(11), price: 130 }
+  booked = book(stay(10, 13), "Flex", sheet_with([second]))
+  expect held(booked) == ["added Flex 150.00", "added Flex 130.00", "added Flex 150.00"]
+  expect terms(booked, 1) == ["0.00 from 2027-03-01T09:00", "130.00 from 2027-03-12T00:00"]
+}
+
+test "of two of that name at one price, it takes the first listed" {
+  booked = book(stay(10, 13), "Flex", sheet_with([rate("Flex", 150)]))
+  expect terms(booked, 0) == ["0.00 from 2027-03-01T09:00", "150.00 from 2027-03-09T18:00"]
+}
+
+test "a named rate's first-night step sets the fee for a no-show" {
+  var sheet = sheet_with()
+  sheet.rates[0].cancellation[0].nights = 1
+  booked = book(stay(10, 13), "Flex", sheet)
+  expect (booked.total, quote.no_show(saved(booked), at(11, "02:00")).fee) == (450, 150)
+}
+
+test "a night at a named rate remembers the rates of other names" {
+  shortened = change(book(stay(10, 13), "Saver"), [stay(10, 12)], sheet: RateSheet { rates: [] })
+  expect held(shortened) == List.filled(2, "repriced Flex 150.00")
+}
+
+test "a change that only drops nights doesn't look the name up" {
+  expect held(change(book(stay(10, 14)), [stay(10, 13)], "Nowhere"))
+    == List.filled(3, "kept Saver 100.00")
+}
