@@ -36,7 +36,8 @@ pub fn book(
 }
 
 // `stays` is all that the guest now wants, including any nights that have passed. A `choice` is
-// as in `book`, for the nights that are added, and lasts for this request alone.
+// as in `book` for the nights that are added. Those that are repriced take it if they can, and
+// those that are kept don't. It lasts for this request alone.
 pub fn change(
   booking: Reservation,
   stays: [Stay],

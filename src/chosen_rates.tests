@@ -2,6 +2,7 @@
 import json
 import ./calendar { Stay }
 import ./helpers { at, march, rate, saved, stay }
+import ./money { Price }
 import ./quote { Quote }
 import ./rates { Name, Rate, RateSheet }
 import ./reservation { Refusal }
@@ -110,4 +111,55 @@ test "a night at a named rate remembers the rates of other names" {
 test "a change that only drops nights doesn't look the name up" {
   expect held(change(book(stay(10, 14)), [stay(10, 13)], "Nowhere"))
     == List.filled(3, "kept Saver 100.00")
+}
+
+fn basic(price: Price = 120) -> Rate {
+  Rate { name: "Basic", first: march(1), last: march(31), price }
+}
+
+// Books three nights at Saver, beside Flex and Basic, and then gives up the last.
+fn shorten(choice: Name?, today: RateSheet = sheet_with([basic()])) -> Quote {
+  change(book(stay(10, 13), none, sheet_with([basic()])), [stay(10, 12)], choice, today)
+}
+
+test "a repriced night takes the named rate, though another is cheaper" {
+  (flex, usual) = (shorten("Flex"), shorten(none))
+  expect held(flex) == List.filled(2, "repriced Flex 150.00") and flex.total == 300
+  expect held(usual) == List.filled(2, "repriced Basic 120.00") and usual.total == 240
+}
+
+test "it takes today's rate of that name before one that it remembers" {
+  price: Price = each(140, 160)
+  today = RateSheet { rates: [basic(), rate("Flex", price)] }
+  expect held(shorten("Flex", today)) == List.filled(2, "repriced Flex {price}")
+}
+
+test "if the name isn't on sale, it takes a rate of that name that it remembers" {
+  rates: List<Rate> = each([], [basic()], [basic(150)])
+  shortened = shorten("Flex", RateSheet { rates })
+  expect held(shortened) == List.filled(2, "repriced Flex 150.00")
+  expect terms(shortened, 0) == ["0.00 from 2027-03-02T09:00", "150.00 from 2027-03-09T18:00"]
+}
+
+test "but naming a remembered rate doesn't get a price below today's" {
+  today = RateSheet { rates: [basic(150.01)] }
+  expect held(shorten("Flex", today)) == List.filled(2, "repriced Basic 150.01")
+}
+
+test "shortening isn't refused for want of the named rate" {
+  today = each(sheet_with([basic()]), RateSheet { rates: [] })
+  expect shorten(each("Saver", "Nowhere"), today) == shorten(none, today)
+}
+
+test "a repriced night with no rate of any name is refused as it was" {
+  saver_only = RateSheet { rates: [sheet_with().rates[1]] }
+  booked = book(stay(10, 13), none, saver_only)
+  expect change(booked, [stay(10, 12)], "Saver", saver_only) fails Refusal.no_rate(march(10), 2)
+}
+
+test "a guest who leaves early can name the rate for the nights that were had" {
+  sheet = sheet_with([basic()])
+  booking = saved(book(stay(10, 13), none, sheet))
+  expect quote.change(booking, [stay(10, 12)], sheet, at(12), "Basic").price == 240
+  expect quote.change(booking, [stay(10, 12)], sheet, at(12), "Flex").price == 300
 }

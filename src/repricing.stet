@@ -9,8 +9,9 @@ import ./rates { LockedRate, Name, NightRate, RateSheet, cheapest, is_same_rate 
 pub data NoRate { night: Date, stay_length: Int }
 
 // Whether `rate` is the right one for a night of `stay`: the booked rate if the stay is long enough
-// for it, or else today's best, or else the best that a booked night remembers. A new night takes
-// only a rate of the chosen name, if there is one.
+// for it, or else today's best, or else the best that a booked night remembers. If a name is
+// chosen, a new night takes only a rate of that name. A repriced one tries those first, but takes
+// none that it remembers if that's cheaper than today's best.
 pub spec fn is_right_rate(
   rate: LockedRate,
   date: Date,
@@ -24,6 +25,11 @@ pub spec fn is_right_rate(
 
   if stay.length() >= was.rate.min_stay {
     is_same_rate(rate, was.rate)
+  } else if sheet.best_rate(date, stay, choice) is some(named) {
+    is_same_rate(rate, named)
+  } else if cheapest(was.shorter_rates, stay, choice) is some(named)
+      and not (sheet.best_rate(date, stay) is some(today) and named.price < today.price) {
+    is_same_rate(rate, named)
   } else if sheet.best_rate(date, stay) is some(today) {
     is_same_rate(rate, today)
   } else {
@@ -188,14 +194,28 @@ fn rates_for(
 ) -> (LockedRate, List<NightRate>)? {
   if booked.get(date) is some(was) {
     if was.rate.min_stay <= stay.length() { return (was.rate, was.shorter_rates) }
-    rate = sheet.best_rate(date, stay) else cheapest(was.shorter_rates, stay)
-    return (try rate, was.shorter_rates)
+    return (try replacement_rate(was, date, stay, sheet, choice), was.shorter_rates)
   }
 
   // A night only ever loses its rate to one with a lower minimum, so it needs no others.
   on_sale = sheet.rates_on(date)
   rate = try cheapest(on_sale, stay, choice)
   (rate, on_sale.filter(other => other.min_stay < rate.min_stay))
+}
+
+// The rate for a night whose stay is too short for its own. It gives up the choice sooner than have
+// the change refused, and can't use a name to get back a price that the hotel has since raised.
+fn replacement_rate(
+  was: Night,
+  date: Date,
+  stay: Stay,
+  sheet: RateSheet,
+  choice: Name?,
+) -> LockedRate? {
+  usual = try (sheet.best_rate(date, stay) else cheapest(was.shorter_rates, stay))
+  if choice is none { return usual }
+  named = sheet.best_rate(date, stay, choice) else cheapest(was.shorter_rates, stay, choice)
+  if named is some(rate) and rate.price >= usual.price { rate } else { usual }
 }
 
 fn standings_for(stay: Stay, booked: Nights, sheet: RateSheet) -> List<Standing?> {
