@@ -6,7 +6,7 @@ import system
 import ./calendar { HotelTime, Stay }
 import ./money { Amount }
 import ./quote { Quote }
-import ./rates { RateSheet }
+import ./rates { Name, RateSheet }
 import ./report { report }
 import ./reservation { Refusal, Reservation }
 
@@ -29,12 +29,14 @@ type Stays = List<Stay> where it.size > 0
 
 data Book {
   rates: cli.File,      // today's rate sheet
+  rate: Name?,          // take the rate of this name, and not the cheapest
   deposit: Amount = 0,  // what the guest pays now
 }
 
 data Change {
   booking: cli.File,  // the reservation, as --save wrote it
   rates: cli.File,    // today's rate sheet
+  rate: Name?,        // take the rate of this name for added and repriced nights
 }
 
 data Cancel {
@@ -42,8 +44,8 @@ data Cancel {
 }
 
 Options is cli.Cli { at as "--at TIME", command as "COMMAND" }
-Book is cli.Cli { deposit as "--deposit AMOUNT" }
-Change is cli.Cli
+Book is cli.Cli { rate as "--rate NAME", deposit as "--deposit AMOUNT" }
+Change is cli.Cli { rate as "--rate NAME" }
 Cancel is cli.Cli
 
 data BadFile { message: Text }
@@ -55,9 +57,12 @@ fn load<T: Json + Owned>(file: cli.File) -> T fails BadFile {
 
 fn ask(command: Command, now: HotelTime) -> Quote {
   match command {
-    :book(stays, given) => quote.book(stays, given.deposit, load<RateSheet>(given.rates), now)
-    :change(stays, given) =>
-      quote.change(load<Reservation>(given.booking), stays, load<RateSheet>(given.rates), now)
+    :book(stays, given) =>
+      quote.book(stays, given.deposit, load<RateSheet>(given.rates), now, given.rate)
+    :change(stays, given) => {
+      booking = load<Reservation>(given.booking)
+      quote.change(booking, stays, load<RateSheet>(given.rates), now, given.rate)
+    }
     :cancel(given) => quote.cancel(load<Reservation>(given.booking), now)
     :no_show(given) => quote.no_show(load<Reservation>(given.booking), now)
   }

@@ -219,6 +219,37 @@ test "a hotel can supply a night's first-night step, but not part of one" with s
   })
 }
 
+test "--rate chooses the rate of a booking or a change, for that request alone" with scenarios {
+  with_booking(() => {
+    flex = quoted("{book_four} --rate Flex --save flex")
+    expect (flex.total, flex.balance_due) == (450, 250)
+    extend = "change 2027-03-10/2027-03-15 --booking flex --rates rates --at 2027-03-02T09:00"
+    expect (quoted(extend).total, quoted("{extend} --rate Flex").total) == (550, 600)
+  })
+}
+
+test "a named rate that isn't open exits with 1, says why, and saves nothing" with scenarios {
+  (asked, reason) = each(
+    ("2027-03-10/2027-03-12 --rate Saver", `"Saver" for 2027-03-10 in a stay of 2 nights`),
+    ("2027-03-30/2027-04-03 --rate Saver", `"Saver" for 2027-04-01 in a stay of 4 nights`),
+    ("2027-03-10/2027-03-14 --rate flex", `"flex" for 2027-03-10 in a stay of 4 nights`),
+  )
+  with_booking(() => {
+    expect run_command("book {asked} --rates rates --at 2027-03-01T09:00 --save named")
+      == refused(1, "there's no rate named {reason}")
+    expect read_file("named") is none
+  })
+}
+
+test "a blank --rate exits with 2, and saves nothing" with scenarios {
+  with_booking(() => {
+    command = each(copy book_four, move_to("2027-03-10/2027-03-15"))
+    expect run_command("{command} --rate {each(`""`, `" "`)} --save named")
+      == refused(2, "--rate: can't be blank (see --help)")
+    expect read_file("named") is none
+  })
+}
+
 test "a no-show is saved, and closes the reservation" with scenarios {
   with_booking(() => {
     write_file("older", older_booking)
