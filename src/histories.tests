@@ -7,7 +7,7 @@ import ./cancellation { Penalty, Percent }
 import ./helpers { at, march, rate, stay }
 import ./money { Amount, Money, Price }
 import ./quote { Line, Quote }
-import ./rates { Offer, Rate, RateSheet }
+import ./rates { Name, Offer, Rate, RateSheet }
 import ./reservation { Refusal }
 
 // The world is twelve nights long, so that requests often overlap.
@@ -31,7 +31,17 @@ data Market {
 }
 
 // A night that's `sold_out` is left off the sheet, if the guest already holds it.
-data Request { wait: Few, wanted: [Bool; days], market: Market, sold_out: [Bool; days] }
+data Request {
+  wait: Few,
+  wanted: [Bool; days],
+  market: Market,
+  sold_out: [Bool; days],
+  names_flex: Bool,
+}
+
+fn Request.choice(self) -> Name? {
+  if @names_flex { "Flex" } else { none }
+}
 
 fn Market.sheet(self, unlisted: [Int] = []) -> RateSheet {
   nights = @more_nights.map(more => 1 + more)
@@ -65,9 +75,9 @@ fn Market.sheet(self, unlisted: [Int] = []) -> RateSheet {
 // What the guest was sold for one night. The offers all have one name, so `nth` tells them apart.
 data Sold { price: Price, min_stay: Int, nth: Int?, is_free: Bool = false, added_in: Market }
 
-fn Market.sell(self, day: Int, length: Int) -> Sold {
+fn Market.sell(self, day: Int, length: Int, names_flex: Bool) -> Sold {
   nth = if day >= @offer_from / 2 { @rarer.map(rarer => 2 + rarer) } else { none }
-  if length >= 2 + @longer and @saver <= @flex[day % 3] {
+  if not names_flex and length >= 2 + @longer and @saver <= @flex[day % 3] {
     Sold { price: @saver, min_stay: 2 + @longer, nth, added_in: self }
   } else {
     Sold { price: @flex[day % 3], min_stay: 1, nth, added_in: self }
@@ -115,7 +125,7 @@ fn check_nights(
   answer: Quote,
   held: Map<Int, Sold>,
   wanted: [Bool],
-  market: Market,
+  request: Request,
   unlisted: [Int] = [],
 ) -> Map<Int, Sold> {
   var holds = Map<Int, Sold>()
@@ -128,11 +138,11 @@ fn check_nights(
 
     (first, end) = run_around(wanted, day)
     (outcome, sold) = match held.get(day) {
-      none => (quote.Outcome.added, market.sell(day, end - first))
+      none => (quote.Outcome.added, request.market.sell(day, end - first, request.names_flex))
       some(was) if was.min_stay <= end - first => (quote.Outcome.kept, was)
       some(was) => {
-        seller = if unlisted.has(day) { was.added_in } else { market }
-        Sold { price, min_stay, .. } = seller.sell(day, end - first)
+        seller = if unlisted.has(day) { was.added_in } else { request.market }
+        Sold { price, min_stay, .. } = seller.sell(day, end - first, request.names_flex)
         (quote.Outcome.repriced, Sold { ..was, price, min_stay })
       }
     }
@@ -203,8 +213,8 @@ test "every quote in a reservation's life keeps the rules" (
   var wanted = first.wanted, today = -4
   if not wanted.has(true) { wanted[0] = true }
   paid: Amount = deposit.sum()
-  var answer = quote.book(stays_for(wanted), paid, first.market.sheet(), at(today))
-  var held = check_nights(answer, Map(), wanted, first.market), refunds: Money = answer.refund
+  var answer = quote.book(stays_for(wanted), paid, first.market.sheet(), at(today), first.choice())
+  var held = check_nights(answer, Map(), wanted, first), refunds: Money = answer.refund
   check_money(answer, 0, paid, refunds)
 
   var highest_cost: Money = 0
@@ -217,7 +227,7 @@ test "every quote in a reservation's life keeps the rules" (
     // Asking for the same nights costs nothing, whatever today's rates are.
     unlisted = held.keys().filter(day => request.sold_out[day])
     sheet = request.market.sheet(unlisted)
-    same = quote.change(answer.reservation, stays_for(wanted), sheet, now)
+    same = quote.change(answer.reservation, stays_for(wanted), sheet, now, request.choice())
     expect same.fee == 0
       and same.lines.all(line => line.outcome == :kept and line.price == line.old_price)
 
@@ -225,8 +235,8 @@ test "every quote in a reservation's life keeps the rules" (
     for day in max(today, 0)..days { next[day] = request.wanted[day] }
     if not next.has(true) { continue }
 
-    changed = quote.change(answer.reservation, stays_for(next), sheet, now)
-    held = check_nights(changed, held, next, request.market, unlisted)
+    changed = quote.change(answer.reservation, stays_for(next), sheet, now, request.choice())
+    held = check_nights(changed, held, next, request, unlisted)
     refunds += changed.refund
     check_money(changed, answer.total, paid, refunds)
     expect highest_cost <= stated_cost(changed, now) <= changed.total
@@ -299,7 +309,7 @@ test "giving up one more stay in a change costs no more than its terms state" (
   answer = quote.book(booked + [later], 0, sheet, at(-4))
   stated = answer.lines.filter(line => later.has(line.date)).sum(line => line.terms[0].fee)
   (today, now) = (request.market.sheet(), at(request.wait - 4))
-  keeping = quote.change(answer.reservation, wanted + [later], today, now)
-  giving_up = quote.change(answer.reservation, wanted, today, now)
+  keeping = quote.change(answer.reservation, wanted + [later], today, now, request.choice())
+  giving_up = quote.change(answer.reservation, wanted, today, now, request.choice())
   expect giving_up.fee <= keeping.fee + stated
 }

@@ -5,7 +5,7 @@ import ./cancellation { Deadline, Penalty, Percent }
 import ./helpers { Supplied, at, march, rate, stay }
 import ./money { Price }
 import ./quote
-import ./rates { LockedRate, Rate, RateSheet }
+import ./rates { LockedRate, Name, Rate, RateSheet }
 import ./reservation { Refusal }
 
 const days = 6
@@ -13,18 +13,30 @@ const days = 6
 type Day = Int where 0 <= it < days
 type Few = Int where 0 <= it <= 2
 
-// There are few prices, so that rates often tie.
-data Listing { late: Few, early: Few, price: Few, longer: Day, percent: Percent, days_before: Day }
+// There are few prices, so that rates often tie. One with a `brand` shares its name with others.
+data Listing {
+  brand: Brand?,
+  late: Few,
+  early: Few,
+  price: Few,
+  longer: Day,
+  percent: Percent,
+  days_before: Day,
+}
+
+type Brand = gold | silver
+
+fn name_of(brand: Brand?) -> Name? { brand.map(known => Name(known.name)) }
 
 // The guest drops each of these nights that's booked, and adds each that isn't.
-data Request { toggled: [Day; 2], listings: List<Listing> }
+data Request { toggled: [Day; 2], choice: Brand?, listings: List<Listing> }
 
-// No two rates have the same name, even on different sheets.
+// No two rates without a brand have the same name, even on different sheets.
 fn sheet_of(listings: [Listing], label: Str) -> RateSheet {
   var sheet = RateSheet { rates: [] }
   for i, listing in listings {
     sheet.rates.push(Rate {
-      name: "{label} {i}",
+      name: name_of(listing.brand) else "{label} {i}",
       first: march(listing.late),
       last: march(days - 1 - listing.early),
       price: Price(1 + listing.price),
@@ -36,13 +48,20 @@ fn sheet_of(listings: [Listing], label: Str) -> RateSheet {
   sheet
 }
 
-fn cheapest(sheet: RateSheet, day: Int, arrival: Int, length: Int) -> LockedRate? {
+fn cheapest(
+  sheet: RateSheet,
+  day: Int,
+  arrival: Int,
+  length: Int,
+  choice: Name? = none,
+) -> LockedRate? {
   var best: LockedRate? = none
   for listed in sheet.rates {
     if march(day) < listed.first or march(day) > listed.last or length < listed.min_stay {
       continue
     }
 
+    if choice is not none and choice != listed.name { continue }
     if best is some(earlier) and earlier.price <= listed.price { continue }
     deadlines = listed.cancellation.map(penalty => Deadline {
       percent: penalty.percent,
@@ -63,7 +82,12 @@ fn cheapest(sheet: RateSheet, day: Int, arrival: Int, length: Int) -> LockedRate
 data Held { rate: LockedRate, sold_from: RateSheet }
 data Unpriced { day: Int, length: Int }
 
-fn price_all(held: Map<Int, Held>, wanted: Set<Int>, today: RateSheet) -> Map<Int, Held> {
+fn price_all(
+  held: Map<Int, Held>,
+  wanted: Set<Int>,
+  today: RateSheet,
+  choice: Name? = none,
+) -> Map<Int, Held> {
   var holds = Map<Int, Held>()
   for day in wanted.keys().sorted() {
     var arrival = day, end = day
@@ -78,8 +102,19 @@ fn price_all(held: Map<Int, Held>, wanted: Set<Int>, today: RateSheet) -> Map<In
     }
 
     sold_from = was?.sold_from else today
-    found =
-      kept else cheapest(today, day, arrival, length) else cheapest(sold_from, day, arrival, length)
+    named = cheapest(today, day, arrival, length, choice)
+    found = if was is none {
+      named
+    } else {
+      on_sale = cheapest(today, day, arrival, length)
+      var remembered = cheapest(sold_from, day, arrival, length, choice)
+      if remembered is some(old_rate) and old_rate.price < (on_sale?.price else 0) {
+        remembered = none
+      }
+
+      kept else named else remembered else on_sale else cheapest(sold_from, day, arrival, length)
+    }
+
     holds[day] = Held { rate: found else fail Unpriced { day, length }, sold_from }
   }
 
@@ -103,12 +138,19 @@ test "a night takes its booked rate, or else today's, or else one that it was so
     if wanted.is_empty() { continue }
     stays: List<Stay> = wanted.map(day => stay(day, day + 1))
     today = sheet_of(request.listings, "Sheet {i}")
-    held = price_all(held, wanted, today) catch Unpriced { day, length } {
-      expect quote.change(booking, stays, today, at(-9)) fails Refusal.no_rate(march(day), length)
+    choice = name_of(request.choice)
+    held = price_all(held, wanted, today, choice) catch Unpriced { day, length } {
+      reason: Refusal = match (choice, held.get(day)) {
+        (some(name), none) => :no_named_rate(name, march(day), length)
+        else => :no_rate(march(day), length)
+      }
+
+      expect quote.change(booking, stays, today, at(-9), choice) fails Refusal(given)
+        and given == reason
       continue
     }
 
-    booking = Supplied.from(quote.change(booking, stays, today, at(-9)).reservation).read()
+    booking = Supplied.from(quote.change(booking, stays, today, at(-9), choice).reservation).read()
     for day, night in held { expect booking.nights[march(day)].rate == night.rate }
   }
 }
