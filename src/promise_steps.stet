@@ -1,11 +1,12 @@
 // Lemmas that only this module's proofs use.
 part of reservation
 
-// A guest who leaves today pays the same for the nights that have passed, whatever else is booked.
-proof fn past_costs_the_same(
+// A guest who leaves today pays no more for the nights that have passed than one who books others.
+proof fn past_costs_no_more(
   booked: Nights,
   left: Reservation,
   had: [Stay],
+  leaving_choice: Name?,
   moved: Reservation,
   stays: [Stay],
   sheet: RateSheet,
@@ -17,7 +18,8 @@ proof fn past_costs_the_same(
   require not has_night(stays, now.date) and now <= later
   require left.has_just(had) and is_sound_request(had, booked, now)
   require moved.has_just(stays) and is_sound_request(stays, booked, now)
-  require left.is_rated(booked, sheet, choice) and left.has_fair_free_nights(booked, sheet)
+  require leaving_choice is none or leaving_choice == choice
+  require left.is_rated(booked, sheet, leaving_choice) and left.has_fair_free_nights(booked, sheet)
   require moved.is_rated(booked, sheet, choice) and moved.has_fair_free_nights(booked, sheet)
 
   claim price_sum(left.nights) <= fee_sum(moved.nights, later)
@@ -41,30 +43,32 @@ proof fn past_costs_the_same(
   }
 
   prove every date, night in left.nights {
-    date < later.date and moved.nights.get(date) is some(other) and other.price() == night.price()
+    date < later.date and moved.nights.get(date) is some(other) and other.price() >= night.price()
   } by {
-    priced_alike(left, moved, booked, sheet, choice, date)
+    priced_no_higher(left, moved, booked, sheet, leaving_choice, choice, date)
   }
 
   past_is_owed_in_full(left.nights.entry_list(), moved.nights.entry_list(), later)
 }
 
-proof fn priced_alike(
+proof fn priced_no_higher(
   a: Reservation,
   b: Reservation,
   booked: Nights,
   sheet: RateSheet,
-  choice: Name?,
+  a_choice: Name?,
+  b_choice: Name?,
   date: Date,
 ) {
-  require a.is_rated(booked, sheet, choice) and b.is_rated(booked, sheet, choice)
+  require a_choice is none or a_choice == b_choice
+  require a.is_rated(booked, sheet, a_choice) and b.is_rated(booked, sheet, b_choice)
   require are_apart(a.latest().stays) and are_apart(b.latest().stays)
   require every stay in a.latest().stays {
     b.latest().stays.has(stay) and standings_in(a.nights, stay) == standings_in(b.nights, stay)
   }
 
   claim if a.nights.get(date) is some(night) and b.nights.get(date) is some(other) {
-    night.price() == other.price()
+    night.price() <= other.price()
   }
 
   if a.latest().stays.first_where(stay => stay.has(date)) is some(stay) {
@@ -78,7 +82,29 @@ proof fn priced_alike(
     prove every other in b.latest().stays {
       if other.has(date) { other == stay }
     }
+
+    if a.nights.get(date) is some(night) and b.nights.get(date) is some(other) {
+      prove is_right_rate(night.rate, date, stay, booked, sheet, a_choice)
+      prove is_right_rate(other.rate, date, stay, booked, sheet, b_choice)
+      if a_choice is none {
+        naming_a_rate_is_never_cheaper(night.rate, other.rate, date, stay, booked, sheet, b_choice)
+      }
+
+      prove night.rate.price <= other.rate.price
+    }
   }
+}
+
+proof fn new_night_is_sold_as(
+  booking: Reservation,
+  booked: Nights,
+  sheet: RateSheet,
+  name: Name,
+  date: Date,
+) {
+  require booking.is_rated(booked, sheet, name) and not booked.has(date)
+
+  claim if booking.nights.get(date) is some(night) { is_sold_as(night, date, sheet, name) }
 }
 
 proof fn past_is_owed_in_full(
@@ -92,14 +118,14 @@ proof fn past_is_owed_in_full(
 
   require every entry in past {
     entry.key < now.date and any other in all {
-      other.key == entry.key and other.value.price() == entry.value.price()
+      other.key == entry.key and other.value.price() >= entry.value.price()
     }
   }
 
   claim past.sum(entry => entry.value.price()) <= all.sum(entry => entry.value.fee(entry.key, now))
 
   last = past.last() else return
-  at = all.find_where(other => other.key == last.key and other.value.price() == last.value.price())
+  at = all.find_where(other => other.key == last.key and other.value.price() >= last.value.price())
     else return
   past_is_owed_in_full(past[..past.size - 1], all.without(at), now)
 }

@@ -129,10 +129,12 @@ pub proof fn a_no_show_costs_what_canceling_would_have(
 
 // Once a stay is under way, the way to cancel is to leave early, by asking for just the nights that
 // were had. Leaving today and moving the rest of the stay instead, to cancel it then or later,
-// never costs less.
+// never costs less, whatever rate is named for the move.
+// The guest who leaves names none, or the same one.
 pub proof fn moving_the_rest_escapes_no_fee(
   booking: Reservation,
   had: [Stay],
+  leaving_choice: Name?,
   stays: [Stay],
   sheet: RateSheet,
   now: HotelTime,
@@ -141,15 +143,18 @@ pub proof fn moving_the_rest_escapes_no_fee(
 ) {
   require every stay in had { stay.departure <= now.date }
   require not has_night(stays, now.date) and now <= later
+  require leaving_choice is none or leaving_choice == choice
 
-  claim if booking.change(had, sheet, now, choice) returns left
+  claim if booking.change(had, sheet, now, leaving_choice) returns left
       and booking.change(stays, sheet, now, choice) returns moved {
     if left.total() returns at_once and moved.cost_to_cancel(later) returns cost { at_once <= cost }
   }
 
-  if booking.change(had, sheet, now, choice) returns left
+  if booking.change(had, sheet, now, leaving_choice) returns left
       and booking.change(stays, sheet, now, choice) returns moved {
-    past_costs_the_same(booking.nights, left, had, moved, stays, sheet, choice, now, later)
+    past_costs_no_more(
+      booking.nights, left, had, leaving_choice, moved, stays, sheet, choice, now, later,
+    )
     prove min_fee_sum(moved.nights) <= fee_sum(moved.nights, later)
     prove left.fees + price_sum(left.nights) <= moved.fees + fee_sum(moved.nights, later)
     prove if left.total() returns at_once { at_once == left.fees + price_sum(left.nights) }
@@ -174,7 +179,7 @@ pub proof fn a_booked_night_has_a_rate_for_a_shorter_stay(
 ) {
   claim if book(stays, deposit, sheet, now, choice) returns booked {
     if booked.change(shorter, today, later, later_choice) fails Refusal(reason)
-        and reason is :no_rate(date, length) {
+        and reason is :no_rate(date, length) | :no_named_rate(_, date, length) {
       not (booked.nights.has(date) and sheet.has_rate(date, length))
     }
   }
@@ -233,6 +238,53 @@ pub proof fn a_night_with_a_rate_is_not_refused(
 
   claim if booking.change(stays, sheet, now, choice) fails Refusal(reason) {
     reason != :no_rate(date, length)
+      and not (reason is :no_named_rate(_, night, _) and night == date)
+  }
+}
+
+// If I name a rate, every night that I add is at a rate of that name that's on sale for it.
+pub proof fn a_booking_is_at_the_named_rate(
+  stays: [Stay],
+  deposit: Amount,
+  sheet: RateSheet,
+  now: HotelTime,
+  name: Name,
+  date: Date,
+) {
+  claim if book(stays, deposit, sheet, now, name) returns booked and has_night(stays, date) {
+    booked.nights.get(date) is some(night) and is_sold_as(night, date, sheet, name)
+  }
+
+  if book(stays, deposit, sheet, now, name) returns booked {
+    new_night_is_sold_as(booked, Nights(), sheet, name, date)
+  }
+}
+
+pub proof fn an_added_night_is_at_the_named_rate(
+  booking: Reservation,
+  stays: [Stay],
+  sheet: RateSheet,
+  now: HotelTime,
+  name: Name,
+  date: Date,
+) {
+  require has_night(stays, date) and not booking.nights.has(date)
+
+  claim if booking.change(stays, sheet, now, name) returns changed {
+    changed.nights.get(date) is some(night) and is_sold_as(night, date, sheet, name)
+  }
+
+  if booking.change(stays, sheet, now, name) returns changed {
+    new_night_is_sold_as(changed, booking.nights, sheet, name, date)
+  }
+}
+
+spec fn is_sold_as(night: Night, date: Date, sheet: RateSheet, name: Name) -> Bool {
+  night.rate.name == name and any rate in sheet.rates {
+    rate.name == name
+      and rate.first <= date <= rate.last
+      and rate.price == night.rate.price
+      and rate.min_stay == night.rate.min_stay
   }
 }
 

@@ -66,6 +66,22 @@ pub spec fn has_no_rate(
   stay.has(date) and not has_its_own and not is_on_sale
 }
 
+// Naming a rate never gets a night for less than naming none would.
+pub proof fn naming_a_rate_is_never_cheaper(
+  usual: LockedRate,
+  named: LockedRate,
+  date: Date,
+  stay: Stay,
+  booked: Nights,
+  sheet: RateSheet,
+  choice: Name?,
+) {
+  require is_right_rate(usual, date, stay, booked, sheet, none)
+  require is_right_rate(named, date, stay, booked, sheet, choice)
+
+  claim usual.price <= named.price
+}
+
 // The part that each night of `stay` has in an offer, before its free nights are decided. A booked
 // night has what it had, and a new one has today's offer and isn't yet free.
 pub spec fn standings_before(stay: Stay, booked: Nights, sheet: RateSheet) -> [Standing?] {

@@ -22,8 +22,8 @@ import ./nights {
 import ./offers { Standing, given_by, is_fair_award, nights_needed, sold_with }
 import ./rates { Name, RateSheet, is_same_rate }
 import ./repricing {
-  NoRate, has_no_rate, has_right_memory, has_right_standings, is_right_rate, reprice,
-  standings_before,
+  NoRate, has_no_rate, has_right_memory, has_right_standings, is_right_rate,
+  naming_a_rate_is_never_cheaper, reprice, standings_before,
 }
 
 pub type Reservation {
@@ -198,6 +198,10 @@ pub fn Reservation.change(
   wanted = check_stays(stays)
   var nights = price_nights(@nights, wanted, sheet, now, choice)
   spec priced = nights
+  prove if (every stay in stays { stay.departure <= now.date }) {
+    every date, _ in priced { @nights.has(date) and date < now.date }
+  }
+
   fee = carry_fees(@nights, edit nights, now)
   proof still_priced(nights, priced, wanted, @nights, sheet, choice)
   proof fees_change_no_count(nights, priced, wanted, @nights, now)
