@@ -30,6 +30,16 @@ echo '{"rates": []}' > empty.json
   --at 2099-12-31T09:00 > out
 grep -q '^Total  *73048.00$' out
 
+# A guest who names Flex gets it for every night, whether that's added or repriced, though Basic is
+# cheaper.
+sed 's/"price": 2}/"price": 3}, {"name": "Basic", "first": "2000-01-01", "last": "2999-12-31", "price": 2}/' \
+  both.json > three.json
+"$PROGRAM" book 2000-01-01/2100-01-01 --rates three.json --rate Flex --at 2000-01-01T09:00 > out
+grep -q '^Total  *109575.00$' out
+"$PROGRAM" change 2000-01-01/2099-12-31 --booking leased.json --rates three.json --rate Flex \
+  --at 2000-01-01T10:00 > out
+grep -q '^Total  *109572.00$' out
+
 # A late move of a hundred years carries the first nights' fee onto the new first nights, and a
 # no-show then pays it once.
 cat > first.json <<'END'
