@@ -25,6 +25,8 @@ The move is free, but the 150.00 that canceling would have cost goes with it:
     2027-06-02  added    Flex        -  150.00  75.00 now, 150.00 from 2027-05-31T18:00
 
 - A stay is ARRIVAL/DEPARTURE. `change` takes all the stays that the guest now wants, so two split it.
+- `book` and `change` take `--rate NAME`, for a guest who wants that rate and not the cheapest. See
+  [Choosing a rate](#choosing-a-rate).
 - `no-show` has the options of `cancel`. It's the hotel's word that the guest didn't come for the stay
   that began yesterday, at any time of the day after that arrival. It gives up that stay and any later
   ones for what canceling at the end of the arrival day would have cost, and closes the reservation.
@@ -38,14 +40,15 @@ In your project, run `stet add DIR scope/hotel_stay` on this folder, and `import
 [hotel_stay.stet](hotel_stay.stet) has `book`, `change`, `cancel` and `no_show`. They read no clock or
 file. Each returns a `Quote` or fails with a `Refusal`, and you accept a quote by keeping its
 `reservation`, which can be stored as JSON. [examples/move.stet](examples/move.stet) is the story above
-as a program.
+as a program. To name a rate, give `book` or `change` one more argument, as in `choice: "Flex"`.
 
 ## The rate sheet
 It lists what's on sale today to this guest, for one kind of room. See
 [examples/rates.json](examples/rates.json).
 
 - **A rate** has a `name`, a `price` for each night from `first` to `last`, and optionally a `min_stay`
-  and a `cancellation` list. A new night takes the cheapest rate whose minimum its stay meets.
+  and a `cancellation` list. A new night takes the cheapest rate whose minimum its stay meets,
+  unless the guest names one.
 - **A step of `cancellation`** costs `percent` of the night's price from `days_before` the arrival, `at`
   midnight unless it gives a time. With no `days_before`, it applies from the booking.
 - **A first-night step** also gives `nights`, from 1, and applies only to the first so many paid nights
@@ -64,6 +67,18 @@ cheapest rate, or if there's none, the cheapest that it remembers whose minimum 
 even for a guest who's leaving early. That happens if the hotel had no rate for so short a stay, or if
 the night lists no `shorter_rates`, as in an older file. Add the missing rate to the sheet, with dates
 that cover that night even if it has passed, and ask again.
+
+## Choosing a rate
+With `--rate Flex`, each night that the request adds or reprices takes the rate of exactly that name, with
+its price, minimum stay and cancellation steps. If several are open to the night, it takes the cheapest,
+and the first listed of those that tie. Offers apply as usual. The choice is for that request alone, and a
+kept night keeps its booked rate. A blank name is a bad argument.
+
+- **If an added night has no open rate of that name, the request is refused,** as in `there's no rate
+  named "Saver" for 2027-03-10 in a stay of 2 nights`. The library's refusal is `no_named_rate`.
+- **A repriced night isn't refused for that.** It takes a rate of that name that it remembers, unless
+  that's cheaper than today's cheapest. Otherwise it's priced as if no rate were named, so look at the
+  quote's Rate column.
 
 ## A reservation that a hotel supplies
 It's the JSON that `--save` writes. One that contradicts itself can't be read, and the error names the
@@ -112,9 +127,13 @@ panics is only tested.
 - **Nights.** A booking or a change has every night that was asked for, and no other. Its stays are the
   unbroken runs of those nights. A cancellation leaves just the nights that have passed, unchanged.
 - **Rates.** A retained night has its booked rate and deadlines if its stay is long enough for that
-  rate. Any other night has today's cheapest rate, or if it's retained and there's none, the cheapest
-  that it remembers, with that rate's deadlines. No night is in a stay that's too short for its rate.
-  Which of two equal rates is taken is only tested.
+  rate. If no rate is named, any other night has today's cheapest rate, or if it's retained and there's
+  none, the cheapest that it remembers, with that rate's deadlines. No night is in a stay that's too
+  short for its rate. Which of two equal rates is taken is only tested.
+- **A named rate.** Every added night has the cheapest open rate of that name, with its deadlines. So
+  does a repriced night if there is one, and otherwise it's priced as "Choosing a rate" says. Naming a
+  rate never gets a night a rate that's cheaper than naming none would. That a refusal is for the
+  earliest night is only tested. The promises below hold whether or not a rate is named.
 - **Shortening.** If the sheet that a night was added from had a rate for it in a shorter stay, no later
   change is refused for want of that night's rate in such a stay. That a saved file keeps the rates is
   only tested.
@@ -138,8 +157,9 @@ panics is only tested.
   before that day unchanged, and no others, and is added to the history at the time given.
 - **Leaving early** costs what canceling would, with the nights that were had owed in full, or the
   earlier fees plus those nights' new price if that's more. Leaving today and moving the rest of the
-  stay, to cancel it then or later, never costs less. A guest who keeps tonight in a change and leaves
-  afterward escapes no fee either, but may pay less for the nights, as NOTES.md explains.
+  stay, to cancel it then or later, never costs less than leaving with no rate named, or with the same
+  one as the move. A guest who keeps tonight in a change and leaves afterward escapes no fee either, but
+  may pay less for the nights, as NOTES.md explains.
 - **The deposit's** applied, forfeited and refunded parts add up to what was paid. A refund is reported
   once and never taken back, what's forfeited stays so, and the hotel keeps no more than it's owed.
   No quote refunds anything while it leaves a balance to pay.
@@ -160,7 +180,8 @@ itself, and not that it's true or the latest, or that its first nights were coun
 Checked on every call: no fee is negative, and the fee that a night carries isn't above its price.
 
 Only tested: reading and writing dates and JSON, the printed table, and the command. Generated series of
-changes, at changing rates, are checked against a plain model of each night's price, free or paid, and
-another of what each night costs to cancel. A stay of all 10,000 years of the calendar takes about 15
-seconds and 4 GB, or 20 seconds and 6 GB if each night remembers a rate. Each new night looks through
-every rate, so 10,000 nights with a rate each take 0.2 seconds, and 40,000 take 6.
+changes, at changing rates, are checked against a plain model of each night's price, free or paid, with
+and without a named rate, and another of what each night costs to cancel. A stay of all 10,000 years of
+the calendar takes about 15 seconds and 4 GB, or 20 seconds and 6 GB if each night remembers a rate.
+Each new night looks through every rate, so 10,000 nights with a rate each take 0.2 seconds, and 40,000
+take 6.
