@@ -122,7 +122,10 @@ the night before is dropped between the two, its night doesn't take on the charg
 ## What's proved, and what's tested
 The proofs cover `book`, `change`, `cancel` and `no_show` in src/quote.stet, whenever they return a quote
 or a refusal. The public calls in hotel_stay.stet are proved to give just the same answers. That no call
-panics is only tested.
+panics is only tested. Unless it says otherwise, a promise holds whether or not a rate is named.
+
+Every promise relies on the caller to pass the true time and the latest reservation. Given an old file,
+the library quotes the same refund again, and forgets any fee that was charged or carried since.
 
 - **Nights.** A booking or a change has every night that was asked for, and no other. Its stays are the
   unbroken runs of those nights. A cancellation leaves just the nights that have passed, unchanged.
@@ -131,47 +134,51 @@ panics is only tested.
   none, the cheapest that it remembers, with that rate's deadlines. No night is in a stay that's too
   short for its rate. Which of two equal rates is taken is only tested.
 - **A named rate.** Every added night has the cheapest open rate of that name, with its deadlines. So
-  does a repriced night if there is one, and otherwise it's priced as "Choosing a rate" says. Naming a
-  rate never gets a night a rate that's cheaper than naming none would. That a refusal is for the
-  earliest night is only tested. The promises below hold whether or not a rate is named.
+  does a repriced night if there is one, and otherwise it's priced as "Choosing a rate" says. That a
+  refusal is for the earliest night is only tested. Naming a rate should never get a night a cheaper one
+  than naming none. That's proved only of a single request, and two changes in a row can break it, as
+  [REVIEWS.md](REVIEWS.md) shows.
 - **Shortening.** If the sheet that a night was added from had a rate for it in a shorter stay, no later
   change is refused for want of that night's rate in such a stay. That a saved file keeps the rates is
   only tested.
-- **Free nights.** No stay is too short for its free nights. One is lost only if the stay is too short
-  for those that it retains. A night becomes free only if its offer has earned that, and one that's
+- **Free nights.** No stay is too short for its free nights, and one is lost only if the stay has become
+  too short to keep them all. A night becomes free only if its offer has earned that, and one that's
   earned is given if the stay has nights to spare. Otherwise a night that keeps its rate keeps its price,
-  free or paid. Which night is the one to be lost or given is only tested.
+  free or paid. Offers with the same name and `nth` count as one, even if their dates differ. Which night
+  is the one to be lost or given is only tested.
 - **First nights.** After a booking or a change, a first-night step applies to just the first so many
-  paid nights of its stay, with the kept nights that a started one applies to counted ahead. The
-  exception is a kept night's step that has started, which applies or not as it did. A step that doesn't
-  apply costs nothing.
+  paid nights of its stay, and costs the others nothing. The exception is a kept night's step that has
+  started: it goes on applying, or not, as it did. If it applies, that night is counted first.
 - **Fees.** Moving dates and then canceling, or not showing up, never costs less than canceling at the
-  moment of the move. If a change only gives up nights, and the rest keep their rates and prices, the
-  cost in all to cancel at that moment is just what it was. No change and no waiting lowers the cost to
-  cancel, and that cost is never above the booking's total.
-  A retained night goes on carrying its own fee, up to its price, so a change doesn't charge that. It
-  carries more only as far as its price rises. How the rest is divided between a charge, those rises
-  and new nights is only tested, including that new first nights take it first. So is that the charge is
-  never more than the fall in the price of all the nights.
+  moment of the move. No change and no waiting lowers the cost to cancel, and it's never above the
+  booking's total. If a change only gives up nights, and the rest keep their rates and prices, canceling
+  the rest at that moment costs in all just what canceling everything would have.
+- **Carried fees.** At a change, every cent that canceling would have cost is either charged or carried
+  by a night. A retained night carries its own fee, up to its price, and takes on more only as far as its
+  price rises. How much of the other nights' fees is charged, and which nights carry the rest, is only
+  tested. So it's only tested that a late move is free if the new nights are worth as much as the old.
 - **A no-show** costs just what canceling at the end of the arrival day would have. It leaves the nights
   before that day unchanged, and no others, and is added to the history at the time given.
-- **Leaving early** costs what canceling would, with the nights that were had owed in full, or the
-  earlier fees plus those nights' new price if that's more. Leaving today and moving the rest of the
-  stay, to cancel it then or later, never costs less than leaving with no rate named, or with the same
-  one as the move. A guest who keeps tonight in a change and leaves afterward escapes no fee either, but
-  may pay less for the nights, as NOTES.md explains.
+- **Leaving early** costs the greater of two sums, on top of any earlier fees. One is the nights that
+  were had at their old price, plus the fees for the rest. The other is those nights at their new price.
+  Leaving today but moving the rest of the stay, to cancel it then or later, never costs less than just
+  leaving, with no rate named or the same one as for the move. A guest who keeps tonight in a change and
+  leaves afterward escapes no fee either, but may pay less for the nights, as NOTES.md and REVIEWS.md
+  explain.
 - **The deposit's** applied, forfeited and refunded parts add up to what was paid. A refund is reported
   once and never taken back, what's forfeited stays so, and the hotel keeps no more than it's owed.
   No quote refunds anything while it leaves a balance to pay.
 - **A quote** has one line for each night that was or is booked, with its true outcome and prices. The
   lines and the fee add up to the difference, and the total and the balance follow. A night's terms
-  state what canceling it costs at every later time, and together they give the cost to cancel. The
-  summary of `offers` is only tested.
-- **Refusals.** Each is given only when its reason is true, so a sound request is never refused. One
-  that's empty, overlapping or backdated, that alters the past or follows a cancellation or a no-show,
-  gets no quote. Nor does canceling halfway through a stay or after the last night, or a no-show if no
-  stay began yesterday or there was a change after that day. Which of several true reasons is given
-  isn't proved.
+  state its cancellation fee at every later time, and with the fees so far they add up to the cost to
+  cancel. Giving up only some nights, or leaving early, can cost more than the terms state, since the
+  other nights may lose a rate or an offer. The summary of `offers` is only tested.
+- **Refusals.** A request is refused only for a reason that's true. Which of several true reasons is
+  given isn't proved. These are always refused:
+  - stays that are missing or overlap, or that add or drop a night that has passed
+  - a request that's dated before the last one, or follows a cancellation or a no-show
+  - canceling halfway through a stay, or after the last night
+  - a no-show, if no stay began yesterday or there was a change after that day
 - **Every reservation** that the library makes keeps the rules above for one that a hotel supplies.
 
 Checked as it's read: a supplied reservation, against those rules. That shows that it agrees with
