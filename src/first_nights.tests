@@ -132,3 +132,50 @@ test "what a cheaper first night can't carry is shared by the others" {
   moved = change(book(), [stay(93, 96)], at(9, "19:00"), first_night_sheet(price: 100))
   expect moved.fee == 0 and terms(moved) == ["100.00", "25.00", "25.00"]
 }
+
+fn no_show(answer: Quote, day: Int) -> Quote { quote.no_show(saved(answer), at(day, "02:00")) }
+
+test "moving the arrival to and fro keeps the first-night charge" {
+  booked = quote.book([stay(10, 20)], 150, first_night_sheet(), at(1, "09:00"))
+  later = change(booked, [stay(15, 20)], at(2, "09:00"))
+  earlier = change(later, [stay(14, 20)], at(3, "09:00"))
+  back = change(earlier, [stay(15, 20)], at(10, "09:00"))
+  expect (later.fee, earlier.fee, back.fee) == (0, 0, 0)
+  expect (back.lines[1].date, back.lines[1].outcome) == (march(15), :kept)
+  expect terms(back) == ["0.00, 150.00 from 2027-03-13T18:00", free, free, free, free]
+  expect cancel(back, at(13, "17:59")).total == 0
+  missed = no_show(back, 16)
+  expect (missed.fee, missed.refund) == (150, 0)
+}
+
+// Flex ends on March 10. Event follows, and charges its first night from a week before arrival.
+fn event_sheet() -> RateSheet {
+  var sheet = first_night_sheet()
+  sheet.rates[0].last = march(10)
+  cancellation: List<Penalty> = [Penalty { percent: 100, nights: 1, days_before: 7 }]
+  sheet.rates.push(Rate {
+    name: "Event",
+    first: march(11),
+    last: march(31),
+    price: 200,
+    cancellation,
+  })
+
+  sheet
+}
+
+test "a part that's split off takes on the charge, though its own step has started" {
+  sheet = event_sheet()
+  split = change(book(sheet: sheet), [stay(10, 11), stay(12, 14)], at(5, "09:00"), sheet)
+  expect split.fee == 0
+  expect terms(split) == [from_the_ninth, "0.00, 200.00 from 2027-03-09T18:00", free]
+  rest = change(split, [stay(12, 14)], at(5, "09:00"), sheet)
+  expect (rest.fee, no_show(rest, 13).fee) == (0, 200)
+}
+
+test "a first night that has been paid for isn't charged again by a later change" {
+  shortened = change(book(), [stay(11, 14)], at(9, "19:00"))
+  same = change(shortened, [stay(11, 14)], at(9, "19:00"))
+  missed = no_show(same, 12)
+  expect (shortened.fee, same.fee, missed.fee, missed.total) == (150, 0, 0, 150)
+}
