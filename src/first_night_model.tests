@@ -194,3 +194,51 @@ test "each night costs the steps that apply to it, through any changes" (
     (answer, held) = (changed, holds)
   }
 }
+
+// The same market, in which every step is a first-night step that starts some days before arrival.
+fn Market.charging_first_nights(self) -> RateSheet {
+  var sheet = @sheet()
+  for edit listed in sheet.rates {
+    for edit step in listed.cancellation {
+      step = Penalty {
+        ..step,
+        nights: step.nights else 1,
+        days_before: 1 + (step.days_before else 0),
+      }
+    }
+
+    listed.price += 1
+  }
+
+  sheet
+}
+
+// This goes only by the terms that the quotes state, and knows nothing of how nights are counted.
+// The guest waits only while canceling is free, and accepts only the changes that leave it so.
+test "if every rate charges the first night, no changes in time leave a stay without one" (
+  first: Request,
+  requests: [Request; 8],
+) {
+  all_days = List.filled_by(days, day => day)
+  var today = -5
+  booked = all_days.filter(day => first.wanted[day] or day == 2)
+  var answer = quote.book(stays_for(booked), 0, first.market.charging_first_nights(), at(today))
+  for request in requests {
+    for _ in 0..request.wait {
+      if answer.reservation.cost_to_cancel(at(today + 1)) == 0 { today += 1 }
+    }
+
+    wanted = all_days.filter(day => today <= day and request.wanted[day])
+    if wanted.is_empty() { continue }
+    sheet = request.market.charging_first_nights()
+    changed = quote.change(saved(answer), stays_for(wanted), sheet, at(today))
+    for held in changed.reservation.latest().stays {
+      fees = changed.lines
+        .filter(line => held.has(line.date))
+        .map(line => line.terms.last_where(term => term.from.date <= line.date)?.fee else 0)
+      expect fees.sum() > 0
+    }
+
+    if changed.reservation.cost_to_cancel(at(today)) == 0 { answer = changed }
+  }
+}

@@ -70,3 +70,38 @@ pub proof fn still_counted(a: Nights, b: Nights, stay: Stay, booked: Nights, now
 
   prove turns_in(a, stay, booked, now) == turns_in(b, stay, booked, now)
 }
+
+// A step that charges for being one of a stay's first nights, whether or not it applies.
+spec fn charges_first_night(step: Deadline) -> Bool { step.nights is not none and step.percent > 0 }
+
+spec fn has_charge(night: Night) -> Bool {
+  any step in night.rate.deadlines { charges_first_night(step) and step.applies != false }
+}
+
+// The stay has a first-night charge still to come, and none that has started.
+pub spec fn awaits_its_charge(stay: Stay, nights: Nights, now: HotelTime) -> Bool {
+  (any date in stay.nights() { nights.get(date) is some(night) and has_charge(night) })
+    and every date in stay.nights() {
+      if nights.get(date) is some(night) {
+        every step in night.rate.deadlines {
+          if charges_first_night(step) and step.applies != false { not has_started(step, now) }
+        }
+      }
+    }
+}
+
+// The stay has a paid night, and every one of its rates charges the first night.
+pub spec fn should_be_charged(stay: Stay, nights: Nights) -> Bool {
+  (any date in stay.nights() { nights.get(date) is some(night) and night.price() > 0 })
+    and every date in stay.nights() {
+      nights.get(date) is some(night)
+        and any step in night.rate.deadlines { charges_first_night(step) }
+    }
+}
+
+// A first-night charge applies to one of the stay's paid nights.
+pub spec fn has_its_charge(stay: Stay, nights: Nights) -> Bool {
+  any date in stay.nights() {
+    nights.get(date) is some(night) and night.price() > 0 and has_charge(night)
+  }
+}

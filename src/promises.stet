@@ -111,6 +111,29 @@ spec fn are_all_kept(nights: Nights, booked: Nights) -> Bool {
   }
 }
 
+// If every rate charges the first night, changing my dates before that charge starts never leaves
+// me without one. `stay` is any of my new stays, and only the old ones that it overlaps matter.
+pub proof fn changing_in_time_keeps_a_first_night_charge(
+  booking: Reservation,
+  stays: [Stay],
+  sheet: RateSheet,
+  now: HotelTime,
+  choice: Name?,
+  stay: Stay,
+) {
+  require join_stays(booking.latest().stays) returns had and every was in had {
+    if was.arrival < stay.departure and stay.arrival < was.departure {
+      awaits_its_charge(was, booking.nights, now)
+    }
+  }
+
+  claim if booking.change(stays, sheet, now, choice) returns changed
+      and changed.latest().stays.has(stay)
+      and should_be_charged(stay, changed.nights) {
+    has_its_charge(stay, changed.nights)
+  }
+}
+
 // A no-show costs just what canceling at the end of the arrival day would have, and leaves the same
 // nights.
 pub proof fn a_no_show_costs_what_canceling_would_have(

@@ -13,7 +13,8 @@ import ./calendar {
 import ./deposit { Deposit }
 import ./fees { carries_own_fee, carry_fees, differ_only_in_fees }
 import ./first_nights {
-  count_first_nights, differ_only_in_counts, is_counted, keeps_started_steps, still_counted,
+  awaits_its_charge, count_first_nights, differ_only_in_counts, has_its_charge, is_counted,
+  keeps_started_steps, should_be_charged, still_counted,
 }
 import ./money { Amount, Money }
 import ./nights {
