@@ -10,7 +10,8 @@
 
 ## Rules that must always hold
 1. A night that I keep keeps its booked rate and deadlines, unless my stay is now too short for that
-   rate. Once one of its steps has started, that goes on applying, or not applying, as it did.
+   rate. Once one of its steps has started, that goes on applying, or not applying, as it did. The one
+   exception is a step that takes on a first-night charge that my stay still had to come.
 2. Moving my dates and then canceling, or not showing up, never costs less than canceling at the moment
    of the move, and nor does any other series of changes. Once my stay is under way, no series costs
    less than the nights I've had plus the fees for the rest, and moving the rest never costs less than
@@ -28,7 +29,8 @@
     costs me in all just what canceling everything would have.
 12. A no-show costs me just what canceling at the end of my arrival day would have.
 13. If I name a rate, every night that I add is at that rate, or I'm refused and told why.
-14. If I name none, I get just the answer that I got before rates could be chosen.
+14. If every rate charges the first night, changing my dates before that charge starts never leaves me
+    without one.
 
 ## Other rules
 - Stays that touch are one stay. Each part of a split has to meet minimum stays and offers by itself.
@@ -41,7 +43,8 @@
 - If several nights can't be priced, the refusal is for the earliest, whether it's added or repriced.
 - A night that loses its rate takes today's even if one that it remembers is cheaper. Being repriced
   adds nothing to what it remembers, and a night that's dropped and added again starts afresh.
-- A new or repriced night's deadlines count from its stay's arrival. A kept night's don't move.
+- A new or repriced night's deadlines count from its stay's arrival. A kept night's don't move, unless
+  it takes on a first-night charge.
 - A fee starts on the stroke of its deadline. It's the highest percentage of the started steps that
   apply to the night, rounded down to a cent, or the night's carried fee if that's more.
 - A step with `nights`, a first-night step, applies only to a night among the first so many paid nights
@@ -50,7 +53,11 @@
 - Each stay's nights are counted at booking and at every change. Kept nights that a started first-night
   step applies to come first, and otherwise the count is by date. A repriced night is counted afresh.
 - A kept night that becomes free isn't counted, even if a started first-night step still applies to it.
-- A first-night step with no `days_before` starts as its night is sold, so it's never counted again.
+- A first-night step with no `days_before` starts as its night is sold, so it's never counted again,
+  though it can take on a charge that's still to come.
+- A stay's first-night charges are the first-night steps above 0% that apply to its nights. A carried fee
+  isn't one. A step that takes on a charge keeps its own percentage, and keeps its new start even if it's
+  later counted out.
 - A kept night's step that hasn't started is counted again even if the guest has just paid for a night
   in front of it, whose deadline was earlier.
 - A night has passed at the midnight that ends its date. It's then owed in full, and can't be added or

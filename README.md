@@ -52,9 +52,12 @@ It lists what's on sale today to this guest, for one kind of room. See
 - **A step of `cancellation`** costs `percent` of the night's price from `days_before` the arrival, `at`
   midnight unless it gives a time. With no `days_before`, it applies from the booking.
 - **A first-night step** also gives `nights`, from 1, and applies only to the first so many paid nights
-  of a stay. They're counted again at each change, but a kept night's step stays as it is once it has
-  started. "Cancel by 18:00 the day before, or pay the first night" is
+  of a stay. "Cancel by 18:00 the day before, or pay the first night" is
   `{ "percent": 100, "nights": 1, "days_before": 1, "at": "18:00" }`.
+  The nights are counted again at each change, but a kept night's step stays as it is once it has
+  started. The exception is a night that's now among the first, if the stay that it was in had a
+  first-night charge still to come, and none that had started. It takes on the charge, and its step starts
+  when the earliest of those would have. Its outcome is still `kept`.
   **Take care if you also sell a rate with no penalty.** A paid night uses up the count, whatever its
   rate. So a guest who adds a no-penalty night in front, in time, can make the whole stay free to cancel.
 - **An offer** makes every `nth` night free, of a stay's nights from `first` to `last`.
@@ -130,7 +133,8 @@ the library quotes the same refund again, and forgets any fee that was charged o
 - **Nights.** A booking or a change has every night that was asked for, and no other. Its stays are the
   unbroken runs of those nights. A cancellation leaves just the nights that have passed, unchanged.
 - **Rates.** A retained night has its booked rate and deadlines if its stay is long enough for that
-  rate. If no rate is named, any other night has today's cheapest rate, or if it's retained and there's
+  rate, apart from a first-night charge that it takes on.
+  If no rate is named, any other night has today's cheapest rate, or if it's retained and there's
   none, the cheapest that it remembers, with that rate's deadlines. No night is in a stay that's too
   short for its rate. Which of two equal rates is taken is only tested.
 - **A named rate.** Every added night has the cheapest open rate of that name, with its deadlines. So
@@ -148,7 +152,10 @@ the library quotes the same refund again, and forgets any fee that was charged o
   is the one to be lost or given is only tested.
 - **First nights.** After a booking or a change, a first-night step applies to just the first so many
   paid nights of its stay, and costs the others nothing. The exception is a kept night's step that has
-  started: it goes on applying, or not, as it did. If it applies, that night is counted first.
+  started: it goes on applying, or not, as it did, unless it takes on a charge as "The rate sheet" says.
+  If it was applying, that night is counted first. If the stays that a new stay overlaps each had a
+  first-night charge still to come, and none that had started, and its own rates all charge the first
+  night, then a charge applies to one of its paid nights, if it has any.
 - **Fees.** Moving dates and then canceling, or not showing up, never costs less than canceling at the
   moment of the move. No change and no waiting lowers the cost to cancel, and it's never above the
   booking's total. If a change only gives up nights, and the rest keep their rates and prices, canceling

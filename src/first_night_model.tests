@@ -97,13 +97,27 @@ fn hold(answer: Quote, held: Map<Int, Held>, market: Market, today: Int) -> Map<
     is_kept = night.is_kept
     for edit fixed in night.steps {
       more = fixed.step.more_nights else continue
+      is_first = order.first_items(1 + more).has(day)
       if not (is_kept and fixed.start <= today) {
-        fixed.applies = order.first_items(1 + more).has(day)
+        fixed.applies = is_first
+      } else if is_first and not fixed.applies {
+        starts = charge_starts(held, day)
+        if starts.all(start => start > today) and starts.min() is some(start) {
+          fixed = Fixed { ..fixed, start, applies: true }
+        }
       }
     }
   }
 
   holds
+}
+
+// When each first-night charge of this day's stay starts.
+fn charge_starts(held: Map<Int, Held>, day: Int) -> List<Int> {
+  nights = Set.of(held.keys())
+  held.keys()
+    .filter(other => arrival_of(nights, other) == arrival_of(nights, day))
+    .flat_map(other => held[other].first_night_steps().map(fixed => fixed.start))
 }
 
 fn is_ahead(night: Held, today: Int) -> Bool {

@@ -3,27 +3,100 @@ part of first_nights
 
 // Each first-night step of each night of the stay applies just if the night is paid for, and fewer
 // than its `nights` are counted before it. The exception is a kept night's step that has started.
-pub spec fn is_counted(nights: Nights, stay: Stay, booked: Nights, now: HotelTime) -> Bool {
+pub spec fn is_counted(
+  nights: Nights,
+  stay: Stay,
+  booked: Nights,
+  to_come: ChargesToCome,
+  now: HotelTime,
+) -> Bool {
   turns = turns_in(nights, stay, booked, now)
   every i, date in stay.nights() {
-    nights.get(date) is some(night) and has_place(night, booked.get(date), place_in(turns, i), now)
+    nights.get(date) is some(night)
+      and has_place(night, booked.get(date), place_in(turns, i), to_come.get(date), now)
   }
 }
 
-spec fn has_place(night: Night, before: Night?, place: Int?, now: HotelTime) -> Bool {
-  is_kept = before is some(was) and is_same_rate(was.rate, night.rate)
-  every step in night.rate.deadlines {
-    if step.nights is some(limit) and not (is_kept and has_started(step, now)) {
-      step.applies == (place is some(nth) and nth <= limit)
+spec fn has_place(
+  night: Night,
+  before: Night?,
+  place: Int?,
+  to_come: HotelTime?,
+  now: HotelTime,
+) -> Bool {
+  every i, step in night.rate.deadlines {
+    if step.nights is some(limit) {
+      is_first = place is some(nth) and nth <= limit
+      if before is some(was) and is_same_rate(was.rate, night.rate) {
+        is_kept_step(step, was.rate.deadlines[i], is_first, to_come, now)
+      } else {
+        step.applies == is_first
+      }
     }
   }
 }
 
-// Once a kept night's step has started, it goes on applying, or not applying, as it did.
+// A kept night's step is counted until it starts. After that it only ever changes to take on a
+// charge that its stay still had to come, and it then starts when that would have.
+spec fn is_kept_step(
+  step: Deadline,
+  was: Deadline,
+  is_first: Bool,
+  to_come: HotelTime?,
+  now: HotelTime,
+) -> Bool {
+  if not has_started(was, now) {
+    step.applies == is_first and step.from == was.from
+  } else if is_first and was.applies == false and to_come is not none {
+    step.applies == true and step.from == to_come
+  } else {
+    step.applies == was.applies and step.from == was.from
+  }
+}
+
+// The steps that are already charging a kept night are just those that were.
 pub spec fn keeps_started_steps(night: Night, before: Night?, now: HotelTime) -> Bool {
   was = before else return true
   not is_same_rate(was.rate, night.rate) or every i, step in was.rate.deadlines {
-    if has_started(step, now) { night.rate.deadlines[i].applies == step.applies }
+    other = night.rate.deadlines[i]
+    (has_started(other, now) and other.applies != false)
+      == (has_started(step, now) and step.applies != false)
+  }
+}
+
+// Each night of these stays has its own stay's charge to come, and no other night has any.
+pub spec fn are_to_come(
+  to_come: ChargesToCome,
+  stays: [Stay],
+  booked: Nights,
+  now: HotelTime,
+) -> Bool {
+  (every date, from in to_come { now < from and has_night(stays, date) }) and every stay in stays {
+    every date: Date {
+      if stay.has(date) { is_to_come(to_come.get(date), stay, booked, now) }
+    }
+  }
+}
+
+spec fn is_to_come(start: HotelTime?, stay: Stay, booked: Nights, now: HotelTime) -> Bool {
+  from = start else return not awaits_its_charge(stay, booked, now)
+  now < from and is_earliest_charge(from, stay, booked)
+}
+
+// One of the stay's first-night charges starts at this time, and none starts before it.
+spec fn is_earliest_charge(from: HotelTime, stay: Stay, nights: Nights) -> Bool {
+  (any date in stay.nights() {
+    nights.get(date) is some(night)
+      and any step in night.rate.deadlines { is_charge(step) and step.from == from }
+  })
+    and every date in stay.nights() {
+      if nights.get(date) is some(night) { starts_first(from, night) }
+    }
+}
+
+spec fn starts_first(from: HotelTime, night: Night) -> Bool {
+  every step in night.rate.deadlines {
+    if is_charge(step) { step.from is some(other) and from <= other }
   }
 }
 
@@ -60,13 +133,20 @@ spec fn right_turn(after: Night?, before: Night?, now: HotelTime) -> Turn {
 }
 
 // A stay's count depends only on its own nights' rates and offers.
-pub proof fn still_counted(a: Nights, b: Nights, stay: Stay, booked: Nights, now: HotelTime) {
-  require is_counted(b, stay, booked, now)
+pub proof fn still_counted(
+  a: Nights,
+  b: Nights,
+  stay: Stay,
+  booked: Nights,
+  to_come: ChargesToCome,
+  now: HotelTime,
+) {
+  require is_counted(b, stay, booked, to_come, now)
   require every date in stay.nights() {
     a.get(date)?.rate == b.get(date)?.rate and a.get(date)?.standing == b.get(date)?.standing
   }
 
-  claim is_counted(a, stay, booked, now)
+  claim is_counted(a, stay, booked, to_come, now)
 
   prove turns_in(a, stay, booked, now) == turns_in(b, stay, booked, now)
 }
@@ -74,8 +154,10 @@ pub proof fn still_counted(a: Nights, b: Nights, stay: Stay, booked: Nights, now
 // A step that charges for being one of a stay's first nights, whether or not it applies.
 spec fn charges_first_night(step: Deadline) -> Bool { step.nights is not none and step.percent > 0 }
 
+spec fn is_charge(step: Deadline) -> Bool { charges_first_night(step) and step.applies != false }
+
 spec fn has_charge(night: Night) -> Bool {
-  any step in night.rate.deadlines { charges_first_night(step) and step.applies != false }
+  any step in night.rate.deadlines { is_charge(step) }
 }
 
 // The stay has a first-night charge still to come, and none that has started.
@@ -84,7 +166,7 @@ pub spec fn awaits_its_charge(stay: Stay, nights: Nights, now: HotelTime) -> Boo
     and every date in stay.nights() {
       if nights.get(date) is some(night) {
         every step in night.rate.deadlines {
-          if charges_first_night(step) and step.applies != false { not has_started(step, now) }
+          if is_charge(step) { not has_started(step, now) }
         }
       }
     }
@@ -103,5 +185,37 @@ pub spec fn should_be_charged(stay: Stay, nights: Nights) -> Bool {
 pub spec fn has_its_charge(stay: Stay, nights: Nights) -> Bool {
   any date in stay.nights() {
     nights.get(date) is some(night) and night.price() > 0 and has_charge(night)
+  }
+}
+
+// The night that's counted first has the charge, since it's new, or its step is still counted, or
+// it takes on the charge of the stay that it was in.
+pub proof fn first_counted_has_the_charge(
+  nights: Nights,
+  stay: Stay,
+  booked: Nights,
+  had: [Stay],
+  to_come: ChargesToCome,
+  now: HotelTime,
+) {
+  require is_counted(nights, stay, booked, to_come, now) and should_be_charged(stay, nights)
+  require are_to_come(to_come, had, booked, now)
+  require every date in stay.nights() {
+    if booked.has(date) {
+      any was in had { was.has(date) and awaits_its_charge(was, booked, now) }
+    }
+  }
+
+  claim has_its_charge(stay, nights)
+
+  turns = turns_in(nights, stay, booked, now)
+  prove any turn in turns { turn != :not_counted }
+  if (turns.find(:ahead) else turns.find(:by_date)) is some(i) {
+    prove place_in(turns, i) == 1
+    date = stay.nights()[i]
+    prove if booked.has(date) { to_come.has(date) }
+    prove nights.get(date) is some(night)
+      and has_place(night, booked.get(date), 1, to_come.get(date), now)
+    prove nights.get(date) is some(night) and night.price() > 0 and has_charge(night)
   }
 }

@@ -5,55 +5,123 @@ import time { Date }
 import ./calendar { HotelTime, Stay, are_apart, has_night }
 import ./cancellation { Deadline }
 import ./nights { Night, Nights }
-import ./rates { is_same_rate }
+import ./rates { is_same_rate, is_same_sale }
 
 // When a night is counted, among those of its stay.
 type Turn = ahead | by_date | not_counted
 
-pub spec fn differ_only_in_counts(a: Nights, b: Nights) -> Bool {
+// For each booked night whose stay has a first-night charge still to come, and none that has
+// started, the time at which the earliest starts.
+pub type ChargesToCome = Map<Date, HotelTime>
+
+pub spec fn differ_only_in_counts(a: Nights, b: Nights, booked: Nights) -> Bool {
   every date: Date {
     if a.get(date) is some(night) {
-      b.get(date) is some(other) and is_same_but_for_count(night, other)
+      b.get(date) is some(other) and is_same_but_for_count(night, other, booked.get(date))
     } else {
       not b.has(date)
     }
   }
 }
 
-spec fn is_same_but_for_count(a: Night, b: Night) -> Bool {
+// Only a kept night's step can be given a new start.
+spec fn is_same_but_for_count(a: Night, b: Night, before: Night?) -> Bool {
   is_same_rate(a.rate, b.rate)
+    and (is_same_sale(a.rate, b.rate) or before is some(was) and is_same_rate(was.rate, a.rate))
     and a.standing == b.standing
     and a.min_fee == b.min_fee
     and a.shorter_rates == b.shorter_rates
 }
 
+// `booked` has the nights of `stays`.
+pub fn charges_to_come(booked: Nights, stays: [Stay], now: HotelTime) -> ChargesToCome {
+  proved require are_apart(stays)
+  claim are_to_come(result, stays, booked, now)
+
+  var to_come = ChargesToCome()
+  for done, stay in stays {
+    invariant are_to_come(to_come, stays[..done], booked, now)
+
+    from = charge_to_come(booked, stay, now) else continue
+    spec before = to_come
+    dates = stay.nights()
+    for i, date in dates {
+      invariant every other: Date {
+        to_come.get(other) == if dates[..i].has(other) { some(from) } else { before.get(other) }
+      }
+
+      to_come[date] = from
+    }
+
+    prove every other: Date {
+      to_come.get(other) == if stay.has(other) { some(from) } else { before.get(other) }
+    }
+  }
+
+  to_come
+}
+
+fn charge_to_come(booked: Nights, stay: Stay, now: HotelTime) -> HotelTime? {
+  claim is_to_come(result, stay, booked, now)
+
+  earliest = try stay.nights().filter_map(date => earliest_start(booked[date])).min()
+  if now < earliest { earliest } else { none }
+}
+
+fn earliest_start(night: Night) -> HotelTime? {
+  claim (result is not none) == has_charge(night)
+  claim if result is some(from) {
+    starts_first(from, night)
+      and any step in night.rate.deadlines { is_charge(step) and step.from == from }
+  }
+
+  night.rate.deadlines
+    .filter_map(step => if step.applies == true and step.percent > 0 { step.from } else { none })
+    .min()
+}
+
 // Sets whether each first-night step of `nights` applies. They're the nights of `stays`, and are to
 // replace `booked`.
-pub fn count_first_nights(booked: Nights, edit nights: Nights, stays: [Stay], now: HotelTime) {
+pub fn count_first_nights(
+  booked: Nights,
+  edit nights: Nights,
+  stays: [Stay],
+  to_come: ChargesToCome,
+  now: HotelTime,
+) {
   proved require are_apart(stays)
     and every date: Date { nights.has(date) == has_night(stays, date) }
-  claim differ_only_in_counts(nights, old nights)
-  claim every stay in stays { is_counted(nights, stay, booked, now) }
+  proved require every _, from in to_come { now < from }
+  claim differ_only_in_counts(nights, old nights, booked)
+  claim every stay in stays { is_counted(nights, stay, booked, to_come, now) }
   claim every date, night in nights { keeps_started_steps(night, booked.get(date), now) }
 
   if nights.all((_, night) => night.rate.deadlines.all(step => step.nights is none)) { return }
   for done, stay in stays {
-    invariant differ_only_in_counts(nights, old nights)
-    invariant every earlier in stays[..done] { is_counted(nights, earlier, booked, now) }
+    invariant differ_only_in_counts(nights, old nights, booked)
+    invariant every earlier in stays[..done] { is_counted(nights, earlier, booked, to_come, now) }
     invariant every date, night in nights {
       if has_night(stays[..done], date) { keeps_started_steps(night, booked.get(date), now) }
     }
 
     spec before = nights
-    count_stay(booked, edit nights, stay, now)
-    prove every earlier in stays[..done] { is_counted(nights, earlier, booked, now) } by {
-      still_counted(nights, before, earlier, booked, now)
+    count_stay(booked, edit nights, stay, to_come, now)
+    prove every earlier in stays[..done] { is_counted(nights, earlier, booked, to_come, now) } by {
+      still_counted(nights, before, earlier, booked, to_come, now)
     }
   }
 }
 
-fn count_stay(booked: Nights, edit nights: Nights, stay: Stay, now: HotelTime) {
-  claim differ_only_in_counts(nights, old nights) and is_counted(nights, stay, booked, now)
+fn count_stay(
+  booked: Nights,
+  edit nights: Nights,
+  stay: Stay,
+  to_come: ChargesToCome,
+  now: HotelTime,
+) {
+  proved require every _, from in to_come { now < from }
+  claim differ_only_in_counts(nights, old nights, booked)
+    and is_counted(nights, stay, booked, to_come, now)
   claim every date: Date {
     if stay.has(date) {
       nights.get(date) is some(night) and keeps_started_steps(night, booked.get(date), now)
@@ -67,18 +135,18 @@ fn count_stay(booked: Nights, edit nights: Nights, stay: Stay, now: HotelTime) {
   prove turns == turns_in(nights, stay, booked, now)
   places = places_of(turns)
   for i, date in dates {
-    invariant differ_only_in_counts(nights, old nights)
+    invariant differ_only_in_counts(nights, old nights, booked)
     invariant every other: Date {
       if not stay.has(other) { nights.get(other) == (old nights).get(other) }
     }
 
     invariant every k in 0..i {
       nights.get(dates[k]) is some(night)
-        and has_place(night, booked.get(dates[k]), places[k], now)
+        and has_place(night, booked.get(dates[k]), places[k], to_come.get(dates[k]), now)
         and keeps_started_steps(night, booked.get(dates[k]), now)
     }
 
-    mark_steps(edit nights[date], booked.get(date), places[i], now)
+    mark_steps(edit nights[date], booked.get(date), places[i], to_come.get(date), now)
   }
 
   prove turns == turns_in(nights, stay, booked, now)
@@ -123,18 +191,28 @@ fn places_of(turns: [Turn]) -> List<Int?> {
 }
 
 // A kept night's step stays as it was once it has started, so that a guest who drops the first
-// night late isn't charged again for the second.
-fn mark_steps(edit night: Night, before: read Night?, place: Int?, now: HotelTime) {
-  claim is_same_but_for_count(night, old night)
-  claim has_place(night, before, place, now) and keeps_started_steps(night, before, now)
+// night late isn't charged again for the second. But if the night is now among the first, and its
+// old stay's charge was still `to_come`, the step takes that charge on, so that it isn't lost.
+fn mark_steps(
+  edit night: Night,
+  before: read Night?,
+  place: Int?,
+  to_come: HotelTime?,
+  now: HotelTime,
+) {
+  proved require if to_come is some(from) { now < from }
+  claim is_same_but_for_count(night, old night, before)
+  claim has_place(night, before, place, to_come, now) and keeps_started_steps(night, before, now)
 
   is_kept = before is some(was) and was.rate.is_same_as(night.rate)
   for i, edit step in night.rate.deadlines {
     limit = step.nights else continue
-    step.applies = if is_kept and before is some(was) and step.has_passed(now) {
-      was.rate.deadlines[i].applies
-    } else {
-      place is some(nth) and nth <= limit
+    is_first = place is some(nth) and nth <= limit
+    if is_kept and before is some(was) { step = was.rate.deadlines[i] }
+    if not (is_kept and step.has_passed(now)) {
+      step.applies = is_first
+    } else if is_first and step.applies == false and to_come is some(from) {
+      step = Deadline { ..step, from, applies: true }
     }
   }
 }

@@ -179,3 +179,22 @@ test "a first night that has been paid for isn't charged again by a later change
   missed = no_show(same, 12)
   expect (shortened.fee, same.fee, missed.fee, missed.total) == (150, 0, 0, 150)
 }
+
+test "the charge that's taken on is the earliest, and comes only from the night's own stay" {
+  var sheet = event_sheet()
+  sheet.rates[1].cancellation.push(Penalty { percent: 50, nights: 2, days_before: 3 })
+  split = change(book(sheet: sheet), [stay(13, 14)], at(5), sheet)
+  expect terms(split) == ["0.00, 200.00 from 2027-03-07T00:00"]
+
+  // The first stay's charge is paid, and the second's is no reason to bring it back.
+  both = quote.book([stay(10, 14), stay(20, 21)], 0, first_night_sheet(), at(1))
+  paid = change(both, [stay(11, 14), stay(20, 21)], at(9, "19:00"))
+  expect terms(paid) == [free, free, free, "0.00, 150.00 from 2027-03-19T18:00"]
+}
+
+test "a started step of 0% is no charge, so it doesn't stop one from being taken on" {
+  var sheet = event_sheet()
+  sheet.rates[0].cancellation.push(Penalty { percent: 0, nights: 1 })
+  rest = change(book(sheet: sheet), [stay(12, 14)], at(5), sheet)
+  expect terms(rest) == ["0.00, 200.00 from 2027-03-09T18:00", free]
+}

@@ -190,7 +190,7 @@ proof fn still_priced(
   sheet: RateSheet,
   choice: Name?,
 ) {
-  require differ_only_in_counts(nights, priced) or differ_only_in_fees(nights, priced)
+  require differ_only_in_counts(nights, priced, booked) or differ_only_in_fees(nights, priced)
   require is_priced(priced, stays, booked, sheet, choice)
 
   claim is_priced(nights, stays, booked, sheet, choice)
@@ -226,6 +226,8 @@ proof fn rated_alike(
   choice: Name?,
 ) {
   require is_same_rate(a.rate, b.rate) and is_rated_in(b, date, stays, booked, sheet, choice)
+  require is_same_sale(a.rate, b.rate)
+    or booked.get(date) is some(was) and is_same_rate(was.rate, a.rate)
 
   claim is_rated_in(a, date, stays, booked, sheet, choice)
 }
@@ -235,14 +237,15 @@ proof fn fees_change_no_count(
   counted: Nights,
   stays: [Stay],
   booked: Nights,
+  to_come: ChargesToCome,
   now: HotelTime,
 ) {
-  require differ_only_in_fees(nights, counted) and are_counted(counted, stays, booked, now)
+  require differ_only_in_fees(nights, counted) and are_counted(counted, stays, booked, to_come, now)
 
-  claim are_counted(nights, stays, booked, now)
+  claim are_counted(nights, stays, booked, to_come, now)
 
-  prove every stay in stays { is_counted(nights, stay, booked, now) } by {
-    still_counted(nights, counted, stay, booked, now)
+  prove every stay in stays { is_counted(nights, stay, booked, to_come, now) } by {
+    still_counted(nights, counted, stay, booked, to_come, now)
   }
 }
 

@@ -132,6 +132,14 @@ pub proof fn changing_in_time_keeps_a_first_night_charge(
       and should_be_charged(stay, changed.nights) {
     has_its_charge(stay, changed.nights)
   }
+
+  if booking.change(stays, sheet, now, choice) returns changed
+      and changed.latest().stays.has(stay)
+      and should_be_charged(stay, changed.nights)
+      and join_stays(booking.latest().stays) returns had
+      and booking.charges_to_come(now) returns to_come {
+    first_counted_has_the_charge(changed.nights, stay, booking.nights, had, to_come, now)
+  }
 }
 
 // A no-show costs just what canceling at the end of the arrival day would have, and leaves the same
@@ -388,12 +396,23 @@ spec fn Reservation.has_fair_free_nights(self, booked: Nights, sheet: RateSheet)
 }
 
 // Each first-night step applies to just the nights that it should.
-spec fn Reservation.has_right_first_nights(self, booked: Nights, now: HotelTime) -> Bool {
-  are_counted(@nights, @latest().stays, booked, now)
+spec fn Reservation.has_right_first_nights(
+  self,
+  booked: Nights,
+  to_come: ChargesToCome,
+  now: HotelTime,
+) -> Bool {
+  are_counted(@nights, @latest().stays, booked, to_come, now)
 }
 
-spec fn are_counted(nights: Nights, stays: [Stay], booked: Nights, now: HotelTime) -> Bool {
-  (every stay in stays { is_counted(nights, stay, booked, now) })
+spec fn are_counted(
+  nights: Nights,
+  stays: [Stay],
+  booked: Nights,
+  to_come: ChargesToCome,
+  now: HotelTime,
+) -> Bool {
+  (every stay in stays { is_counted(nights, stay, booked, to_come, now) })
     and every date, night in nights { keeps_started_steps(night, booked.get(date), now) }
 }
 

@@ -92,7 +92,7 @@ spec fn LockedRate.is_copy_of(self, rate: NightRate, stay: Stay) -> Bool {
     and @deadlines == rate.cancellation.map(penalty => penalty.deadline(stay.arrival))
 }
 
-// They differ at most in which of their first-night steps apply.
+// They differ at most in which of their first-night steps apply, and when those start.
 pub spec fn is_same_rate(a: LockedRate, b: LockedRate) -> Bool {
   a.name == b.name
     and a.price == b.price
@@ -100,8 +100,15 @@ pub spec fn is_same_rate(a: LockedRate, b: LockedRate) -> Bool {
     and a.deadlines.size == b.deadlines.size
     and every i, step in a.deadlines {
       other = b.deadlines[i]
-      step.percent == other.percent and step.from == other.from and step.nights == other.nights
+      step.percent == other.percent
+        and step.nights == other.nights
+        and (step.nights is not none or step.from == other.from)
     }
+}
+
+// They differ at most in which of their first-night steps apply.
+pub spec fn is_same_sale(a: LockedRate, b: LockedRate) -> Bool {
+  is_same_rate(a, b) and every i, step in a.deadlines { step.from == b.deadlines[i].from }
 }
 
 pub fn LockedRate.is_same_as(self, other: LockedRate) -> Bool {
@@ -111,9 +118,8 @@ pub fn LockedRate.is_same_as(self, other: LockedRate) -> Bool {
   if @deadlines.size != other.deadlines.size { return false }
   for i, step in @deadlines {
     twin = other.deadlines[i]
-    if (step.percent, step.from, step.nights) != (twin.percent, twin.from, twin.nights) {
-      return false
-    }
+    if (step.percent, step.nights) != (twin.percent, twin.nights) { return false }
+    if step.nights is none and step.from != twin.from { return false }
   }
 
   true

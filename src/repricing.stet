@@ -3,7 +3,7 @@ import time { Date }
 import ./calendar { Stay, are_apart, has_night }
 import ./nights { Night, Nights, standings_in }
 import ./offers { Standing, award_free_nights, is_fair_award }
-import ./rates { LockedRate, Name, NightRate, RateSheet, cheapest, is_same_rate }
+import ./rates { LockedRate, Name, NightRate, RateSheet, cheapest, is_same_rate, is_same_sale }
 
 // There's no rate for this night in a stay of this length.
 pub data NoRate { night: Date, stay_length: Int }
@@ -21,19 +21,19 @@ pub spec fn is_right_rate(
   choice: Name?,
 ) -> Bool {
   was = booked.get(date)
-    else return sheet.best_rate(date, stay, choice) is some(today) and is_same_rate(rate, today)
+    else return sheet.best_rate(date, stay, choice) is some(today) and is_same_sale(rate, today)
 
   if stay.length() >= was.rate.min_stay {
     is_same_rate(rate, was.rate)
   } else if sheet.best_rate(date, stay, choice) is some(named) {
-    is_same_rate(rate, named)
+    is_same_sale(rate, named)
   } else if cheapest(was.shorter_rates, stay, choice) is some(named)
       and not (sheet.best_rate(date, stay) is some(today) and named.price < today.price) {
-    is_same_rate(rate, named)
+    is_same_sale(rate, named)
   } else if sheet.best_rate(date, stay) is some(today) {
-    is_same_rate(rate, today)
+    is_same_sale(rate, today)
   } else {
-    cheapest(was.shorter_rates, stay) is some(remembered) and is_same_rate(rate, remembered)
+    cheapest(was.shorter_rates, stay) is some(remembered) and is_same_sale(rate, remembered)
   }
 }
 

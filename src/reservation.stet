@@ -13,7 +13,8 @@ import ./calendar {
 import ./deposit { Deposit }
 import ./fees { carries_own_fee, carry_fees, differ_only_in_fees }
 import ./first_nights {
-  awaits_its_charge, count_first_nights, differ_only_in_counts, has_its_charge, is_counted,
+  ChargesToCome, are_to_come, awaits_its_charge, charges_to_come, count_first_nights,
+  differ_only_in_counts, first_counted_has_the_charge, has_its_charge, is_counted,
   keeps_started_steps, should_be_charged, still_counted,
 }
 import ./money { Amount, Money }
@@ -21,7 +22,7 @@ import ./nights {
   Night, Nights, fee_sum, min_fee_sum, price_sum, standings_in, total_fee, total_price,
 }
 import ./offers { Standing, given_by, is_fair_award, nights_needed, sold_with }
-import ./rates { Name, RateSheet, is_same_rate }
+import ./rates { Name, RateSheet, is_same_rate, is_same_sale }
 import ./repricing {
   NoRate, has_no_rate, has_right_memory, has_right_standings, is_right_rate,
   naming_a_rate_is_never_cheaper, reprice, standings_before,
@@ -132,14 +133,17 @@ pub fn book(
 
   claim if succeeds { result.remembers_rates(Nights(), sheet) }
   claim if succeeds { result.has_fair_free_nights(Nights(), sheet) }
-  claim if succeeds { result.has_right_first_nights(Nights(), now) }
+  claim if succeeds {
+    result.has_right_first_nights(Nights(), ChargesToCome(), now)
+  }
+
   claim if succeeds { is_sound_request(stays, Nights(), now) }
   claim if fails Refusal(reason) {
     is_true_of_request(reason, stays, Nights(), sheet, now, choice)
   }
 
   wanted = check_stays(stays)
-  nights = price_nights(Nights(), wanted, sheet, now, choice)
+  nights = price_nights(Nights(), ChargesToCome(), wanted, sheet, now, choice)
   proof priced_is_sound(nights, wanted, Nights(), sheet)
   price = total_price(nights)
   settled = Deposit(deposit).settle(0, price)
@@ -170,7 +174,10 @@ pub fn Reservation.change(
 
   claim if succeeds { result.remembers_rates(@nights, sheet) }
   claim if succeeds { result.has_fair_free_nights(@nights, sheet) }
-  claim if succeeds { result.has_right_first_nights(@nights, now) }
+  claim if succeeds {
+    result.has_right_first_nights(@nights, @charges_to_come(now), now)
+  }
+
   claim if succeeds { @is_open(now) and is_sound_request(stays, @nights, now) }
   claim if fails Refusal(reason) {
     @is_closed_by(reason, now) or is_true_of_request(reason, stays, @nights, sheet, now, choice)
@@ -197,7 +204,8 @@ pub fn Reservation.change(
 
   @check_open(now)
   wanted = check_stays(stays)
-  var nights = price_nights(@nights, wanted, sheet, now, choice)
+  to_come = @charges_to_come(now)
+  var nights = price_nights(@nights, to_come, wanted, sheet, now, choice)
   spec priced = nights
   prove if (every stay in stays { stay.departure <= now.date }) {
     every date, _ in priced { @nights.has(date) and date < now.date }
@@ -205,7 +213,7 @@ pub fn Reservation.change(
 
   fee = carry_fees(@nights, edit nights, now)
   proof still_priced(nights, priced, wanted, @nights, sheet, choice)
-  proof fees_change_no_count(nights, priced, wanted, @nights, now)
+  proof fees_change_no_count(nights, priced, wanted, @nights, to_come, now)
   proof priced_is_sound(nights, wanted, @nights, sheet)
   @after(:changed, now, wanted, nights, fee)
 }
@@ -293,6 +301,13 @@ fn Reservation.is_under_way(self, today: Date) -> Bool {
   @nights.has(today) and today.plus_days(-1) is some(yesterday) and @nights.has(yesterday)
 }
 
+fn Reservation.charges_to_come(self, now: HotelTime) -> ChargesToCome {
+  claim join_stays(@latest().stays) returns had and are_to_come(result, had, @nights, now)
+
+  stays = join_stays(@latest().stays) catch _ { panic("a reservation's stays don't overlap") }
+  charges_to_come(@nights, stays, now)
+}
+
 // Fees rise with time, so a backdated request could shed them.
 fn Reservation.check_open(self, now: HotelTime) fails Refusal {
   if @latest().action == :canceled { fail :already_canceled }
@@ -309,14 +324,15 @@ fn check_stays(stays: [Stay]) -> List<Stay> fails Refusal {
 
 fn price_nights(
   booked: Nights,
+  to_come: ChargesToCome,
   stays: [Stay],
   sheet: RateSheet,
   now: HotelTime,
   choice: Name?,
 ) -> Nights fails Refusal {
-  proved require are_apart(stays)
+  proved require are_apart(stays) and every _, from in to_come { now < from }
   claim if succeeds { is_priced(result, stays, booked, sheet, choice) }
-  claim if succeeds { are_counted(result, stays, booked, now) }
+  claim if succeeds { are_counted(result, stays, booked, to_come, now) }
   claim if succeeds {
     every _, night in result { night.min_fee == 0 }
   }
@@ -331,7 +347,7 @@ fn price_nights(
   }
 
   spec priced = nights
-  count_first_nights(booked, edit nights, stays, now)
+  count_first_nights(booked, edit nights, stays, to_come, now)
   proof still_priced(nights, priced, stays, booked, sheet, choice)
   nights
 }
