@@ -355,6 +355,30 @@ spec fn is_earned(night: Night, stay: [Standing?]) -> Bool {
     and given_by(stay, standing.offer) <= sold_with(stay, standing.offer) / standing.offer.nth
 }
 
+// A night that I already owe on is never made free while another night of that stay and offer could
+// be. That's any `other` that's being added, or that cost nothing to cancel.
+pub proof fn an_owed_night_is_the_last_to_be_made_free(
+  booking: Reservation,
+  stays: [Stay],
+  sheet: RateSheet,
+  now: HotelTime,
+  choice: Name?,
+  stay: Stay,
+  owed: Date,
+  other: Date,
+) {
+  require stay.has(owed) and booking.nights.get(owed) is some(was) and was.fee(owed, now) > 0
+  require stay.has(other)
+    and not (booking.nights.get(other) is some(was) and was.fee(other, now) > 0)
+
+  claim if booking.change(stays, sheet, now, choice) returns changed
+      and changed.latest().stays.has(stay)
+      and changed.nights.get(owed)?.standing is some(freed)
+      and changed.nights.get(other)?.standing is some(spare) {
+    if freed.is_free and spare.offer == freed.offer { spare.is_free }
+  }
+}
+
 // Every night that was asked for is booked, and no other. The stays that are recorded, by which
 // minimum stays and offers are judged, are the unbroken runs of those nights.
 spec fn Reservation.has_just(self, asked: [Stay]) -> Bool {
