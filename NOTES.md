@@ -31,6 +31,7 @@
 13. If I name a rate, every night that I add is at that rate, or I'm refused and told why.
 14. If every rate charges the first night, changing my dates before that charge starts never leaves me
     without one.
+15. A night that I already owe on is never made free while another night of that stay and offer could be.
 
 ## Other rules
 - Stays that touch are one stay. Each part of a split has to meet minimum stays and offers by itself.
@@ -69,7 +70,9 @@
   that have passed can be repriced on the day that the guest leaves. So leaving at once needn't be the
   cheapest way to leave, though no way escapes a fee. Rates may fall, and if those nights have two
   offers but room for only one free night, a change just before leaving can swap which is free.
-- The nth night is the free one, and not the cheapest.
+- A night's price plays no part in which is made free. If more nth nights could be than have been earned,
+  the latest go first. If several offers compete for a stay's spare nights, README.md's order runs across
+  them all, so one offer's nth night with no fee goes before another's other nights.
 - A night takes the first listed offer that covers it when it's added, and keeps that even if it's
   repriced or the offer is withdrawn. Only nights that have the offer earn a new free night.
 - A free night stays free while its stay has `nth` nights for it. If there aren't enough, the latest
@@ -88,7 +91,7 @@
   percentage due first. The others are charged as their own terms state.
 - A night that gets cheaper gives up only the fall in its price. If it's then cheaper than its fee, the
   excess is treated as a dropped night's fee.
-- A booked night that becomes free still owes its fee, and what no other night can carry is charged. So
+- If a night with a fee has to be the free one, what no other night can carry of that fee is charged. So
   a guest who only extends can be charged a fee, and if the night has passed, that's its whole price.
 - A fee that has been charged is never given back, even if the night is added again.
 - The deposit pays fees first and then nights. Any more is refunded at once, even at booking.

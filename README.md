@@ -60,7 +60,12 @@ It lists what's on sale today to this guest, for one kind of room. See
   when the earliest of those would have. Its outcome is still `kept`.
   **Take care if you also sell a rate with no penalty.** A paid night uses up the count, whatever its
   rate. So a guest who adds a no-penalty night in front, in time, can make the whole stay free to cancel.
-- **An offer** makes every `nth` night free, of a stay's nights from `first` to `last`.
+- **An offer** makes every `nth` night free, of a stay's nights from `first` to `last`. A free night that
+  a change earns passes over any booked night that costs something to cancel just before the change. It
+  goes to the remaining nth nights, and then to the latest other night of that stay and offer that's being
+  added or costs nothing to cancel.
+  **Failing both, it goes to an nth night that has a fee, and that's the limit to "no night is paid for
+  twice".** The fee is still owed, and isn't given back if the night is later paid for.
 
 The sheet needn't list past or sold-out nights, since a night remembers the rates for shorter stays
 that were on sale for it when it was added. If its stay gets too short for its rate, it takes today's
@@ -148,8 +153,9 @@ the library quotes the same refund again, and forgets any fee that was charged o
 - **Free nights.** No stay is too short for its free nights, and one is lost only if the stay has become
   too short to keep them all. A night becomes free only if its offer has earned that, and one that's
   earned is given if the stay has nights to spare. Otherwise a night that keeps its rate keeps its price,
-  free or paid. Offers with the same name and `nth` count as one, even if their dates differ. Which night
-  is the one to be lost or given is only tested.
+  free or paid. Offers with the same name and `nth` count as one, even if their dates differ. A night that
+  costs something to cancel is made free only if every night of that stay and offer that's added, or cost
+  nothing to cancel, is free too. Beyond that, which night is lost or given is only tested.
 - **First nights.** After a booking or a change, a first-night step applies to just the first so many
   paid nights of its stay, and costs the others nothing. The exception is a kept night's step that has
   started: it goes on applying, or not, as it did, unless it takes on a charge as "The rate sheet" says.

@@ -107,12 +107,30 @@ test "a repriced night isn't counted ahead, though it carries the fee that it ha
   expect shifted.lines[1].outcome == :repriced and terms(shifted) == ["150.00", "100.00"]
 }
 
-test "a kept night that becomes free isn't counted, and its fee goes to the new first night" {
-  offer = Offer { name: "2 for 1", first: march(1), last: march(31), nth: 2 }
-  sheet = RateSheet { ..first_night_sheet(), offers: [offer] }
+fn two_for_one() -> Offer {
+  Offer { name: "2 for 1", first: march(1), last: march(31), nth: 2 }
+}
+
+test "a night that's added in front, late, is the free one, and the charge stays where it was" {
+  sheet = RateSheet { ..first_night_sheet(), offers: [two_for_one()] }
   extended = change(book(stay(10, 11), sheet), [stay(9, 11)], at(9, "19:00"), sheet)
-  expect saved(extended).nights[march(9)].rate.deadlines[0].applies == true
-  expect (extended.fee, extended.total) == (0, 150) and terms(extended) == ["150.00", free]
+  expect saved(extended).nights[march(9)].rate.deadlines[0].applies == false
+  expect (extended.fee, extended.total) == (0, 150) and terms(extended) == [free, "150.00"]
+}
+
+// The night that joins the two stays has no offer, so it can't be the free one.
+test "a kept night that becomes free isn't counted, and its fee goes to the new first night" {
+  sheet = first_night_sheet(Penalty { percent: 100, nights: 2, days_before: 7 })
+  booked = quote.book(
+    [stay(10, 11), stay(12, 13)],
+    0,
+    RateSheet { ..sheet, offers: [two_for_one()] },
+    at(1),
+  )
+  joined = change(booked, [stay(10, 13)], at(6), sheet)
+  added = saved(joined).nights[march(11)]
+  expect (added.rate.deadlines[0].applies, added.min_fee) == (true, 150)
+  expect (joined.fee, joined.total) == (0, 300) and terms(joined) == ["150.00", "150.00", free]
 }
 
 test "a step with no days stays with the night that it was sold for" {

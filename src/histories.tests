@@ -95,20 +95,24 @@ fn run_around(wanted: [Bool], day: Int) -> (Int, Int) {
 fn day_of(line: Line) -> Int { time.days_between(march(0), line.date) }
 
 // Decides which nights of one stay are free, counting everything afresh for each night.
-fn award(edit holds: Map<Int, Sold>, first: Int, end: Int) {
+fn award(edit holds: Map<Int, Sold>, first: Int, end: Int, with_fees: [Int]) {
   for day in first..end {
     if holds[day].is_free and relied_on(holds, first, day + 1) > end - first {
       holds[day].is_free = false
     }
   }
 
-  for day in reverse first..end {
-    nth = holds[day].nth else continue
-    sharing = holds.filter((other, sold) => first <= other < end and sold.nth == nth)
-    is_nth = sharing.count((other, _) => other <= day) % nth == 0
-    is_earned = (sharing.count((_, sold) => sold.is_free) + 1) * nth <= sharing.size
-    if is_nth and is_earned and relied_on(holds, first, end) + nth <= end - first {
-      holds[day].is_free = true
+  // First come the nth nights with no fee, then the others with none, and then the nth with one.
+  for (wants_nth, wants_fee) in [(true, false), (false, false), (true, true)] {
+    for day in reverse first..end {
+      nth = holds[day].nth else continue
+      sharing = holds.filter((other, sold) => first <= other < end and sold.nth == nth)
+      is_nth = sharing.count((other, _) => other <= day) % nth == 0
+      if is_nth != wants_nth or with_fees.has(day) != wants_fee { continue }
+      is_earned = (sharing.count((_, sold) => sold.is_free) + 1) * nth <= sharing.size
+      if is_earned and relied_on(holds, first, end) + nth <= end - first {
+        holds[day].is_free = true
+      }
     }
   }
 }
@@ -127,6 +131,7 @@ fn check_nights(
   wanted: [Bool],
   request: Request,
   unlisted: [Int] = [],
+  with_fees: [Int] = [],
 ) -> Map<Int, Sold> {
   var holds = Map<Int, Sold>()
   for day in 0..days {
@@ -149,7 +154,7 @@ fn check_nights(
 
     expect found?.outcome == outcome
     holds[day] = sold
-    if day == end - 1 { award(edit holds, first, end) }
+    if day == end - 1 { award(edit holds, first, end, with_fees) }
   }
 
   for line in answer.lines {
@@ -191,8 +196,11 @@ fn check_money(answer: Quote, old_total: Money, paid: Amount, refunds: Money) {
 
 // What the guest would pay in all by canceling, going by the terms that a quote stated.
 fn stated_cost(answer: Quote, now: HotelTime) -> Money {
-  fees = answer.lines.sum(line => line.terms.last_where(term => term.from <= now)?.fee else 0)
-  answer.earlier_fees + answer.fee + fees
+  answer.earlier_fees + answer.fee + answer.lines.sum(line => stated_fee(line, now))
+}
+
+fn stated_fee(line: Line, now: HotelTime) -> Price {
+  line.terms.last_where(term => term.from <= now)?.fee else 0
 }
 
 // Asks for each night as a stay of its own, which the library has to join.
@@ -236,7 +244,8 @@ test "every quote in a reservation's life keeps the rules" (
     if not next.has(true) { continue }
 
     changed = quote.change(answer.reservation, stays_for(next), sheet, now, request.choice())
-    held = check_nights(changed, held, next, request, unlisted)
+    with_fees = answer.lines.filter(line => stated_fee(line, now) > 0).map(day_of)
+    held = check_nights(changed, held, next, request, unlisted, with_fees)
     refunds += changed.refund
     check_money(changed, answer.total, paid, refunds)
     expect highest_cost <= stated_cost(changed, now) <= changed.total

@@ -14,11 +14,12 @@ spec fn is_same_or_earned(before: [Standing?], i: Int, after: Standing?) -> Bool
   is_owed(before, i) and before[i] is some(was) and after == Standing { ..was, is_free: true }
 }
 
-// The offer has given `more` free nights than it had, or as many of those as there's room for.
-spec fn is_given(before: [Standing?], after: [Standing?], offer: LockedOffer, more: Int) -> Bool {
-  added = given_by(after, offer) - given_by(before, offer)
+// Any free nights that the offer has added are ones that it has earned.
+spec fn is_within_earnings(before: [Standing?], after: [Standing?], offer: LockedOffer) -> Bool {
   sold_with(after, offer) == sold_with(before, offer)
-    and (added == more or added < more and has_no_room(after, offer))
+    and given_by(before, offer)
+      <= given_by(after, offer)
+      <= given_by(before, offer) + owed_by(before, offer)
 }
 
 // How many more free nights this offer owes the stay.
@@ -29,16 +30,4 @@ spec fn owed_by(stay: [Standing?], offer: LockedOffer) -> Int {
 // This night is paid for, and its offer owes a free one.
 spec fn is_owed(stay: [Standing?], i: Int) -> Bool {
   0 <= i < stay.size and stay[i] is some(was) and not was.is_free and owed_by(stay, was.offer) > 0
-}
-
-// So is each of these, and the latest come first.
-spec fn are_owed(positions: [Size], stay: [Standing?]) -> Bool {
-  every k in 0..positions.size {
-    is_owed(stay, positions[k]) and every j in 0..k { positions[j] > positions[k] }
-  }
-}
-
-// How many of these positions in the stay hold a night that has this offer.
-spec fn count_with(positions: [Size], stay: [Standing?], offer: LockedOffer) -> Int {
-  positions.count(i => i < stay.size and stay[i]?.offer == offer)
 }

@@ -60,13 +60,25 @@ spec fn has_no_room(stay: [Standing?], offer: LockedOffer) -> Bool {
   nights_needed(stay) + offer.nth > stay.size
 }
 
-// Decides which nights of one stay are free. `stay` has an item for each night, in order, which
-// says whether it was free before.
-pub fn award_free_nights(edit stay: List<Standing?>) {
-  claim is_fair_award(old stay, stay)
+// A night with a fee is made free only once every night of its offer that has none is free.
+pub spec fn spares_fees(before: [Standing?], after: [Standing?], has_fee: [Bool]) -> Bool {
+  after.size == before.size and has_fee.size == before.size and every i in 0..after.size {
+    if has_fee[i] and after[i] is some(freed) and freed.is_free and before[i] != freed {
+      every other in 0..after.size {
+        has_fee[other] or after[other] != Standing { offer: freed.offer }
+      }
+    }
+  }
+}
+
+// Decides which nights of one stay are free. Each list has an item for each night, in order. They
+// say whether it was free before, and whether it already cost something to cancel.
+pub fn award_free_nights(edit stay: List<Standing?>, has_fee: [Bool]) {
+  proved require has_fee.size == stay.size
+  claim is_fair_award(old stay, stay) and spares_fees(old stay, stay, has_fee)
 
   spare = take_back_unsupported(edit stay)
-  give_newly_earned(edit stay, spare)
+  give_newly_earned(edit stay, has_fee, spare)
 }
 
 // Returns how many nights no free night relies on.
@@ -97,81 +109,85 @@ fn take_back_unsupported(edit stay: List<Standing?>) -> Int {
   spare
 }
 
-fn give_newly_earned(edit stay: List<Standing?>, room: Int) {
-  proved require room >= 0 and nights_needed(stay) + room == stay.size
+// Each offer earns one free night for every `nth` nights that were sold with it.
+fn give_newly_earned(edit stay: List<Standing?>, has_fee: [Bool], room: Int) {
+  proved require room >= 0 and nights_needed(stay) + room == stay.size and has_fee.size == stay.size
   claim stay.size == old stay.size and nights_needed(old stay) <= nights_needed(stay) <= stay.size
   claim every i in 0..stay.size { is_same_or_earned(old stay, i, stay[i]) }
-  claim every offer: LockedOffer { is_given(old stay, stay, offer, owed_by(old stay, offer)) }
+  claim every offer: LockedOffer { is_within_earnings(old stay, stay, offer) }
+  claim every offer: LockedOffer { owed_by(stay, offer) == 0 or has_no_room(stay, offer) }
+  claim spares_fees(old stay, stay, has_fee)
 
-  var spare = room
-  earned = newly_earned(stay)
-  for done, i in earned {
+  var spare = room, owed = count_owed(stay)
+  order = order_of_award(stay, has_fee)
+  for done, i in order {
     invariant stay.size == old stay.size
     invariant 0 <= spare <= room and nights_needed(stay) + spare == stay.size
-    invariant every k in done..earned.size { stay[earned[k]] == (old stay)[earned[k]] }
     invariant every k in 0..stay.size { is_same_or_earned(old stay, k, stay[k]) }
-    invariant every offer: LockedOffer {
-      is_given(old stay, stay, offer, count_with(earned[..done], old stay, offer))
+    invariant every offer: LockedOffer { is_within_earnings(old stay, stay, offer) }
+    invariant every offer: LockedOffer { max(owed.get(offer) else 0, 0) == owed_by(stay, offer) }
+
+    // A night that's passed over stays so, since neither `spare` nor what's owed ever rises.
+    invariant every k in order[..done] {
+      if stay[k] is some(night) and not night.is_free {
+        (owed.get(night.offer) else 0) <= 0 or spare < night.offer.nth
+      }
     }
 
-    standing = stay[i] else panic("only a night with an offer can earn")
-    if standing.offer.nth <= spare {
-      spare -= standing.offer.nth
-      stay[i] = Standing { ..standing, is_free: true }
+    invariant spares_fees(old stay, stay, has_fee)
+
+    standing = stay[i] else continue
+    offer = standing.offer
+    if not standing.is_free and offer.nth <= spare and owed[offer] > 0 {
+      owed[offer] -= 1
+      spare -= offer.nth
+      stay[i] = Standing { offer, is_free: true }
     }
   }
 }
 
-// Each offer earns one free night for every `nth` nights that were sold with it. Returns where
-// those that it hasn't yet given would fall. The latest come first, as they're least likely to have
-// passed.
-fn newly_earned(stay: [Standing?]) -> List<Size> {
-  claim are_owed(result, stay)
-  claim every offer: LockedOffer { count_with(result, stay, offer) == owed_by(stay, offer) }
+// How many more free nights each of the stay's offers has earned than it has given.
+fn count_owed(stay: [Standing?]) -> Map<LockedOffer, Int> {
+  claim every offer: LockedOffer {
+    (result.get(offer) else 0) == sold_with(stay, offer) / offer.nth - given_by(stay, offer)
+  }
 
-  var sold = Map<LockedOffer, Int>(), given = Map<LockedOffer, Int>()
-  var candidates = List<(Size, LockedOffer)>()
+  var sold = Map<LockedOffer, Int>(), owed = Map<LockedOffer, Int>()
   for i, night in stay {
     invariant every offer: LockedOffer { (sold.get(offer) else 0) == sold_with(stay[..i], offer) }
-    invariant every offer: LockedOffer { (given.get(offer) else 0) == given_by(stay[..i], offer) }
     invariant every offer: LockedOffer {
-      candidates.count(each => each.1 == offer) >= owed_by(stay[..i], offer)
-    }
-
-    invariant every each in candidates { each.0 < i and stay[each.0] == Standing { offer: each.1 } }
-    invariant every k in 0..candidates.size {
-      every j in 0..k { candidates[j].0 < candidates[k].0 }
+      (owed.get(offer) else 0)
+        == sold_with(stay[..i], offer) / offer.nth - given_by(stay[..i], offer)
     }
 
     standing = night else continue
     offer = standing.offer
     sold.increment(offer)
-    if standing.is_free {
-      given.increment(offer)
-    } else if sold[offer] % offer.nth == 0 {
-      candidates.push((i, offer))
-    }
+    edit count = owed.get_or_insert(offer, 0)
+    if sold[offer] % offer.nth == 0 { count += 1 }
+    if standing.is_free { count -= 1 }
   }
 
-  var earned = List<Size>()
-  for left, (i, offer) in reverse candidates {
-    invariant are_owed(earned, stay)
-    invariant every each in earned {
-      every k in 0..left { candidates[k].0 < each }
-    }
+  owed
+}
 
-    invariant every other: LockedOffer {
-      (given.get(other) else 0) == given_by(stay, other) + count_with(earned, stay, other)
-        and count_with(earned, stay, other)
-          == min(owed_by(stay, other), candidates[left..].count(each => each.1 == other))
-    }
-
-    edit count = given.get_or_insert(offer, 0)
-    if count < sold[offer] / offer.nth {
-      count += 1
-      earned.push(i)
-    }
+// The positions of the stay's nights, in the order that they're made free. A night with a fee comes
+// after all those without, since it would go on owing that. Then each offer's nth nights come
+// first, and then the latest, as they're least likely to have passed.
+fn order_of_award(stay: [Standing?], has_fee: [Bool]) -> List<Int> {
+  proved require has_fee.size == stay.size
+  claim every i in result { 0 <= i < stay.size }
+  claim every i in 0..stay.size { result.has(i) }
+  claim every k in 0..result.size {
+    every j in 0..k { has_fee[result[k]] or not has_fee[result[j]] }
   }
 
-  earned
+  var sold = Map<LockedOffer, Int>(), is_nth = List.filled(stay.size, false)
+  for i, night in stay {
+    offer = night?.offer else continue
+    sold.increment(offer)
+    is_nth[i] = sold[offer] % offer.nth == 0
+  }
+
+  List.filled_by(stay.size, i => i).sorted_by(i => (has_fee[i], not is_nth[i], -i))
 }

@@ -1,8 +1,8 @@
 // Draws a stay with a letter for each night: a and b have an offer, A and B are free, and . has
-// none. Offer A gives every 4th night, and B every 3rd.
-fn awarded(picture: Str) -> Text {
+// none. Offer A gives every 4th night, and B every 3rd. `fees` has a $ for each night with a fee.
+fn awarded(picture: Str, fees: Str = "") -> Text {
   var stay = picture.char_list().map(standing_for)
-  award_free_nights(edit stay)
+  award_free_nights(edit stay, List.filled_by(stay.size, i => fees.get(i) == '$'))
   stay.map(letter_for).join("")
 }
 
@@ -45,6 +45,18 @@ test "extending earns another free night" { expect awarded("aaaaAaaa") == "aaaaA
 test "no night counts toward two free nights" {
   expect awarded("Abbb") == "Abbb"
   expect awarded("A...bbb") == "A...bbB"
+}
+
+test "a night with a fee is passed over for another nth night, and then for the latest other" {
+  expect awarded("Aaaaaaaa", ".......$") == "AaaAaaaa"
+  expect awarded("aaaaaaaa", "...$..$$") == "aaaaAAaa"
+  expect awarded("aaaaaaaa", "...$....") == "aaaaaaAA"
+}
+
+test "only failing both is an nth night with a fee made free" {
+  expect awarded("aaaaa", "$$$$$") == "aaaAa"
+  expect awarded("aaaaaaaa", ".$$$$$$$") == "AaaaaaaA"
+  expect awarded(".baaaa", "..$$$$") == ".baaaA"
 }
 
 table Letter | text: Str {

@@ -19,8 +19,9 @@ proof fn past_costs_no_more(
   require left.has_just(had) and is_sound_request(had, booked, now)
   require moved.has_just(stays) and is_sound_request(stays, booked, now)
   require leaving_choice is none or leaving_choice == choice
-  require left.is_rated(booked, sheet, leaving_choice) and left.has_fair_free_nights(booked, sheet)
-  require moved.is_rated(booked, sheet, choice) and moved.has_fair_free_nights(booked, sheet)
+  require left.is_rated(booked, sheet, leaving_choice)
+    and left.has_fair_free_nights(booked, sheet, now)
+  require moved.is_rated(booked, sheet, choice) and moved.has_fair_free_nights(booked, sheet, now)
 
   claim price_sum(left.nights) <= fee_sum(moved.nights, later)
 
@@ -155,6 +156,30 @@ proof fn price_is_kept(
   prove stay.nights()[i] == date
 }
 
+proof fn owed_night_is_last(
+  nights: Nights,
+  stay: Stay,
+  booked: Nights,
+  sheet: RateSheet,
+  now: HotelTime,
+  owed: Date,
+  other: Date,
+) {
+  require has_right_standings(nights, stay, booked, sheet, now)
+  require stay.has(owed) and booked.get(owed) is some(was) and was.fee(owed, now) > 0
+  require stay.has(other) and not (booked.get(other) is some(was) and was.fee(other, now) > 0)
+
+  claim if nights.get(owed)?.standing is some(freed)
+      and nights.get(other)?.standing is some(spare) {
+    if freed.is_free and spare.offer == freed.offer { spare.is_free }
+  }
+
+  (i, k) = (time.days_between(stay.arrival, owed), time.days_between(stay.arrival, other))
+  prove stay.nights()[i] == owed and stay.nights()[k] == other
+  prove fees_before(stay, booked, now)[i] and not fees_before(stay, booked, now)[k]
+  prove standings_in(nights, stay)[k] == nights.get(other)?.standing
+}
+
 proof fn waiting_never_lowers_fees(nights: Nights, now: HotelTime, later: HotelTime) {
   require now <= later
 
@@ -173,12 +198,13 @@ spec fn is_priced(
   stays: [Stay],
   booked: Nights,
   sheet: RateSheet,
+  now: HotelTime,
   choice: Name?,
 ) -> Bool {
   (every date: Date { nights.has(date) == has_night(stays, date) })
     and (every date, night in nights { is_rated_in(night, date, stays, booked, sheet, choice) })
     and (every date, night in nights { has_right_memory(night, date, booked, sheet) })
-    and every stay in stays { has_right_standings(nights, stay, booked, sheet) }
+    and every stay in stays { has_right_standings(nights, stay, booked, sheet, now) }
 }
 
 // Neither counting first nights nor carrying fees alters a night's rate, offer or memory.
@@ -188,12 +214,13 @@ proof fn still_priced(
   stays: [Stay],
   booked: Nights,
   sheet: RateSheet,
+  now: HotelTime,
   choice: Name?,
 ) {
   require differ_only_in_counts(nights, priced, booked) or differ_only_in_fees(nights, priced)
-  require is_priced(priced, stays, booked, sheet, choice)
+  require is_priced(priced, stays, booked, sheet, now, choice)
 
-  claim is_priced(nights, stays, booked, sheet, choice)
+  claim is_priced(nights, stays, booked, sheet, now, choice)
 
   prove every stay in stays { standings_in(nights, stay) == standings_in(priced, stay) }
   prove every date, night in nights { is_rated_in(night, date, stays, booked, sheet, choice) } by {
@@ -265,13 +292,19 @@ proof fn kept_night_costs_what_it_carries(
 }
 
 // The nights that a booking or a change has priced agree with its stays.
-proof fn priced_is_sound(nights: Nights, stays: [Stay], booked: Nights, sheet: RateSheet) {
+proof fn priced_is_sound(
+  nights: Nights,
+  stays: [Stay],
+  booked: Nights,
+  sheet: RateSheet,
+  now: HotelTime,
+) {
   require are_apart(stays) and every date: Date { nights.has(date) == has_night(stays, date) }
   require every date, night in nights {
     any stay in stays { stay.has(date) and night.rate.min_stay <= stay.length() }
   }
 
-  require every stay in stays { has_right_standings(nights, stay, booked, sheet) }
+  require every stay in stays { has_right_standings(nights, stay, booked, sheet, now) }
 
   claim is_just(nights, stays) and every stay in stays { is_long_enough(stay, nights) }
 }

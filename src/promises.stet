@@ -377,6 +377,11 @@ pub proof fn an_owed_night_is_the_last_to_be_made_free(
       and changed.nights.get(other)?.standing is some(spare) {
     if freed.is_free and spare.offer == freed.offer { spare.is_free }
   }
+
+  if booking.change(stays, sheet, now, choice) returns changed
+      and changed.latest().stays.has(stay) {
+    owed_night_is_last(changed.nights, stay, booking.nights, sheet, now, owed, other)
+  }
 }
 
 // Every night that was asked for is booked, and no other. The stays that are recorded, by which
@@ -415,8 +420,13 @@ spec fn Reservation.remembers_rates(self, booked: Nights, sheet: RateSheet) -> B
 }
 
 // No stay is too short for its free nights, and each keeps and earns those that it should.
-spec fn Reservation.has_fair_free_nights(self, booked: Nights, sheet: RateSheet) -> Bool {
-  every stay in @latest().stays { has_right_standings(@nights, stay, booked, sheet) }
+spec fn Reservation.has_fair_free_nights(
+  self,
+  booked: Nights,
+  sheet: RateSheet,
+  now: HotelTime,
+) -> Bool {
+  every stay in @latest().stays { has_right_standings(@nights, stay, booked, sheet, now) }
 }
 
 // Each first-night step applies to just the nights that it should.

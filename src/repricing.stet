@@ -1,8 +1,8 @@
 // Decides which nights keep their booked rate, and which take today's or one that they remember.
 import time { Date }
-import ./calendar { Stay, are_apart, has_night }
+import ./calendar { HotelTime, Stay, are_apart, has_night }
 import ./nights { Night, Nights, standings_in }
-import ./offers { Standing, award_free_nights, is_fair_award }
+import ./offers { Standing, award_free_nights, is_fair_award, spares_fees }
 import ./rates { LockedRate, Name, NightRate, RateSheet, cheapest, is_same_rate, is_same_sale }
 
 // There's no rate for this night in a stay of this length.
@@ -92,20 +92,37 @@ pub spec fn standings_before(stay: Stay, booked: Nights, sheet: RateSheet) -> [S
   })
 }
 
+// Whether each night of `stay` is booked, and costs something to cancel.
+pub spec fn fees_before(stay: Stay, booked: Nights, now: HotelTime) -> [Bool] {
+  stay.nights().map(date => booked.get(date) is some(was) and was.fee(date, now) != 0)
+}
+
 // The stay's free nights are fair, and don't depend on the guest's other stays.
 pub spec fn has_right_standings(
   nights: Nights,
   stay: Stay,
   booked: Nights,
   sheet: RateSheet,
+  now: HotelTime,
 ) -> Bool {
   is_fair_award(standings_before(stay, booked, sheet), standings_in(nights, stay))
-    and standings_for(stay, booked, sheet) returns _
-    and standings_for(stay, booked, sheet) == standings_in(nights, stay)
+    and spares_fees(
+      standings_before(stay, booked, sheet),
+      standings_in(nights, stay),
+      fees_before(stay, booked, now),
+    )
+    and standings_for(stay, booked, sheet, now) returns _
+    and standings_for(stay, booked, sheet, now) == standings_in(nights, stay)
 }
 
 // Prices each night of `stays`, which `join_stays` has put in order.
-pub fn reprice(booked: Nights, stays: [Stay], sheet: RateSheet, choice: Name? = none) -> Nights {
+pub fn reprice(
+  booked: Nights,
+  stays: [Stay],
+  sheet: RateSheet,
+  now: HotelTime,
+  choice: Name? = none,
+) -> Nights {
   proved require are_apart(stays)
   claim if succeeds {
     every date: Date { result.has(date) == has_night(stays, date) }
@@ -128,7 +145,7 @@ pub fn reprice(booked: Nights, stays: [Stay], sheet: RateSheet, choice: Name? = 
   }
 
   claim if succeeds {
-    every stay in stays { has_right_standings(result, stay, booked, sheet) }
+    every stay in stays { has_right_standings(result, stay, booked, sheet, now) }
   }
 
   claim if fails NoRate { night, stay_length } {
@@ -143,10 +160,12 @@ pub fn reprice(booked: Nights, stays: [Stay], sheet: RateSheet, choice: Name? = 
     invariant every date: Date { nights.has(date) == has_night(stays[..done], date) }
 
     // Stays are apart, so adding one leaves the others' free nights as they were.
-    invariant every earlier in stays[..done] { has_right_standings(nights, earlier, booked, sheet) }
+    invariant every earlier in stays[..done] {
+      has_right_standings(nights, earlier, booked, sheet, now)
+    }
 
     spec before = nights
-    add_stay(edit nights, stay, booked, sheet, choice)
+    add_stay(edit nights, stay, booked, sheet, now, choice)
     prove every earlier in stays[..done] {
       standings_in(nights, earlier) == standings_in(before, earlier)
     }
@@ -155,7 +174,14 @@ pub fn reprice(booked: Nights, stays: [Stay], sheet: RateSheet, choice: Name? = 
   nights
 }
 
-fn add_stay(edit nights: Nights, stay: Stay, booked: Nights, sheet: RateSheet, choice: Name?) {
+fn add_stay(
+  edit nights: Nights,
+  stay: Stay,
+  booked: Nights,
+  sheet: RateSheet,
+  now: HotelTime,
+  choice: Name?,
+) {
   claim if succeeds {
     every date: Date {
       if stay.has(date) {
@@ -170,14 +196,14 @@ fn add_stay(edit nights: Nights, stay: Stay, booked: Nights, sheet: RateSheet, c
     }
   }
 
-  claim if succeeds { has_right_standings(nights, stay, booked, sheet) }
+  claim if succeeds { has_right_standings(nights, stay, booked, sheet, now) }
 
   claim if fails NoRate { night, stay_length } {
     stay.length() == stay_length and has_no_rate(night, stay, booked, sheet, choice)
   }
 
   dates = stay.nights()
-  standings = standings_for(stay, booked, sheet)
+  standings = standings_for(stay, booked, sheet, now)
   for i, date in dates {
     invariant every other: Date {
       if not stay.has(other) { nights.get(other) == (old nights).get(other) }
@@ -234,12 +260,16 @@ fn replacement_rate(
   if named is some(rate) and rate.price >= usual.price { rate } else { usual }
 }
 
-fn standings_for(stay: Stay, booked: Nights, sheet: RateSheet) -> List<Standing?> {
+fn standings_for(stay: Stay, booked: Nights, sheet: RateSheet, now: HotelTime) -> List<Standing?> {
   claim is_fair_award(standings_before(stay, booked, sheet), result)
+  claim spares_fees(standings_before(stay, booked, sheet), result, fees_before(stay, booked, now))
 
-  var standings = stay.nights().map(date => standing_for(date, booked, sheet))
+  dates = stay.nights()
+  var standings = dates.map(date => standing_for(date, booked, sheet))
+  has_fee = dates.map(date => booked.get(date) is some(was) and was.fee(date, now) > 0)
   prove standings == standings_before(stay, booked, sheet)
-  award_free_nights(edit standings)
+  prove has_fee == fees_before(stay, booked, now)
+  award_free_nights(edit standings, has_fee)
   standings
 }
 

@@ -1,4 +1,4 @@
-import ./helpers { march, prices, rate, stay }
+import ./helpers { at, march, prices, rate, stay }
 import ./money { Price }
 import ./rates { Offer, Rate }
 
@@ -6,9 +6,13 @@ fn sheet(flex: Price, saver: Price) -> RateSheet {
   RateSheet { rates: [rate("Flex", flex), Rate { ..rate("Saver", saver), min_stay: 3 }] }
 }
 
+fn priced(booked: Nights, stays: [Stay], today: RateSheet) -> Nights {
+  reprice(booked, stays, today, at(-9))
+}
+
 // Books March 1 to 6 at the Saver rate of 100, and then changes that at higher prices.
 fn changed_to(stays: [Stay], today: RateSheet = sheet(180, 130)) -> Nights {
-  reprice(reprice(Nights(), [stay(1, 6)], sheet(150, 100)), stays, today)
+  priced(priced(Nights(), [stay(1, 6)], sheet(150, 100)), stays, today)
 }
 
 test "extending keeps the booked nights' rate, and new nights take today's" {
@@ -45,16 +49,16 @@ fn with_offer() -> RateSheet {
 }
 
 test "a free night outlives its offer's withdrawal, but not a stay that's too short" {
-  booked = reprice(Nights(), [stay(1, 5)], with_offer())
+  booked = priced(Nights(), [stay(1, 5)], with_offer())
   withdrawn = sheet(180, 130)
   expect prices(booked) == [100, 100, 100, 0]
-  expect prices(reprice(booked, [stay(2, 6)], withdrawn)) == [100, 100, 0, 130]
-  expect prices(reprice(booked, [stay(2, 5)], withdrawn)) == [100, 100, 100]
-  expect prices(reprice(booked, [stay(1, 2), stay(3, 6)], withdrawn)) == [180, 100, 100, 130]
+  expect prices(priced(booked, [stay(2, 6)], withdrawn)) == [100, 100, 0, 130]
+  expect prices(priced(booked, [stay(2, 5)], withdrawn)) == [100, 100, 100]
+  expect prices(priced(booked, [stay(1, 2), stay(3, 6)], withdrawn)) == [180, 100, 100, 130]
 }
 
 test "only nights that were sold with an offer earn a free one" {
-  booked = reprice(Nights(), [stay(1, 4)], sheet(150, 100))
-  expect prices(reprice(booked, [stay(1, 5)], with_offer())) == [100, 100, 100, 100]
-  expect prices(reprice(Nights(), [stay(6, 10)], with_offer())) == [100, 100, 100, 100]
+  booked = priced(Nights(), [stay(1, 4)], sheet(150, 100))
+  expect prices(priced(booked, [stay(1, 5)], with_offer())) == [100, 100, 100, 100]
+  expect prices(priced(Nights(), [stay(6, 10)], with_offer())) == [100, 100, 100, 100]
 }

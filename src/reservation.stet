@@ -24,7 +24,7 @@ import ./nights {
 import ./offers { Standing, given_by, is_fair_award, nights_needed, sold_with }
 import ./rates { Name, RateSheet, is_same_rate, is_same_sale }
 import ./repricing {
-  NoRate, has_no_rate, has_right_memory, has_right_standings, is_right_rate,
+  NoRate, fees_before, has_no_rate, has_right_memory, has_right_standings, is_right_rate,
   naming_a_rate_is_never_cheaper, reprice, standings_before,
 }
 
@@ -132,7 +132,7 @@ pub fn book(
   }
 
   claim if succeeds { result.remembers_rates(Nights(), sheet) }
-  claim if succeeds { result.has_fair_free_nights(Nights(), sheet) }
+  claim if succeeds { result.has_fair_free_nights(Nights(), sheet, now) }
   claim if succeeds {
     result.has_right_first_nights(Nights(), ChargesToCome(), now)
   }
@@ -144,7 +144,7 @@ pub fn book(
 
   wanted = check_stays(stays)
   nights = price_nights(Nights(), ChargesToCome(), wanted, sheet, now, choice)
-  proof priced_is_sound(nights, wanted, Nights(), sheet)
+  proof priced_is_sound(nights, wanted, Nights(), sheet, now)
   price = total_price(nights)
   settled = Deposit(deposit).settle(0, price)
   event = Event {
@@ -173,7 +173,7 @@ pub fn Reservation.change(
   }
 
   claim if succeeds { result.remembers_rates(@nights, sheet) }
-  claim if succeeds { result.has_fair_free_nights(@nights, sheet) }
+  claim if succeeds { result.has_fair_free_nights(@nights, sheet, now) }
   claim if succeeds {
     result.has_right_first_nights(@nights, @charges_to_come(now), now)
   }
@@ -212,9 +212,9 @@ pub fn Reservation.change(
   }
 
   fee = carry_fees(@nights, edit nights, now)
-  proof still_priced(nights, priced, wanted, @nights, sheet, choice)
+  proof still_priced(nights, priced, wanted, @nights, sheet, now, choice)
   proof fees_change_no_count(nights, priced, wanted, @nights, to_come, now)
-  proof priced_is_sound(nights, wanted, @nights, sheet)
+  proof priced_is_sound(nights, wanted, @nights, sheet, now)
   @after(:changed, now, wanted, nights, fee)
 }
 
@@ -331,14 +331,14 @@ fn price_nights(
   choice: Name?,
 ) -> Nights fails Refusal {
   proved require are_apart(stays) and every _, from in to_come { now < from }
-  claim if succeeds { is_priced(result, stays, booked, sheet, choice) }
+  claim if succeeds { is_priced(result, stays, booked, sheet, now, choice) }
   claim if succeeds { are_counted(result, stays, booked, to_come, now) }
   claim if succeeds {
     every _, night in result { night.min_fee == 0 }
   }
 
   check_past_is_kept(booked, stays, now.date)
-  var nights = reprice(booked, stays, sheet, choice) catch NoRate { night, stay_length } {
+  var nights = reprice(booked, stays, sheet, now, choice) catch NoRate { night, stay_length } {
     if choice is some(name) and not booked.has(night) {
       fail Refusal.no_named_rate(name, night, stay_length)
     }
@@ -348,7 +348,7 @@ fn price_nights(
 
   spec priced = nights
   count_first_nights(booked, edit nights, stays, to_come, now)
-  proof still_priced(nights, priced, stays, booked, sheet, choice)
+  proof still_priced(nights, priced, stays, booked, sheet, now, choice)
   nights
 }
 
