@@ -241,6 +241,48 @@ test "a named rate that isn't open exits with 1, says why, and saves nothing" wi
   })
 }
 
+// Books three nights at Saver, on README.md's sheet with Basic added, which can't be canceled.
+// Returns the command that gives up the last of them.
+fn shorten_saver() -> Text {
+  basic = `
+    { "name": "Basic", "first": "2027-03-01", "last": "2027-03-31", "price": 120.00,
+      "cancellation": [{ "percent": 100 }] },
+    `
+  write_file("rates", sheet.replace(`"rates": [`, `"rates": [` + basic))
+  booked = quoted("book 2027-03-10/2027-03-13 --rates rates --at 2027-03-01T09:00 --save saver")
+  expect booked.total == 300
+  "change 2027-03-10/2027-03-12 --booking saver --rates rates --at 2027-03-02T09:00"
+}
+
+test "a quote says which repriced nights missed the named rate" with scenarios {
+  expected = """
+    Night       Outcome   Rate      Was     Now  Cost to cancel
+    2027-03-10  repriced  Basic  100.00  120.00  120.00 now
+    2027-03-11  repriced  Basic  100.00  120.00  120.00 now
+    2027-03-12  dropped   Saver  100.00       -  -
+    Not at the rate named "flex": 2027-03-10, 2027-03-11
+
+    Nights           240.00
+    """
+  with_booking(() => {
+    command = "{shorten_saver()} --rate flex"
+    printed = run_command(command)
+    expect printed.exit_code == 0 and printed.stdout.starts_with(expected)
+    expect quoted(command).total == 240
+    lines = run_command("{command} --json").stdout.split_text(`"outcome"`)
+    expect lines[1..].map(line => line.contains(`"missed_rate":"flex"`)) == [true, true, false]
+    expect not lines[3].contains("missed_rate")
+  })
+}
+
+test "it says nothing of that if the rate was had, or none was named" with scenarios {
+  with_booking(() => {
+    printed = run_command("{shorten_saver()} {each("--rate Flex", "")} {each("--json", "")}")
+    expect printed.exit_code == 0
+    expect not printed.stdout.contains("missed_rate") and not printed.stdout.contains("Not at")
+  })
+}
+
 test "a blank --rate exits with 2, and saves nothing" with scenarios {
   with_booking(() => {
     command = each(copy book_four, move_to("2027-03-10/2027-03-15"))
