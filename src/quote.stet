@@ -35,6 +35,7 @@ pub data Line {
   price: Price?,
   free_by: Name?,  // the offer that makes this night free
   terms: List<Term>,
+  missed_rate: Name? = none,  // the rate that was named, if this night was repriced at another
 }
 
 pub data OfferResult { name: Name, old_free_nights: Int, free_nights: Int, is_lost: Bool }
@@ -54,6 +55,7 @@ pub fn book(
   }
 
   claim if succeeds { result.is_true(Nights(), 0, now) }
+  claim if succeeds { result.tells_of_misses(choice) }
   claim if fails Refusal(reason) {
     reservation.book(stays, deposit, sheet, now, choice) fails other and other == reason
   }
@@ -74,6 +76,7 @@ pub fn change(
   }
 
   claim if succeeds { result.is_true(booking.nights, booking.fees, now) }
+  claim if succeeds { result.tells_of_misses(choice) }
   claim if fails Refusal(reason) {
     booking.change(stays, sheet, now, choice) fails other and other == reason
   }
@@ -87,6 +90,7 @@ pub fn cancel(booking: Reservation, now: HotelTime) -> Quote fails Refusal {
   }
 
   claim if succeeds { result.is_true(booking.nights, booking.fees, now) }
+  claim if succeeds { result.tells_of_misses(none) }
   claim if fails Refusal(reason) { booking.cancel(now) fails other and other == reason }
 
   describe(booking.nights, booking.cancel(now))
@@ -98,6 +102,7 @@ pub fn no_show(booking: Reservation, now: HotelTime) -> Quote fails Refusal {
   }
 
   claim if succeeds { result.is_true(booking.nights, booking.fees, now) }
+  claim if succeeds { result.tells_of_misses(none) }
   claim if fails Refusal(reason) { booking.no_show(now) fails other and other == reason }
 
   describe(booking.nights, booking.no_show(now))

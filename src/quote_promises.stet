@@ -13,6 +13,18 @@ spec fn Quote.is_true(self, old_nights: Nights, old_fees: Amount, now: HotelTime
     and @refund == @reservation.latest().refund
 }
 
+// If I name a rate, each night that's added or repriced gets it, or I'm told. No other line says
+// so.
+spec fn Quote.tells_of_misses(self, choice: Name?) -> Bool {
+  every line in @lines {
+    if line.outcome == :kept or line.outcome == :dropped or choice == line.rate {
+      line.missed_rate is none
+    } else {
+      line.missed_rate == choice
+    }
+  }
+}
+
 // The sums that a guest can do from the quote alone.
 spec fn Quote.adds_up(self) -> Bool {
   @price == @lines.sum(line => line.price else 0)
