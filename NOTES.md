@@ -28,7 +28,8 @@
 11. If I give up some nights and the rest keep their rates and prices, canceling the rest at that moment
     costs me in all just what canceling everything would have.
 12. A no-show costs me just what canceling at the end of my arrival day would have.
-13. If I name a rate, every night that I add is at that rate, or I'm refused and told why.
+13. If I name a rate, every night that I add is at that rate, or I'm refused and told why. Every night
+    that's repriced gets it too, or the quote tells me that it didn't.
 14. If every rate charges the first night, changing my dates before that charge starts never leaves me
     without one.
 15. A night that I already owe on is never made free while another night of that stay and offer could be.

@@ -85,8 +85,10 @@ kept night keeps its booked rate. A blank name is a bad argument.
 - **If an added night has no open rate of that name, the request is refused,** as in `there's no rate
   named "Saver" for 2027-03-10 in a stay of 2 nights`. The library's refusal is `no_named_rate`.
 - **A repriced night isn't refused for that.** It takes a rate of that name that it remembers, unless
-  that's cheaper than today's cheapest. Otherwise it's priced as if no rate were named, so look at the
-  quote's Rate column.
+  that's cheaper than today's cheapest. Otherwise it's priced as if no rate were named.
+- **The quote says which nights missed the name.** Each has it as `missed_rate` on its line, and no other
+  line has that field. The printed quote lists them just under the table of nights, as in
+  `Not at the rate named "flex": 2027-03-10, 2027-03-11`.
 
 ## A reservation that a hotel supplies
 It's the JSON that `--save` writes. One that contradicts itself can't be read, and the error names the
@@ -143,7 +145,8 @@ the library quotes the same refund again, and forgets any fee that was charged o
   none, the cheapest that it remembers, with that rate's deadlines. No night is in a stay that's too
   short for its rate. Which of two equal rates is taken is only tested.
 - **A named rate.** Every added night has the cheapest open rate of that name, with its deadlines. So
-  does a repriced night if there is one, and otherwise it's priced as "Choosing a rate" says. That a
+  does a repriced night if there is one, and otherwise it's priced as "Choosing a rate" says. A line has
+  `missed_rate` just if its night was repriced at a rate of another name. That a
   refusal is for the earliest night is only tested. Naming a rate should never get a night a cheaper one
   than naming none. That's proved only of a single request, and two changes in a row can break it, as
   [REVIEWS.md](REVIEWS.md) shows.

@@ -148,7 +148,20 @@ test "but naming a remembered rate doesn't get a price below today's" {
 
 test "shortening isn't refused for want of the named rate" {
   today = each(sheet_with([basic()]), RateSheet { rates: [] })
-  expect shorten(each("Saver", "Nowhere"), today) == shorten(none, today)
+  name: Name = each("Saver", "Nowhere")
+  var told = shorten(none, today)
+  for i in 0..2 { told.lines[i].missed_rate = name }
+  expect shorten(name, today) == told
+}
+
+test "only a repriced night that misses the named rate says so" {
+  today = RateSheet { rates: [basic(), Rate { ..rate("Crew", 130), first: march(11) }] }
+  stays = [stay(10, 12), stay(13, 16), stay(20, 21)]
+  changed = change(book(stay(10, 16)), stays, "Crew", today)
+  expect changed.lines.map(line => line.outcome)
+    == [:repriced, :repriced, :dropped, :kept, :kept, :kept, :added]
+  expect changed.lines[0].missed_rate == "Crew"
+  expect changed.lines[1..].all(line => line.missed_rate is none)
 }
 
 test "a repriced night with no rate of any name is refused as it was" {

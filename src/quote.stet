@@ -60,7 +60,7 @@ pub fn book(
     reservation.book(stays, deposit, sheet, now, choice) fails other and other == reason
   }
 
-  describe(Nights(), reservation.book(stays, deposit, sheet, now, choice))
+  describe(Nights(), reservation.book(stays, deposit, sheet, now, choice), choice)
 }
 
 // `stays` is all that the guest now wants, including any nights that have passed.
@@ -81,7 +81,7 @@ pub fn change(
     booking.change(stays, sheet, now, choice) fails other and other == reason
   }
 
-  describe(booking.nights, booking.change(stays, sheet, now, choice))
+  describe(booking.nights, booking.change(stays, sheet, now, choice), choice)
 }
 
 pub fn cancel(booking: Reservation, now: HotelTime) -> Quote fails Refusal {
@@ -108,10 +108,10 @@ pub fn no_show(booking: Reservation, now: HotelTime) -> Quote fails Refusal {
   describe(booking.nights, booking.no_show(now))
 }
 
-fn describe(old_nights: Nights, take booking: Reservation) -> Quote {
+fn describe(old_nights: Nights, take booking: Reservation, choice: Name? = none) -> Quote {
   event = booking.latest()
   Quote {
-    lines: lines_for(old_nights, booking.nights, event.at),
+    lines: lines_for(old_nights, booking.nights, event.at, choice),
     offers: offer_results(old_nights, booking.nights),
     price: total_price(booking.nights),
     earlier_fees: booking.fees - event.fee,
@@ -125,8 +125,9 @@ fn describe(old_nights: Nights, take booking: Reservation) -> Quote {
   }
 }
 
-fn lines_for(before: Nights, after: Nights, now: HotelTime) -> List<Line> {
+fn lines_for(before: Nights, after: Nights, now: HotelTime, choice: Name?) -> List<Line> {
   claim are_true(result, before, after, now)
+  claim every line in result { line.tells_of_miss(choice) }
   claim result.sum(line => line.old_price else 0) == price_sum(before)
   claim result.sum(line => line.price else 0) == price_sum(after)
 
@@ -136,7 +137,7 @@ fn lines_for(before: Nights, after: Nights, now: HotelTime) -> List<Line> {
     every i in 0..j { dates[i] < dates[j] }
   }
 
-  lines = dates.map(date => line_for(date, before.get(date), after.get(date), now))
+  lines = dates.map(date => line_for(date, before.get(date), after.get(date), now, choice))
   prove every i, date in dates { lines[i].date == date }
   prove are_true(lines, before, after, now)
   proof sum_by_lines(
@@ -154,8 +155,14 @@ fn lines_for(before: Nights, after: Nights, now: HotelTime) -> List<Line> {
   lines
 }
 
-fn line_for(date: Date, before: read Night?, after: read Night?, now: HotelTime) -> Line {
-  claim result.date == date and result.is_true(before, after, now)
+fn line_for(
+  date: Date,
+  before: read Night?,
+  after: read Night?,
+  now: HotelTime,
+  choice: Name?,
+) -> Line {
+  claim result.date == date and result.is_true(before, after, now) and result.tells_of_miss(choice)
 
   (outcome, rate) = match (before, after) {
     (some(was), some(night)) => (
@@ -167,6 +174,7 @@ fn line_for(date: Date, before: read Night?, after: read Night?, now: HotelTime)
     (none, none) => panic("a line's date is in one of the bookings")
   }
 
+  is_missed = outcome is :added | :repriced and choice != rate
   Line {
     date,
     outcome,
@@ -175,6 +183,7 @@ fn line_for(date: Date, before: read Night?, after: read Night?, now: HotelTime)
     price: after?.price(),
     free_by: after?.free_by()?.name,
     terms: after?.terms(date, now) else [],
+    missed_rate: if is_missed { choice } else { none },
   }
 }
 

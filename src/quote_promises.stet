@@ -16,12 +16,14 @@ spec fn Quote.is_true(self, old_nights: Nights, old_fees: Amount, now: HotelTime
 // If I name a rate, each night that's added or repriced gets it, or I'm told. No other line says
 // so.
 spec fn Quote.tells_of_misses(self, choice: Name?) -> Bool {
-  every line in @lines {
-    if line.outcome == :kept or line.outcome == :dropped or choice == line.rate {
-      line.missed_rate is none
-    } else {
-      line.missed_rate == choice
-    }
+  every line in @lines { line.tells_of_miss(choice) }
+}
+
+spec fn Line.tells_of_miss(self, choice: Name?) -> Bool {
+  if @outcome == :kept or @outcome == :dropped or choice == @rate {
+    @missed_rate is none
+  } else {
+    @missed_rate == choice
   }
 }
 

@@ -6,7 +6,7 @@ import ./nights { Term }
 import ./quote { Line, OfferResult, Quote }
 
 pub fn report(quote: Quote) -> Text {
-  var sections: List<Text> = [nights_table(quote.lines)]
+  var sections: List<Text> = [nights_table(quote.lines) + missed_rate_line(quote.lines)]
   if not quote.offers.is_empty() { sections.push(quote.offers.map(offer_line).join("")) }
   sections.push(totals_table(quote))
   sections.join("\n")
@@ -27,6 +27,13 @@ fn nights_table(lines: [Line]) -> Text {
   }
 
   unicode.format_table(rows, [:left, :left, :left, :right, :right])
+}
+
+// A request names at most one rate, so all the nights that missed it share a line.
+fn missed_rate_line(lines: [Line]) -> Text {
+  name = lines.first_where(line => line.missed_rate is not none)?.missed_rate else return ""
+  dates = lines.filter_map(line => line.missed_rate.map(_ => "{line.date}"))
+  "Not at the rate named \"{printf.replace_control_chars(name)}\": {dates.join(", ")}\n"
 }
 
 fn price_cell(price: Price?) -> Text { price.map(known => "{known}") else "-" }

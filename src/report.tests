@@ -3,6 +3,7 @@ import json
 import ./deposit { Deposit }
 import ./helpers { SuppliedDeposit, at, stay, usual_sheet }
 import ./money { Amount }
+import ./rates { Name }
 
 fn any_quote() -> Quote { quote.book([stay(10, 11)], 0, usual_sheet(), at(1)) }
 
@@ -67,7 +68,9 @@ test "each row of the totals has the quote's own figure" (
 test "each night's row has its own line's figures" (drawn: List<Line>) {
   var lines = List<Line>(), expected: List<Text> = ["Night Outcome Rate Was Now Cost to cancel"]
   for i, line in drawn {
-    lines.push(Line { ..line, rate: "Rate{i}", free_by: line.free_by.map(_ => "Offer{i}") })
+    free_by: Name? = line.free_by.map(_ => "Offer{i}")
+    missed_rate: Name? = line.missed_rate.map(_ => "Flex")
+    lines.push(Line { ..line, rate: "Rate{i}", free_by, missed_rate })
     rate = if line.free_by is none { "Rate{i}" } else { "Rate{i}, free by Offer{i}" }
     was = if line.old_price is some(price) { "{price}" } else { "-" }
     now = if line.price is some(price) { "{price}" } else { "-" }
@@ -76,7 +79,18 @@ test "each night's row has its own line's figures" (drawn: List<Line>) {
     expected.push("{line.date} {line.outcome.name} {rate} {was} {now} {terms.join(", ")}")
   }
 
+  missed = drawn.filter(line => line.missed_rate is not none).map(line => "{line.date}")
+  if not missed.is_empty() {
+    expected.push("Not at the rate named \"Flex\": {missed.join(", ")}")
+  }
+
   expect sections(Quote { ..any_quote(), lines })[0] == expected
+}
+
+test "a missed name with a line break in it is still printed on one line" {
+  var answer = any_quote()
+  answer.lines[0].missed_rate = "Fl\nex"
+  expect sections(answer)[0].size == 3 and sections(answer)[0][2].ends_with(`ex": 2027-03-10`)
 }
 
 test "each offer's row has its own counts, and says what became of it" {
