@@ -7,6 +7,10 @@ const sheet: [u8] = embed "../examples/rates.json"
 // What --save wrote for `booked`, before nights remembered any rates.
 const older_booking: [u8] = embed "../tests/older_booking.json"
 
+// What it wrote for three nights at Saver, when Flex's step could have an `at` and no
+// `days_before`.
+const dayless_booking: [u8] = embed "../tests/dayless_booking.json"
+
 // The machine starts with a rate sheet, and with four nights from March 10 in the file `booked`.
 fn with_booking(scene: fn()) {
   scenarios.run(main, autostart: false, () => {
@@ -202,6 +206,40 @@ test "a sheet's step can be for the first night, but not for none" with scenario
     write_file("rates", first_night_rates(0))
     expect run_command(book_four)
       == refused(2, `rates: "rates[0].cancellation[0].nights": must be at least 1`)
+  })
+}
+
+const book_two = "book 2027-03-10/2027-03-12 --rates rates --at 2027-03-01T09:00"
+
+test "a sheet's step with a time and no day exits with 2, and saves nothing" with scenarios {
+  with_booking(() => {
+    write_file("rates", sheet.replace(`"days_before": 1, "at"`, `"at"`))
+    rule = "a step with `at` needs `days_before`"
+    expect run_command("{book_two} --save flex") == refused(2, "rates: \"rates[0]\": {rule}")
+    expect read_file("flex") is none
+  })
+}
+
+test "a step for the arrival day starts at its time" with scenarios {
+  with_booking(() => {
+    write_file("rates", sheet.replace(`"days_before": 1, "at"`, `"days_before": 0, "at"`))
+    booked = quoted(book_two)
+    expect booked.total == 300
+    for line in booked.lines {
+      expect line.terms.map(term => "{term.fee} from {term.from}")
+        == ["0.00 from 2027-03-01T09:00", "150.00 from 2027-03-10T18:00"]
+    }
+  })
+}
+
+test "a saved night that remembers a step with a time and no day is read as it was" with scenarios {
+  with_booking(() => {
+    write_file("dayless", dayless_booking)
+    expect quoted("cancel --booking dayless --at 2027-03-02T09:00").total == 0
+    write_file("rates", no_rates)
+    shortened =
+      quoted("change 2027-03-10/2027-03-12 --booking dayless --rates rates --at 2027-03-02T09:00")
+    expect shortened.lines[..2].map(line => line.terms[0].fee) == [150, 150]
   })
 }
 
