@@ -1,7 +1,7 @@
 // What the hotel has on sale today, for one kind of room.
 import json { Json }
 import time { Date }
-import ./calendar { NightCount, Stay }
+import ./calendar { NightCount, Stay, midnight }
 import ./cancellation { Deadline, Penalty }
 import ./money { Price }
 
@@ -17,6 +17,15 @@ pub data Rate {
   min_stay: NightCount = 1,
   cancellation: List<Penalty> = [],
 } where first <= last, "`last` can't be before `first`"
+
+// A time of day that a hotel gives is never ignored. The step starts at that time, unless its day
+// is before the calendar begins.
+pub proof fn a_step_starts_at_its_time(rate: Rate, step: Penalty, arrival: Date) {
+  require rate.cancellation.has(step) and step.at != midnight
+
+  claim step.deadline(arrival).from is some(from) and from.time == step.at
+    or step.days_before is some(days) and arrival.plus_days(-days) is none
+}
 
 // Of a stay's nights from `first` to `last`, including both, every `nth` is free.
 pub data Offer { name: Name, first: Date, last: Date, nth: Nth }
