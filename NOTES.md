@@ -51,7 +51,8 @@
   apply to the night, rounded down to a cent, or the night's carried fee if that's more.
 - A step with `nights`, a first-night step, applies only to a night among the first so many paid nights
   of its stay. Every night above 0.00 counts, whatever its rate, and even if it has passed.
-- A remembered step without `at` starts at midnight, on the hotel's word.
+- A remembered step without `at` starts at midnight, on the hotel's word. One with `at` and no
+  `days_before`, which a sheet can't have, is still read, and applies from the moment that it's sold.
 - Each stay's nights are counted at booking and at every change. Kept nights that a started first-night
   step applies to come first, and otherwise the count is by date. A repriced night is counted afresh.
 - A kept night that becomes free isn't counted, even if a started first-night step still applies to it.

@@ -50,7 +50,8 @@ It lists what's on sale today to this guest, for one kind of room. See
   and a `cancellation` list. A new night takes the cheapest rate whose minimum its stay meets,
   unless the guest names one.
 - **A step of `cancellation`** costs `percent` of the night's price from `days_before` the arrival, `at`
-  midnight unless it gives a time. With no `days_before`, it applies from the booking.
+  midnight unless it gives a time. With no `days_before`, it applies from the booking, and a sheet that
+  gives such a step any `at` but midnight is a bad file. For the arrival day, write `"days_before": 0`.
 - **A first-night step** also gives `nights`, from 1, and applies only to the first so many paid nights
   of a stay. "Cancel by 18:00 the day before, or pay the first night" is
   `{ "percent": 100, "nights": 1, "days_before": 1, "at": "18:00" }`.
@@ -199,6 +200,9 @@ the library quotes the same refund again, and forgets any fee that was charged o
 
 Checked as it's read: a supplied reservation, against those rules. That shows that it agrees with
 itself, and not that it's true or the latest, or that its first nights were counted rightly.
+
+Checked as it's read: a sheet has no step with a time and no day. Building such a `Rate` in code panics.
+Given that, it's proved that a sheet's step starts at the time that it gives.
 
 Checked on every call: no fee is negative, and the fee that a night carries isn't above its price.
 

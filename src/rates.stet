@@ -16,7 +16,11 @@ pub data Rate {
   price: Price,
   min_stay: NightCount = 1,
   cancellation: List<Penalty> = [],
-} where first <= last, "`last` can't be before `first`"
+}
+  where first <= last, "`last` can't be before `first`",
+    // The rule isn't on Penalty, since a saved night may remember such a step.
+    cancellation.all(step => step.at == midnight or step.days_before is not none),
+    "a step with `at` needs `days_before`"
 
 // A time of day that a hotel gives is never ignored. The step starts at that time, unless its day
 // is before the calendar begins.

@@ -35,6 +35,16 @@ test "a rate with a bad value is refused as it's read" {
   expect json.decode_strict<RateSheet>(good.replace(from, to)) fails json.Error { .. }
 }
 
+test "a step with no day is read only if its time is midnight" {
+  sheet = `
+    {"rates": [{"name": "A", "first": "2027-03-01", "last": "2027-03-09", "price": 9,
+                "cancellation": [{"percent": 5}, {"percent": 100, "at": "00:00"}]}]}
+    `.replace("100", each("100", `100, "nights": 1`))
+  expect json.decode_strict<RateSheet>(sheet).rates[0].cancellation.size == 2
+  timed = sheet.replace("00:00", each("00:00:00.001", "18:00"))
+  expect json.decode_strict<RateSheet>(timed) fails json.Error { .. }
+}
+
 test "a night takes the first offer that covers it" {
   early = Offer { name: "Early", first: march(1), last: march(2), nth: 4 }
   sheet = RateSheet { rates: [], offers: [early, Offer { ..early, name: "Long", last: march(3) }] }

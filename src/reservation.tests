@@ -258,7 +258,7 @@ test "no field can be left out of a reservation to make it cheaper to cancel" {
 }
 
 test "no field of a first-night step can be left out to shed its charge in the next count" {
-  sheet = first_night_sheet(Penalty { ..first_night_step(), days_before: each(1, none) })
+  sheet = first_night_sheet(each(first_night_step(), Penalty { percent: 100, nights: 1 }))
   booked = book([stay(10, 13)], 0, sheet, at(1))
   (now, wanted) = (at(each(5, 9), "19:00"), [stay(each(9, 11), 13)])
   today = first_night_sheet(price: each(100, 200))
@@ -273,7 +273,7 @@ test "no field of a first-night step can be left out to shed its charge in the n
 }
 
 test "a remembered first-night step can't be made to start days early by leaving out a field" {
-  var sheet = first_night_sheet(Penalty { ..first_night_step(), days_before: each(1, none) })
+  var sheet = first_night_sheet(each(first_night_step(), Penalty { percent: 100, nights: 1 }))
   sheet.rates.push(Rate { ..rate("Saver", 100), min_stay: 3 })
   booked = book([stay(10, 13)], 0, sheet, at(1))
   whole = drop_two_nights(booked)
