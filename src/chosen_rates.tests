@@ -176,3 +176,28 @@ test "a guest who leaves early can name the rate for the nights that were had" {
   expect quote.change(booking, [stay(10, 12)], sheet, at(12), "Basic").price == 240
   expect quote.change(booking, [stay(10, 12)], sheet, at(12), "Flex").price == 300
 }
+
+// Books three nights at Saver, beside Flex, and on the second day asks for two at Flex.
+fn name_withdrawn_flex(today: RateSheet) -> Quote {
+  sold_from = RateSheet { rates: [rate("Flex", 150), Rate { ..rate("Saver", 100), min_stay: 3 }] }
+  booking = saved(book(stay(10, 13), none, sold_from))
+  quote.change(booking, [stay(10, 12)], today, at(11, "09:00"), "Flex")
+}
+
+fn duo_and_walk_in(walk_in: Price) -> RateSheet {
+  RateSheet { rates: [Rate { ..rate("Duo", 140), min_stay: 2 }, rate("Walk-in", walk_in)] }
+}
+
+test "naming a rate and then shortening again doesn't get back a withdrawn price" {
+  today = duo_and_walk_in(300)
+  two = name_withdrawn_flex(today)
+  expect held(two) == List.filled(2, "repriced Duo 140.00") and two.total == 280
+  expect two.lines.map(line => line.missed_rate) == ["Flex", "Flex", none]
+  one = quote.change(saved(two), [stay(10, 11)], today, at(11, "09:00"))
+  expect held(one) == ["repriced Walk-in 300.00"] and one.total == 300
+}
+
+test "a remembered rate is taken by name if no stay that it allows costs more today" {
+  two = name_withdrawn_flex(duo_and_walk_in(each(145, 150)))
+  expect held(two) == List.filled(2, "repriced Flex 150.00") and two.total == 300
+}
