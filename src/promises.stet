@@ -319,6 +319,28 @@ spec fn is_sold_as(night: Night, date: Date, sheet: RateSheet, name: Name) -> Bo
   }
 }
 
+// Whatever rate I name, a night that's added or repriced isn't given a price below what the hotel
+// asks today, for its stay or for any shorter one in which it would keep that rate.
+pub proof fn no_night_gets_a_withdrawn_price(
+  booking: Reservation,
+  stays: [Stay],
+  sheet: RateSheet,
+  now: HotelTime,
+  choice: Name?,
+  stay: Stay,
+  date: Date,
+  length: Int,
+) {
+  require stay.has(date) and length <= stay.length()
+  require not (booking.nights.get(date) is some(was) and was.rate.min_stay <= stay.length())
+
+  claim if booking.change(stays, sheet, now, choice) returns changed
+      and changed.latest().stays.has(stay)
+      and changed.nights.get(date) is some(night) {
+    if night.rate.min_stay <= length { not sheet.asks_more(night.rate.price, date, length) }
+  }
+}
+
 // A retained night keeps its price, free or paid, in a stay that's long enough for its rate and for
 // the free nights that are retained. The one exception is a night that its offer now makes free.
 pub proof fn a_retained_night_keeps_its_price(

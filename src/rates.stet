@@ -72,6 +72,14 @@ pub spec fn RateSheet.has_named_rate(self, name: Name, night: Date, stay_length:
   any rate in @rates { rate.name == name and rate.is_open(night, stay_length) }
 }
 
+// There's a rate on sale for this night in a stay of this length, and every one is above this
+// price.
+pub spec fn RateSheet.asks_more(self, price: Price, night: Date, stay_length: Int) -> Bool {
+  @has_rate(night, stay_length) and every rate in @rates {
+    if rate.is_open(night, stay_length) { price < rate.price }
+  }
+}
+
 // The rates that are on sale for this night, for stays of any length, in the order listed.
 pub fn RateSheet.rates_on(self, night: Date) -> List<NightRate> {
   claim every length: Int {
