@@ -1,12 +1,7 @@
 # Notes
 
 ## Open questions
-- What should a repriced night take when the sheet has no open rate of the chosen name? The ticket
-  refuses only for an added night, and rule 10 forbids it here. So the night takes a rate of that name that
-  it remembers, unless that's cheaper than today's cheapest, which would let a move beat leaving early
-  (rule 2). Otherwise it's priced as if no rate were named, and its line in the quote shows which it got.
-- Should the choice reach a repriced night that has passed? As the ticket says, it does. So a guest who
-  leaves early and names a dearer rate pays more, for nights that can no longer be canceled.
+None.
 
 ## Rules that must always hold
 1. A night that I keep keeps its booked rate and deadlines, unless my stay is now too short for that
@@ -41,6 +36,10 @@
 - If rates tie, the first listed is taken. Cancellation terms play no part in the choice.
 - A chosen name isn't trimmed. It isn't looked up unless a night is added or repriced, so a change that
   only drops nights is accepted even if the name is on no sheet.
+- A choice reaches repriced nights that have passed. So a guest who leaves early and names a dearer rate
+  pays more, for nights that can no longer be canceled.
+- A repriced night with no open rate of the chosen name tries only the cheapest of that name that it
+  remembers and its stay allows. A length of stay that has no rate today doesn't count against that one.
 - A night that's added at a chosen rate remembers the shorter stays' rates of every name.
 - If several nights can't be priced, the refusal is for the earliest, whether it's added or repriced.
 - A night that loses its rate takes today's even if one that it remembers is cheaper. Being repriced

@@ -85,8 +85,9 @@ kept night keeps its booked rate. A blank name is a bad argument.
 
 - **If an added night has no open rate of that name, the request is refused,** as in `there's no rate
   named "Saver" for 2027-03-10 in a stay of 2 nights`. The library's refusal is `no_named_rate`.
-- **A repriced night isn't refused for that.** It takes a rate of that name that it remembers, unless
-  that's cheaper than today's cheapest. Otherwise it's priced as if no rate were named.
+- **A repriced night isn't refused for that.** It takes a rate of that name that it remembers, but only
+  if that isn't cheaper than today's cheapest, for its stay or for any shorter one that the remembered
+  rate allows. Otherwise it's priced as if no rate were named.
 - **The quote says which nights missed the name.** Each has it as `missed_rate` on its line, and no other
   line has that field. The printed quote lists them just under the table of nights, as in
   `Not at the rate named "flex": 2027-03-10, 2027-03-11`.
@@ -148,9 +149,9 @@ the library quotes the same refund again, and forgets any fee that was charged o
 - **A named rate.** Every added night has the cheapest open rate of that name, with its deadlines. So
   does a repriced night if there is one, and otherwise it's priced as "Choosing a rate" says. A line has
   `missed_rate` just if its night was repriced at a rate of another name. That a
-  refusal is for the earliest night is only tested. Naming a rate should never get a night a cheaper one
-  than naming none. That's proved only of a single request, and two changes in a row can break it, as
-  [REVIEWS.md](REVIEWS.md) shows.
+  refusal is for the earliest night is only tested. In one request, naming a rate never gets a night a
+  cheaper one than naming none. And no night that a change adds or reprices gets a rate below today's
+  cheapest, for its stay or for any shorter one that the rate allows.
 - **Shortening.** If the sheet that a night was added from had a rate for it in a shorter stay, no later
   change is refused for want of that night's rate in such a stay. That a saved file keeps the rates is
   only tested.

@@ -201,3 +201,23 @@ test "a remembered rate is taken by name if no stay that it allows costs more to
   two = name_withdrawn_flex(duo_and_walk_in(each(145, 150)))
   expect held(two) == List.filled(2, "repriced Flex 150.00") and two.total == 300
 }
+
+// Books five nights at Weekly, beside these rates, and asks for four at Flex.
+fn name_remembered_flex(remembered: [Rate], today: [Rate]) -> List<Text> {
+  sold_from = RateSheet { rates: [Rate { ..rate("Weekly", 50), min_stay: 5 }] + remembered }
+  held(change(book(stay(10, 15), none, sold_from), [stay(10, 14)], "Flex", RateSheet {
+    rates: today,
+  }))
+}
+
+test "a remembered rate is compared at each length that it allows, and at no other" {
+  (min_stay, taken) = each((1, "Trio 140.00"), (2, "Trio 140.00"), (3, "Flex 150.00"))
+  today = [Rate { ..rate("Trio", 140), min_stay: 3 }, Rate { ..rate("Duo", 300), min_stay: 2 }]
+  expect name_remembered_flex([Rate { ..rate("Flex", 150), min_stay }], today)
+    == List.filled(4, "repriced {taken}")
+}
+
+test "only the cheapest remembered rate of the name is tried" {
+  expect name_remembered_flex([rate("Flex", 150), rate("Flex", 300)], duo_and_walk_in(300).rates)
+    == List.filled(4, "repriced Duo 140.00")
+}

@@ -339,6 +339,17 @@ pub proof fn no_night_gets_a_withdrawn_price(
       and changed.nights.get(date) is some(night) {
     if night.rate.min_stay <= length { not sheet.asks_more(night.rate.price, date, length) }
   }
+
+  if booking.change(stays, sheet, now, choice) returns changed
+      and changed.latest().stays.has(stay)
+      and changed.nights.get(date) is some(night)
+      and night.rate.min_stay <= length {
+    prove every other in changed.latest().stays {
+      if other.has(date) { other == stay }
+    }
+
+    right_rate_is_not_withdrawn(night.rate, date, stay, booking.nights, sheet, choice, length)
+  }
 }
 
 // A retained night keeps its price, free or paid, in a stay that's long enough for its rate and for

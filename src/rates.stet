@@ -195,6 +195,22 @@ pub fn RateSheet.best_rate(self, night: Date, stay: Stay, choice: Name? = none) 
   cheapest(@rates_on(night), stay, choice)
 }
 
+// Whether the rate is cheaper than today's cheapest, for a stay of this length or for any shorter
+// one that it allows.
+pub fn RateSheet.is_undercut_by(self, rate: LockedRate, night: Date, stay_length: Int) -> Bool {
+  claim result == any length: Int {
+    rate.min_stay <= length <= stay_length and @asks_more(rate.price, night, length)
+  }
+
+  // A longer stay has all the rates of a shorter, so the shortest that has any is the dearest.
+  on_sale = @rates_on(night)
+  lowest_minimum = on_sale.map(listed => listed.min_stay).min() else return false
+  shortest = max(rate.min_stay, lowest_minimum)
+  is_cheaper = on_sale.all(listed => shortest < listed.min_stay or rate.price < listed.price)
+  prove is_cheaper == @asks_more(rate.price, night, shortest)
+  shortest <= stay_length and is_cheaper
+}
+
 // Offers don't combine, so a night takes the first listed that covers it.
 pub fn RateSheet.offer(self, night: Date) -> LockedOffer? {
   claim match @offers.find_where(offer => not (night < offer.first or offer.last < night)) {

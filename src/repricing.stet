@@ -11,7 +11,8 @@ pub data NoRate { night: Date, stay_length: Int }
 // Whether `rate` is the right one for a night of `stay`: the booked rate if the stay is long enough
 // for it, or else today's best, or else the best that a booked night remembers. If a name is
 // chosen, a new night takes only a rate of that name. A repriced one tries those first, but takes
-// none that it remembers if that's cheaper than today's best.
+// none that it remembers if that's cheaper than today's best, for this stay or for a shorter one
+// that it allows.
 pub spec fn is_right_rate(
   rate: LockedRate,
   date: Date,
@@ -27,8 +28,9 @@ pub spec fn is_right_rate(
     is_same_rate(rate, was.rate)
   } else if sheet.best_rate(date, stay, choice) is some(named) {
     is_same_sale(rate, named)
-  } else if cheapest(was.shorter_rates, stay, choice) is some(named)
-      and not (sheet.best_rate(date, stay) is some(today) and named.price < today.price) {
+  } else if cheapest(was.shorter_rates, stay, choice) is some(named) and every length: Int {
+    if named.min_stay <= length <= stay.length() { not sheet.asks_more(named.price, date, length) }
+  } {
     is_same_sale(rate, named)
   } else if sheet.best_rate(date, stay) is some(today) {
     is_same_sale(rate, today)
@@ -80,6 +82,23 @@ pub proof fn naming_a_rate_is_never_cheaper(
   require is_right_rate(named, date, stay, booked, sheet, choice)
 
   claim usual.price <= named.price
+}
+
+// A rate that isn't the booked one is no cheaper than today's, in any shorter stay that it allows.
+pub proof fn right_rate_is_not_withdrawn(
+  rate: LockedRate,
+  date: Date,
+  stay: Stay,
+  booked: Nights,
+  sheet: RateSheet,
+  choice: Name?,
+  length: Int,
+) {
+  require is_right_rate(rate, date, stay, booked, sheet, choice)
+    and rate.min_stay <= length <= stay.length()
+  require not (booked.get(date) is some(was) and was.rate.min_stay <= stay.length())
+
+  claim not sheet.asks_more(rate.price, date, length)
 }
 
 // The part that each night of `stay` has in an offer, before its free nights are decided. A booked
@@ -256,8 +275,9 @@ fn replacement_rate(
 ) -> LockedRate? {
   usual = try (sheet.best_rate(date, stay) else cheapest(was.shorter_rates, stay))
   if choice is none { return usual }
-  named = sheet.best_rate(date, stay, choice) else cheapest(was.shorter_rates, stay, choice)
-  if named is some(rate) and rate.price >= usual.price { rate } else { usual }
+  if sheet.best_rate(date, stay, choice) is some(named) { return named }
+  remembered = cheapest(was.shorter_rates, stay, choice) else return usual
+  if sheet.is_undercut_by(remembered, date, stay.length()) { usual } else { remembered }
 }
 
 fn standings_for(stay: Stay, booked: Nights, sheet: RateSheet, now: HotelTime) -> List<Standing?> {

@@ -25,7 +25,7 @@ import ./offers { Standing, given_by, is_fair_award, nights_needed, sold_with }
 import ./rates { Name, RateSheet, is_same_rate, is_same_sale }
 import ./repricing {
   NoRate, fees_before, has_no_rate, has_right_memory, has_right_standings, is_right_rate,
-  naming_a_rate_is_never_cheaper, reprice, standings_before,
+  naming_a_rate_is_never_cheaper, reprice, right_rate_is_not_withdrawn, standings_before,
 }
 
 pub type Reservation {

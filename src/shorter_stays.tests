@@ -108,8 +108,13 @@ fn price_all(
     } else {
       on_sale = cheapest(today, day, arrival, length)
       var remembered = cheapest(sold_from, day, arrival, length, choice)
-      if remembered is some(old_rate) and old_rate.price < (on_sale?.price else 0) {
-        remembered = none
+      for shorter in 1..=length {
+        asked = cheapest(today, day, arrival, shorter)?.price else 0
+        if remembered is some(old_rate)
+            and old_rate.min_stay <= shorter
+            and old_rate.price < asked {
+          remembered = none
+        }
       }
 
       kept else named else remembered else on_sale else cheapest(sold_from, day, arrival, length)
