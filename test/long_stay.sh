@@ -53,3 +53,30 @@ END
 grep -q '^Fee charged now  *0.00$' out
 "$PROGRAM" no-show --booking later.json --at 2400-01-02T02:00 > out
 grep -q '^Total  *200000000000000.00$' out
+
+# A hundred years of kept nights, whose steps have started, take on the first night's charge.
+cat > event.json <<'END'
+{"rates": [{"name": "Flex", "first": "2000-01-01", "last": "2000-01-01", "price": 1,
+            "cancellation": [{"percent": 100, "nights": 1, "days_before": 1}]},
+           {"name": "Event", "first": "2000-01-02", "last": "2999-12-31", "price": 2,
+            "cancellation": [{"percent": 100, "nights": 1, "days_before": 7}]}]}
+END
+"$PROGRAM" book 2000-01-01/2100-01-01 --rates event.json --at 1999-12-01T09:00 \
+  --save fair.json > out
+"$PROGRAM" change 2000-01-02/2100-01-01 --booking fair.json --rates event.json \
+  --at 1999-12-28T09:00 --save rest.json > out
+"$PROGRAM" no-show --booking rest.json --at 2000-01-03T02:00 > out
+grep -q '^Total  *2.00$' out
+
+# Every free night that a longer stay earns goes to a new night, since the booked ones have fees.
+"$PROGRAM" book 2100-01-01/2200-01-01 --rates rates.json --at 2000-01-01T09:00 \
+  --save owed.json > out
+"$PROGRAM" change 2000-01-01/2200-01-01 --booking owed.json --rates rates.json \
+  --at 2000-01-01T10:00 > out
+test "$(grep -c ' kept .* free by ' out)" -eq 5217
+test "$(grep -c ' added .* free by ' out)" -eq 5218
+
+# Each night that misses a misspelled name is listed.
+"$PROGRAM" change 2000-01-01/2099-12-31 --booking leased.json --rates three.json --rate flex \
+  --at 2000-01-01T10:00 > out
+test "$(grep '^Not at the rate named "flex": ' out | tr ',' '\n' | wc -l)" -eq 36524
