@@ -209,11 +209,9 @@ pub proof fn first_counted_has_the_charge(
   claim has_its_charge(stay, nights)
 
   turns = turns_in(nights, stay, booked, now)
-  prove any turn in turns { turn != :not_counted }
   if (turns.find(:ahead) else turns.find(:by_date)) is some(i) {
     prove place_in(turns, i) == 1
     date = stay.nights()[i]
-    prove if booked.has(date) { to_come.has(date) }
     prove nights.get(date) is some(night)
       and has_place(night, booked.get(date), 1, to_come.get(date), now)
     prove nights.get(date) is some(night) and night.price() > 0 and has_charge(night)

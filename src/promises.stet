@@ -344,10 +344,6 @@ pub proof fn no_night_gets_a_withdrawn_price(
       and changed.latest().stays.has(stay)
       and changed.nights.get(date) is some(night)
       and night.rate.min_stay <= length {
-    prove every other in changed.latest().stays {
-      if other.has(date) { other == stay }
-    }
-
     right_rate_is_not_withdrawn(night.rate, date, stay, booking.nights, sheet, choice, length)
   }
 }
