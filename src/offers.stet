@@ -118,8 +118,9 @@ fn give_newly_earned(edit stay: List<Standing?>, has_fee: [Bool], room: Int) {
   claim every offer: LockedOffer { owed_by(stay, offer) == 0 or has_no_room(stay, offer) }
   claim spares_fees(old stay, stay, has_fee)
 
-  var spare = room, owed = count_owed(stay)
-  order = order_of_award(stay, has_fee)
+  (earned, is_nth) = tally(stay)
+  var spare = room, owed = earned
+  order = order_of_award(is_nth, has_fee)
   for done, i in order {
     invariant stay.size == old stay.size
     invariant 0 <= spare <= room and nights_needed(stay) + spare == stay.size
@@ -138,7 +139,7 @@ fn give_newly_earned(edit stay: List<Standing?>, has_fee: [Bool], room: Int) {
 
     standing = stay[i] else continue
     offer = standing.offer
-    if not standing.is_free and offer.nth <= spare and owed[offer] > 0 {
+    if not standing.is_free and offer.nth <= spare and (owed.get(offer) else 0) > 0 {
       owed[offer] -= 1
       spare -= offer.nth
       stay[i] = Standing { offer, is_free: true }
@@ -146,13 +147,16 @@ fn give_newly_earned(edit stay: List<Standing?>, has_fee: [Bool], room: Int) {
   }
 }
 
-// How many more free nights each of the stay's offers has earned than it has given.
-fn count_owed(stay: [Standing?]) -> Map<LockedOffer, Int> {
+// Returns how many more free nights each of the stay's offers has earned than it has given, and
+// whether each night is one of its offer's nth.
+fn tally(stay: [Standing?]) -> (Map<LockedOffer, Int>, List<Bool>) {
+  claim result.1.size == stay.size
   claim every offer: LockedOffer {
-    (result.get(offer) else 0) == sold_with(stay, offer) / offer.nth - given_by(stay, offer)
+    (result.0.get(offer) else 0) == sold_with(stay, offer) / offer.nth - given_by(stay, offer)
   }
 
   var sold = Map<LockedOffer, Int>(), owed = Map<LockedOffer, Int>()
+  var is_nth = List.filled(stay.size, false)
   for i, night in stay {
     invariant every offer: LockedOffer { (sold.get(offer) else 0) == sold_with(stay[..i], offer) }
     invariant every offer: LockedOffer {
@@ -163,31 +167,26 @@ fn count_owed(stay: [Standing?]) -> Map<LockedOffer, Int> {
     standing = night else continue
     offer = standing.offer
     sold.increment(offer)
-    edit count = owed.get_or_insert(offer, 0)
-    if sold[offer] % offer.nth == 0 { count += 1 }
-    if standing.is_free { count -= 1 }
+    is_nth[i] = sold[offer] % offer.nth == 0
+    if is_nth[i] { owed.increment(offer) }
+    if standing.is_free { owed.get_or_insert(offer, 0) -= 1 }
   }
 
-  owed
+  (owed, is_nth)
 }
 
 // The positions of the stay's nights, in the order that they're made free. A night with a fee comes
 // after all those without, since it would go on owing that. Then each offer's nth nights come
 // first, and then the latest, as they're least likely to have passed.
-fn order_of_award(stay: [Standing?], has_fee: [Bool]) -> List<Int> {
-  proved require has_fee.size == stay.size
-  claim every i in result { 0 <= i < stay.size }
-  claim every i in 0..stay.size { result.has(i) }
+fn order_of_award(is_nth: [Bool], has_fee: [Bool]) -> List<Int> {
+  proved require has_fee.size == is_nth.size
+  claim every i in result { 0 <= i < is_nth.size }
+  claim every i in 0..is_nth.size { result.has(i) }
   claim every k in 0..result.size {
     every j in 0..k { has_fee[result[k]] or not has_fee[result[j]] }
   }
 
-  var sold = Map<LockedOffer, Int>(), is_nth = List.filled(stay.size, false)
-  for i, night in stay {
-    offer = night?.offer else continue
-    sold.increment(offer)
-    is_nth[i] = sold[offer] % offer.nth == 0
-  }
-
-  List.filled_by(stay.size, i => i).sorted_by(i => (has_fee[i], not is_nth[i], -i))
+  var order = List.filled_by(is_nth.size, i => i).reversed()
+  order.sort_by_int(i => (if has_fee[i] { 2 } else { 0 }) + (if is_nth[i] { 0 } else { 1 }))
+  order
 }
