@@ -1,7 +1,10 @@
 # Notes
 
 ## Open questions
-None.
+- Should a free night in front bring a first-night charge forward? A night that's added in front can be
+  the free one, and the charge then stays on a kept night, whose deadline doesn't move. If that's after the
+  new arrival day, a no-show doesn't pay it. Take 150.00 a night, "4 for 3", 10% from booking and the first
+  night from 18:00 on the arrival day. A no-show for 03-11/03-14 costs 180.00, but 45.00 if 03-10 is added.
 
 ## Rules that must always hold
 1. A night that I keep keeps its booked rate and deadlines, unless my stay is now too short for that

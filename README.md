@@ -61,12 +61,14 @@ It lists what's on sale today to this guest, for one kind of room. See
   when the earliest of those would have. Its outcome is still `kept`.
   **Take care if you also sell a rate with no penalty.** A paid night uses up the count, whatever its
   rate. So a guest who adds a no-penalty night in front, in time, can make the whole stay free to cancel.
+  And a free night that's added in front doesn't move the charge's start. If that's then after the arrival
+  day, as it can be with `"days_before": 0`, a no-show doesn't pay it.
 - **An offer** makes every `nth` night free, of a stay's nights from `first` to `last`. A free night that
   a change earns passes over any booked night that costs something to cancel just before the change. It
   goes to the remaining nth nights, and then to the latest other night of that stay and offer that's being
   added or costs nothing to cancel.
-  **Failing both, it goes to an nth night that has a fee, and that's the limit to "no night is paid for
-  twice".** The fee is still owed, and isn't given back if the night is later paid for.
+  **Failing both, it goes to an nth night that has a fee, and that's the limit:** the fee is still owed,
+  and isn't given back if the night is later paid for. So in that case a guest can pay twice for a night.
 
 The sheet needn't list past or sold-out nights, since a night remembers the rates for shorter stays
 that were on sale for it when it was added. If its stay gets too short for its rate, it takes today's
@@ -141,17 +143,17 @@ the library quotes the same refund again, and forgets any fee that was charged o
 
 - **Nights.** A booking or a change has every night that was asked for, and no other. Its stays are the
   unbroken runs of those nights. A cancellation leaves just the nights that have passed, unchanged.
-- **Rates.** A retained night has its booked rate and deadlines if its stay is long enough for that
-  rate, apart from a first-night charge that it takes on.
-  If no rate is named, any other night has today's cheapest rate, or if it's retained and there's
-  none, the cheapest that it remembers, with that rate's deadlines. No night is in a stay that's too
-  short for its rate. Which of two equal rates is taken is only tested.
-- **A named rate.** Every added night has the cheapest open rate of that name, with its deadlines. So
-  does a repriced night if there is one, and otherwise it's priced as "Choosing a rate" says. A line has
-  `missed_rate` just if its night was repriced at a rate of another name. That a
-  refusal is for the earliest night is only tested. In one request, naming a rate never gets a night a
-  cheaper one than naming none. And no night that a change adds or reprices gets a rate below today's
-  cheapest, for its stay or for any shorter one that the rate allows.
+- **Rates.** A retained night has its booked rate and deadlines if its stay is long enough for that rate,
+  apart from a first-night charge that it takes on. If no rate is named, any other night has today's
+  cheapest rate, or if it's retained and there's none, the cheapest that it remembers, with that rate's
+  deadlines. No night is in a stay that's too short for its rate. Which of two equal rates is taken is
+  only tested.
+- **A named rate.** Every added night has the cheapest open rate of that name, with its deadlines. So does
+  a repriced night if there is one, and otherwise it's priced as "Choosing a rate" says. A line has
+  `missed_rate` just if its night was repriced at a rate of another name. That a refusal is for the
+  earliest night is only tested. In one request, naming a rate never gets a night a cheaper one than
+  naming none. And no night that a change adds or reprices gets a rate below today's cheapest, for its
+  stay or for any shorter one that the rate allows.
 - **Shortening.** If the sheet that a night was added from had a rate for it in a shorter stay, no later
   change is refused for want of that night's rate in such a stay. That a saved file keeps the rates is
   only tested.
@@ -161,12 +163,12 @@ the library quotes the same refund again, and forgets any fee that was charged o
   free or paid. Offers with the same name and `nth` count as one, even if their dates differ. A night that
   costs something to cancel is made free only if every night of that stay and offer that's added, or cost
   nothing to cancel, is free too. Beyond that, which night is lost or given is only tested.
-- **First nights.** After a booking or a change, a first-night step applies to just the first so many
-  paid nights of its stay, and costs the others nothing. The exception is a kept night's step that has
-  started: it goes on applying, or not, as it did, unless it takes on a charge as "The rate sheet" says.
-  If it was applying, that night is counted first. If the stays that a new stay overlaps each had a
-  first-night charge still to come, and none that had started, and its own rates all charge the first
-  night, then a charge applies to one of its paid nights, if it has any.
+- **First nights.** After a booking or a change, a first-night step applies to just the first so many paid
+  nights of its stay, and costs the others nothing. The exception is a kept night's step that has started:
+  it goes on applying, or not, as it did, unless it takes on a charge as "The rate sheet" says. If it was
+  applying, that night is counted first. If the stays that a new stay overlaps each had a first-night
+  charge still to come, and none that had started, and its own rates all charge the first night, then a
+  charge applies to one of its paid nights, if it has any. That charge needn't start by the arrival day.
 - **Fees.** Moving dates and then canceling, or not showing up, never costs less than canceling at the
   moment of the move. No change and no waiting lowers the cost to cancel, and it's never above the
   booking's total. If a change only gives up nights, and the rest keep their rates and prices, canceling
@@ -203,7 +205,8 @@ Checked as it's read: a supplied reservation, against those rules. That shows th
 itself, and not that it's true or the latest, or that its first nights were counted rightly.
 
 Checked as it's read: a sheet has no step with a time and no day. Building such a `Rate` in code panics.
-Given that, it's proved that a sheet's step starts at the time that it gives.
+Given that, it's proved that a step is sold with the time that it gives, unless its day is before the
+calendar begins.
 
 Checked on every call: no fee is negative, and the fee that a night carries isn't above its price.
 

@@ -1,4 +1,6 @@
 # Reviews
+Each review describes the program at the commit that it names. The three bugs below have since been fixed,
+and a quote now says when a rate's name was missed.
 
 ## 2027-01-07, at 729b4a0
 One bug, which needs an unusual sheet. Dates are in 2027, and "the usual sheet" is examples/rates.json.

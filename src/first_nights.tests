@@ -118,6 +118,16 @@ test "a night that's added in front, late, is the free one, and the charge stays
   expect (extended.fee, extended.total) == (0, 150) and terms(extended) == [free, "150.00"]
 }
 
+// NOTES.md asks the owner about this.
+test "a free night in front leaves the charge's start as it was, even if that's after the new arrival" {
+  var sheet = first_night_sheet(Penalty { ..first_night_step(), days_before: 0 })
+  sheet.rates[0].cancellation.push(Penalty { percent: 10 })
+  sheet.offers.push(Offer { name: "4 for 3", first: march(1), last: march(31), nth: 4 })
+  extended = change(book(stay(11, 14), sheet), [stay(10, 14)], at(2), sheet)
+  expect terms(extended) == [free, "15.00, 150.00 from 2027-03-11T18:00", "15.00", "15.00"]
+  expect no_show(extended, 11).total == 45
+}
+
 // The night that joins the two stays has no offer, so it can't be the free one.
 test "a kept night that becomes free isn't counted, and its fee goes to the new first night" {
   sheet = first_night_sheet(Penalty { percent: 100, nights: 2, days_before: 7 })
