@@ -118,7 +118,7 @@ test "a night that's added in front, late, is the free one, and the charge stays
   expect (extended.fee, extended.total) == (0, 150) and terms(extended) == [free, "150.00"]
 }
 
-// NOTES.md asks the owner about this.
+// README.md gives this as a limit.
 test "a free night in front leaves the charge's start as it was, even if that's after the new arrival" {
   var sheet = first_night_sheet(Penalty { ..first_night_step(), days_before: 0 })
   sheet.rates[0].cancellation.push(Penalty { percent: 10 })
