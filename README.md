@@ -183,8 +183,7 @@ the library quotes the same refund again, and forgets any fee that was charged o
   were had at their old price, plus the fees for the rest. The other is those nights at their new price.
   Leaving today but moving the rest of the stay, to cancel it then or later, never costs less than just
   leaving, with no rate named or the same one as for the move. A guest who keeps tonight in a change and
-  leaves afterward escapes no fee either, but may pay less for the nights, as NOTES.md and REVIEWS.md
-  explain.
+  leaves afterward escapes no fee either, but may pay less for the nights, as NOTES.md explains.
 - **The deposit's** applied, forfeited and refunded parts add up to what was paid. A refund is reported
   once and never taken back, what's forfeited stays so, and the hotel keeps no more than it's owed.
   No quote refunds anything while it leaves a balance to pay.
