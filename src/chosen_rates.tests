@@ -1,22 +1,12 @@
 // A guest names a rate. Each reservation is saved and read back between one request and the next.
-import json
 import ./calendar { Stay }
-import ./helpers { at, march, rate, saved, stay }
+import ./helpers { at, march, rate, readme_sheet, saved, stay, terms }
 import ./money { Price }
 import ./quote { Quote }
 import ./rates { Name, Rate, RateSheet }
 import ./reservation { Refusal }
 
-const example_sheet: [u8] = embed "../examples/rates.json"
-
-// README.md's sheet, which lists Flex and then Saver, with these rates after them.
-fn sheet_with(others: [Rate] = []) -> RateSheet {
-  var sheet = json.decode_strict<RateSheet>(example_sheet)
-  sheet.rates.extend(others)
-  sheet
-}
-
-fn book(wanted: Stay, choice: Name? = none, sheet: RateSheet = sheet_with()) -> Quote {
+fn book(wanted: Stay, choice: Name? = none, sheet: RateSheet = readme_sheet()) -> Quote {
   quote.book([wanted], 200, sheet, at(1, "09:00"), choice)
 }
 
@@ -24,7 +14,7 @@ fn change(
   answer: Quote,
   stays: [Stay],
   choice: Name? = none,
-  sheet: RateSheet = sheet_with(),
+  sheet: RateSheet = readme_sheet(),
 ) -> Quote {
   quote.change(saved(answer), stays, sheet, at(2, "09:00"), choice)
 }
@@ -34,15 +24,12 @@ fn held(answer: Quote) -> List<Text> {
   answer.lines.filter_map(line => "{line.outcome.name} {line.rate} {try line.price}")
 }
 
-fn terms(answer: Quote, line: Int) -> List<Text> {
-  answer.lines[line].terms.map(term => "{term.fee} from {term.from}")
-}
-
 test "a guest who names Flex gets its price and its steps, though Saver is cheaper" {
   flex = book(stay(10, 14), "Flex")
   expect held(flex) == List<Text>.filled(3, "added Flex 150.00") + ["added Flex 0.00"]
   expect (flex.lines[3].free_by, flex.total, flex.balance_due) == ("4 for 3", 450, 250)
-  expect terms(flex, each(0..3)) == ["0.00 from 2027-03-01T09:00", "150.00 from 2027-03-09T18:00"]
+  expect terms(flex.lines[each(0..3)])
+    == ["0.00 from 2027-03-01T09:00", "150.00 from 2027-03-09T18:00"]
   expect quote.cancel(saved(flex), at(9, "17:59")).refund == 200
 
   saver = book(stay(10, 14))
@@ -86,18 +73,18 @@ test "the choice is for one request alone" {
 
 test "of several rates of that name, a night takes the cheapest" {
   second = Rate { name: "Flex", first: march(11), last: march(11), price: 130 }
-  booked = book(stay(10, 13), "Flex", sheet_with([second]))
+  booked = book(stay(10, 13), "Flex", readme_sheet([second]))
   expect held(booked) == ["added Flex 150.00", "added Flex 130.00", "added Flex 150.00"]
-  expect terms(booked, 1) == ["0.00 from 2027-03-01T09:00", "130.00 from 2027-03-12T00:00"]
+  expect terms(booked.lines[1]) == ["0.00 from 2027-03-01T09:00", "130.00 from 2027-03-12T00:00"]
 }
 
 test "of two of that name at one price, it takes the first listed" {
-  booked = book(stay(10, 13), "Flex", sheet_with([rate("Flex", 150)]))
-  expect terms(booked, 0) == ["0.00 from 2027-03-01T09:00", "150.00 from 2027-03-09T18:00"]
+  booked = book(stay(10, 13), "Flex", readme_sheet([rate("Flex", 150)]))
+  expect terms(booked.lines[0]) == ["0.00 from 2027-03-01T09:00", "150.00 from 2027-03-09T18:00"]
 }
 
 test "a named rate's first-night step sets the fee for a no-show" {
-  var sheet = sheet_with()
+  var sheet = readme_sheet()
   sheet.rates[0].cancellation[0].nights = 1
   booked = book(stay(10, 13), "Flex", sheet)
   expect (booked.total, quote.no_show(saved(booked), at(11, "02:00")).fee) == (450, 150)
@@ -118,8 +105,8 @@ fn basic(price: Price = 120) -> Rate {
 }
 
 // Books three nights at Saver, beside Flex and Basic, and then gives up the last.
-fn shorten(choice: Name?, today: RateSheet = sheet_with([basic()])) -> Quote {
-  change(book(stay(10, 13), none, sheet_with([basic()])), [stay(10, 12)], choice, today)
+fn shorten(choice: Name?, today: RateSheet = readme_sheet([basic()])) -> Quote {
+  change(book(stay(10, 13), none, readme_sheet([basic()])), [stay(10, 12)], choice, today)
 }
 
 test "a repriced night takes the named rate, though another is cheaper" {
@@ -138,7 +125,7 @@ test "if the name isn't on sale, it takes a rate of that name that it remembers"
   rates: List<Rate> = each([], [basic()], [basic(150)])
   shortened = shorten("Flex", RateSheet { rates })
   expect held(shortened) == List.filled(2, "repriced Flex 150.00")
-  expect terms(shortened, 0) == ["0.00 from 2027-03-02T09:00", "150.00 from 2027-03-09T18:00"]
+  expect terms(shortened.lines[0]) == ["0.00 from 2027-03-02T09:00", "150.00 from 2027-03-09T18:00"]
 }
 
 test "but naming a remembered rate doesn't get a price below today's" {
@@ -147,7 +134,7 @@ test "but naming a remembered rate doesn't get a price below today's" {
 }
 
 test "shortening isn't refused for want of the named rate" {
-  today = each(sheet_with([basic()]), RateSheet { rates: [] })
+  today = each(readme_sheet([basic()]), RateSheet { rates: [] })
   name: Name = each("Saver", "Nowhere")
   var told = shorten(none, today)
   for i in 0..2 { told.lines[i].missed_rate = name }
@@ -165,13 +152,13 @@ test "only a repriced night that misses the named rate says so" {
 }
 
 test "a repriced night with no rate of any name is refused as it was" {
-  saver_only = RateSheet { rates: [sheet_with().rates[1]] }
+  saver_only = RateSheet { rates: [readme_sheet().rates[1]] }
   booked = book(stay(10, 13), none, saver_only)
   expect change(booked, [stay(10, 12)], "Saver", saver_only) fails Refusal.no_rate(march(10), 2)
 }
 
 test "a guest who leaves early can name the rate for the nights that were had" {
-  sheet = sheet_with([basic()])
+  sheet = readme_sheet([basic()])
   booking = saved(book(stay(10, 13), none, sheet))
   expect quote.change(booking, [stay(10, 12)], sheet, at(12), "Basic").price == 240
   expect quote.change(booking, [stay(10, 12)], sheet, at(12), "Flex").price == 300

@@ -1,12 +1,12 @@
-// Short ways for tests to write dates, times, rates and nights.
+// Short ways for tests to write dates, times, rates, sheets and nights.
 import json { Json }
 import time { Date }
 import ./calendar { HotelTime, Stay }
 import ./cancellation { Deadline, Penalty }
 import ./money { Amount, Price }
 import ./nights { Night, Nights }
-import ./quote { Quote }
-import ./rates { LockedRate, Name, Rate, RateSheet }
+import ./quote { Line, Quote }
+import ./rates { LockedRate, Name, Nth, Offer, Rate, RateSheet }
 import ./reservation { Event, Reservation }
 
 // Counts from March 1, 2027, so 0 is the last day of February.
@@ -28,6 +28,13 @@ pub fn rate(name: Name, price: Price) -> Rate {
   Rate { name, first: march(-100), last: march(100), price }
 }
 
+// An offer for all of March.
+pub fn offer(name: Name, nth: Nth) -> Offer {
+  Offer { name, first: march(1), last: march(31), nth }
+}
+
+pub fn four_for_three() -> Offer { offer("4 for 3", 4) }
+
 pub fn night(price: Price, deadlines: List<Deadline> = []) -> Night {
   Night { rate: LockedRate { name: "Flex", price, min_stay: 1, deadlines }, min_fee: 0 }
 }
@@ -45,6 +52,15 @@ pub fn usual_sheet() -> RateSheet {
   RateSheet { rates: [flex, Rate { ..flex, name: "Saver", price: 100, min_stay: 3 }] }
 }
 
+pub const readme_json: [u8] = embed "../examples/rates.json"
+
+// README.md's sheet, which lists Flex and then Saver, with these rates after them.
+pub fn readme_sheet(others: [Rate] = []) -> RateSheet {
+  var sheet = json.decode_strict<RateSheet>(readme_json)
+  sheet.rates.extend(others)
+  sheet
+}
+
 // Cancel by 18:00 the day before, or pay the first night.
 pub fn first_night_step() -> Penalty {
   Penalty { percent: 100, nights: 1, days_before: 1, at: at(1, "18:00").time }
@@ -55,6 +71,9 @@ pub fn first_night_sheet(step: Penalty = first_night_step(), price: Price = 150)
   flex = Rate { name: "Flex", first: march(1), last: march(122), price, cancellation: [step] }
   RateSheet { rates: [flex] }
 }
+
+// Each fee that a line states, and when it starts.
+pub fn terms(line: Line) -> List<Text> { line.terms.map(term => "{term.fee} from {term.from}") }
 
 // The reservation that accepting a quote leaves, once it has been saved and read back.
 pub fn saved(answer: Quote) -> Reservation {

@@ -1,8 +1,7 @@
 // These tests run the real main on a simulated machine.
 import tasks
 import server/scenarios { CommandResult, check_concurrent, read_file, run_command, write_file }
-
-const sheet: [u8] = embed "../examples/rates.json"
+import ./helpers { readme_json, terms }
 
 // What --save wrote for `booked`, before nights remembered any rates.
 const older_booking: [u8] = embed "../tests/older_booking.json"
@@ -14,7 +13,7 @@ const dayless_booking: [u8] = embed "../tests/dayless_booking.json"
 // The machine starts with a rate sheet, and with four nights from March 10 in the file `booked`.
 fn with_booking(scene: fn()) {
   scenarios.run(main, autostart: false, () => {
-    write_file("rates", sheet)
+    write_file("rates", readme_json)
     booked = run_command(
       "book 2027-03-10/2027-03-14 --rates rates --deposit 200 --at 2027-03-01T09:00 --save booked"
     )
@@ -56,7 +55,7 @@ fn repriced(answer: Quote) -> List<Text> {
 
 // Leaves after two nights, when the sheet no longer has them.
 fn leave_early(booking: Str) -> Text {
-  write_file("today", sheet.replace("2027-03-01", "2027-03-12"))
+  write_file("today", readme_json.replace("2027-03-01", "2027-03-12"))
   "change 2027-03-10/2027-03-12 --booking {booking} --rates today --at 2027-03-12T09:00"
 }
 
@@ -72,7 +71,7 @@ test "a guest can leave early on a sheet that has no past nights" with scenarios
 test "a guest who leaves early takes today's rate if there is one" with scenarios {
   with_booking(() => {
     command = leave_early("booked")
-    write_file("today", sheet.replace("150.00", "170.00"))
+    write_file("today", readme_json.replace("150.00", "170.00"))
     left = quoted(command)
     expect repriced(left) == ["Flex 170.00", "Flex 170.00"] and left.total == 340
   })
@@ -88,8 +87,7 @@ test "a remembered rate's deadlines count from the new arrival" with scenarios {
     expect repriced(shifted) == ["Flex 150.00", "Flex 150.00"]
     expect (shifted.fee, shifted.total) == (0, 300)
     for line in shifted.lines[1..3] {
-      expect line.terms.map(term => "{term.fee} from {term.from}")
-        == ["0.00 from 2027-03-02T09:00", "150.00 from 2027-03-10T18:00"]
+      expect terms(line) == ["0.00 from 2027-03-02T09:00", "150.00 from 2027-03-10T18:00"]
     }
   })
 }
@@ -133,7 +131,7 @@ const no_rate_for_two = "there's no rate for 2027-03-10 in a stay of 2 nights"
 
 test "leaving early is refused if the hotel never had a rate for so short a stay" with scenarios {
   with_booking(() => {
-    var listed = json.decode_strict<RateSheet>(sheet)
+    var listed = json.decode_strict<RateSheet>(readme_json)
     listed.rates.retain(rate => rate.name != "Flex")
     write_file("rates", json.encode(listed))
     _ = quoted(
@@ -182,7 +180,7 @@ test "a bad file or argument exits with 2" with scenarios {
     expect run_command(
       "book 2027-03-10/2027-03-14 --rates rates --deposit=-1 --at 2027-03-01T09:00"
     ).exit_code == 2
-    write_file("rates", sheet.replace("150.00", "-1"))
+    write_file("rates", readme_json.replace("150.00", "-1"))
     expect run_command(move_to("2027-03-10/2027-03-12"))
       == refused(2, `rates: "rates[0].price": must be 0 to 10000000000`)
   })
@@ -213,7 +211,7 @@ const book_two = "book 2027-03-10/2027-03-12 --rates rates --at 2027-03-01T09:00
 
 test "a sheet's step with a time and no day exits with 2, and saves nothing" with scenarios {
   with_booking(() => {
-    write_file("rates", sheet.replace(`"days_before": 1, "at"`, `"at"`))
+    write_file("rates", readme_json.replace(`"days_before": 1, "at"`, `"at"`))
     rule = "a step with `at` needs `days_before`"
     expect run_command("{book_two} --save flex") == refused(2, "rates: \"rates[0]\": {rule}")
     expect read_file("flex") is none
@@ -222,12 +220,11 @@ test "a sheet's step with a time and no day exits with 2, and saves nothing" wit
 
 test "a step for the arrival day starts at its time" with scenarios {
   with_booking(() => {
-    write_file("rates", sheet.replace(`"days_before": 1, "at"`, `"days_before": 0, "at"`))
+    write_file("rates", readme_json.replace(`"days_before": 1, "at"`, `"days_before": 0, "at"`))
     booked = quoted(book_two)
     expect booked.total == 300
     for line in booked.lines {
-      expect line.terms.map(term => "{term.fee} from {term.from}")
-        == ["0.00 from 2027-03-01T09:00", "150.00 from 2027-03-10T18:00"]
+      expect terms(line) == ["0.00 from 2027-03-01T09:00", "150.00 from 2027-03-10T18:00"]
     }
   })
 }
@@ -286,7 +283,7 @@ fn shorten_saver() -> Text {
     { "name": "Basic", "first": "2027-03-01", "last": "2027-03-31", "price": 120.00,
       "cancellation": [{ "percent": 100 }] },
     `
-  write_file("rates", sheet.replace(`"rates": [`, `"rates": [` + basic))
+  write_file("rates", readme_json.replace(`"rates": [`, `"rates": [` + basic))
   booked = quoted("book 2027-03-10/2027-03-13 --rates rates --at 2027-03-01T09:00 --save saver")
   expect booked.total == 300
   "change 2027-03-10/2027-03-12 --booking saver --rates rates --at 2027-03-02T09:00"

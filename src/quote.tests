@@ -1,12 +1,11 @@
 import ./cancellation { Penalty }
-import ./helpers { Supplied, SuppliedDeposit, at, march, night, rate, stay, usual_sheet }
-import ./rates { LockedRate, Offer, Rate }
+import ./helpers {
+  Supplied, SuppliedDeposit, at, four_for_three, march, night, rate, stay, usual_sheet,
+}
+import ./rates { LockedRate, Rate }
 import ./reservation { Event }
 
-fn sheet() -> RateSheet {
-  offer = Offer { name: "4 for 3", first: march(1), last: march(31), nth: 4 }
-  RateSheet { ..usual_sheet(), offers: [offer] }
-}
+fn sheet() -> RateSheet { RateSheet { ..usual_sheet(), offers: [four_for_three()] } }
 
 // Four nights from March 10, for 300 with the free one.
 fn booking() -> Reservation { book([stay(10, 14)], 200, sheet(), at(1)).reservation }

@@ -1,4 +1,4 @@
-import ./helpers { at, march, prices, rate, stay }
+import ./helpers { at, four_for_three, march, prices, rate, stay }
 import ./money { Price }
 import ./rates { Offer, Rate }
 
@@ -44,8 +44,7 @@ test "only a new night needs a rate on sale" {
 }
 
 fn with_offer() -> RateSheet {
-  offer = Offer { name: "4 for 3", first: march(1), last: march(8), nth: 4 }
-  RateSheet { ..sheet(150, 100), offers: [offer] }
+  RateSheet { ..sheet(150, 100), offers: [Offer { ..four_for_three(), last: march(8) }] }
 }
 
 test "a free night outlives its offer's withdrawal, but not a stay that's too short" {

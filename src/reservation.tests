@@ -1,6 +1,7 @@
 import ./cancellation { Penalty }
 import ./helpers {
-  Supplied, at, first_night_sheet, first_night_step, march, night, prices, rate, stay, usual_sheet,
+  Supplied, at, first_night_sheet, first_night_step, four_for_three, march, night, prices, rate,
+  stay, usual_sheet,
 }
 import ./rates { LockedOffer, Offer, Rate }
 
@@ -136,7 +137,7 @@ test "a stay is under way by its nights, however a hotel's own history divides t
 test "with two offers, a change before leaving early can alter which night is free" {
   sunday = Rate { ..rate("Sunday", 150), first: march(13), last: march(13) }
   rates: List<Rate> = [rate("Flex", 200), sunday, Rate { ..rate("Long", 100), min_stay: 6 }]
-  offer = Offer { name: "4 for 3", first: march(10), last: march(13), nth: 4 }
+  offer = Offer { ..four_for_three(), first: march(10), last: march(13) }
   earlier = RateSheet { rates, offers: [offer] }
   today = RateSheet { rates, offers: [Offer { ..offer, name: "3 for 2", nth: 3 }] }
   moved = book([stay(10, 16)], 0, earlier, at(1)).change([stay(13, 19)], earlier, at(2))
@@ -233,8 +234,7 @@ fn with_a_field_left_out(saved: Str) -> List<Text> {
 }
 
 test "no field can be left out of a reservation to make it cheaper to cancel" {
-  offer = Offer { name: "4 for 3", first: march(1), last: march(31), nth: 4 }
-  var sheet = RateSheet { ..usual_sheet(), offers: [offer] }
+  var sheet = RateSheet { ..usual_sheet(), offers: [four_for_three()] }
   nights: Int? = each(none, 1)
   for edit listed in sheet.rates { listed.cancellation[1].nights = nights }
   (now, arrival) = (at(each(2, 4, 9)), each(10, 12, 40))

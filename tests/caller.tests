@@ -2,7 +2,7 @@
 import hotel_stay { HotelTime, Penalty, Rate, RateSheet, Refusal, Reservation, Stay }
 import json
 
-const usual_sheet: [u8] = embed "../examples/rates.json"
+const readme_json: [u8] = embed "../examples/rates.json"
 
 fn stay(text: Str) -> Stay { Stay.read(text) else panic("{text} isn't a stay") }
 fn at(text: Str) -> HotelTime { HotelTime.read(text) else panic("{text} isn't a time") }
@@ -30,7 +30,7 @@ test "another project can book, store, move and cancel a stay" {
 }
 
 test "each call charges by the time that it's given" {
-  sheet = json.decode_strict<RateSheet>(usual_sheet)
+  sheet = json.decode_strict<RateSheet>(readme_json)
   booked = hotel_stay.book([stay("2027-03-10/2027-03-14")], 200, sheet, at("2027-03-01T09:00"))
   stored = json.decode_strict<Reservation>(json.encode(booked.reservation))
   moved = hotel_stay.change(stored, [stay("2027-06-01/2027-06-03")], sheet, at("2027-03-04T10:00"))
@@ -41,14 +41,14 @@ test "each call charges by the time that it's given" {
 }
 
 test "another project can record a no-show" {
-  sheet = json.decode_strict<RateSheet>(usual_sheet)
+  sheet = json.decode_strict<RateSheet>(readme_json)
   booked = hotel_stay.book([stay("2027-03-10/2027-03-14")], 200, sheet, at("2027-03-01T09:00"))
   missed = hotel_stay.no_show(booked.reservation, at("2027-03-11T02:00"))
   expect (missed.fee, missed.reservation.latest().action) == (300, :no_show)
 }
 
 test "another project can choose the rate, and is told if it can't be had" {
-  sheet = json.decode_strict<RateSheet>(usual_sheet)
+  sheet = json.decode_strict<RateSheet>(readme_json)
   (three, now) = (stay("2027-03-10/2027-03-13"), at("2027-03-01T09:00"))
   booked = hotel_stay.book([three], 0, sheet, now, choice: "Flex")
   longer = [stay("2027-03-09/2027-03-13")]
