@@ -1,4 +1,4 @@
-// Short ways for tests to write dates, times, rates, sheets and nights.
+// Short ways for tests to write dates, times, rates, sheets and nights, and to make requests.
 import json { Json }
 import time { Date }
 import ./calendar { HotelTime, Stay }
@@ -79,6 +79,25 @@ pub fn terms(line: Line) -> List<Text> { line.terms.map(term => "{term.fee} from
 pub fn saved(answer: Quote) -> Reservation {
   json.decode_strict<Reservation>(json.encode(answer.reservation))
 }
+
+// Books at 09:00 on March 1. Each later request takes the last one's quote, and saves its
+// reservation and reads it back first.
+pub fn book(stays: [Stay], sheet: RateSheet, choice: Name? = none, deposit: Amount = 200) -> Quote {
+  quote.book(stays, deposit, sheet, at(1, "09:00"), choice)
+}
+
+pub fn change(
+  answer: Quote,
+  stays: [Stay],
+  sheet: RateSheet,
+  now: HotelTime = at(1, "09:00"),
+  choice: Name? = none,
+) -> Quote {
+  quote.change(saved(answer), stays, sheet, now, choice)
+}
+
+pub fn cancel(answer: Quote, now: HotelTime) -> Quote { quote.cancel(saved(answer), now) }
+pub fn no_show(answer: Quote, now: HotelTime) -> Quote { quote.no_show(saved(answer), now) }
 
 // A reservation as a hotel might write it, with nothing to keep its parts in agreement.
 pub data Supplied { nights: Nights, fees: Amount, deposit: SuppliedDeposit, history: List<Event> }
