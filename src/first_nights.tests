@@ -1,5 +1,6 @@
 // Which nights a first-night step charges. Each reservation is saved and read back between
 // requests.
+import json
 import ./cancellation { Penalty }
 import ./helpers {
   at, book, cancel, change, first_night_sheet, first_night_step, four_for_three, march, no_show,
@@ -8,6 +9,7 @@ import ./helpers {
 import ./money { Price }
 import ./quote { Quote }
 import ./rates { Rate, RateSheet }
+import ./reservation { Reservation }
 
 fn four_nights(sheet: RateSheet = first_night_sheet()) -> Quote { book([stay(10, 14)], sheet) }
 
@@ -206,4 +208,31 @@ test "a started step of 0% is no charge, so it doesn't stop one from being taken
   sheet.rates[0].cancellation.push(Penalty { percent: 0, nights: 1 })
   rest = change(four_nights(sheet), [stay(12, 14)], sheet, at(5))
   expect costs(rest) == ["0.00, 200.00 from 2027-03-09T18:00", free]
+}
+
+// Books three nights at Saver, and has the last forget the time of Flex's step. Then drops the
+// first night on March 5, and the second on March 10, between that step's midnight and its 18:00.
+fn drop_two_without_at(take sheet: RateSheet) -> Quote {
+  sheet.rates.push(Rate { ..rate("Saver", 100), min_stay: 3 })
+  var file = json.decode<json.Tree>(json.encode(book([stay(10, 13)], sheet).reservation))
+  step = ["nights", "2027-03-12", "shorter_rates", "0", "cancellation", "0"]
+  expect file.remove_at(step + ["at"]) is not none
+  (booked, no_rates) = (json.decode_strict<Reservation>(file.json()), RateSheet { rates: [] })
+  two = quote.change(booked, [stay(11, 13)], no_rates, at(5, "09:00"))
+  one = change(two, [stay(12, 13)], no_rates, at(10))
+  expect (two.fee, one.fee) == (0, 0)
+  one
+}
+
+test "a remembered step without its time takes on the charge of the night before" {
+  one = drop_two_without_at(first_night_sheet())
+  expect costs(one) == ["0.00, 150.00 from 2027-03-10T18:00"]
+  expect no_show(one, at(13, "02:00")).fee == 150
+}
+
+// README.md gives this as a limit. With its `at`, the step would be counted again, and apply.
+test "if the night before has no charge, a remembered step without its time never applies" {
+  var sheet = first_night_sheet()
+  sheet.rates.push(Rate { ..rate("Basic", 120), first: march(11), last: march(11) })
+  expect no_show(drop_two_without_at(sheet), at(13, "02:00")).fee == 0
 }

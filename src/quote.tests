@@ -1,6 +1,6 @@
 import ./cancellation { Penalty }
 import ./helpers {
-  Supplied, SuppliedDeposit, at, four_for_three, march, night, rate, stay, usual_sheet,
+  Supplied, SuppliedDeposit, at, four_for_three, march, night, rate, saved, stay, usual_sheet,
 }
 import ./rates { LockedRate, Rate }
 import ./reservation { Event }
@@ -46,6 +46,14 @@ test "a night that gets cheaper gives up only the fall in its price" {
   changed = change(booked, [stay(10, 11), stay(20, 22)], today, at(2, "09:00"))
   expect (changed.fee, changed.total) == (0, 210)
   expect changed.lines.filter_map(line => line.terms.first()?.fee) == [70, 65, 65]
+}
+
+test "the fee that a cheaper night carries is rounded up" {
+  dear = Rate { ..rate("March", 100), last: march(31), cancellation: [Penalty { percent: 33 }] }
+  rates = RateSheet { rates: [dear, Rate { ..rate("April", 33.33), first: march(32) }] }
+  booked = saved(book([stay(10, 11)], 0, rates, at(1, "09:00")))
+  moved = change(booked, [stay(41, 42)], rates, at(1, "09:00"))
+  expect (moved.fee, moved.total, moved.lines[1].terms[0].fee) == (22, 55.33, 11)
 }
 
 test "a cancellation's quote keeps earlier fees apart from its own" {
