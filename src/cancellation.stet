@@ -88,6 +88,9 @@ pub fn Deadline.has_passed(self, now: HotelTime) -> Bool {
 // An ordinary step applies to every night.
 pub fn Deadline.is_applied(self) -> Bool { @applies != false }
 
+// Only a first-night step has `applies`.
+internal fn Deadline.is_applied_first_night_step(self) -> Bool { @applies == true }
+
 // The highest percentage of the deadlines that apply and have passed, in whatever order they're
 // listed.
 pub fn percent_due(deadlines: [Deadline], now: HotelTime) -> Percent {

@@ -1,11 +1,15 @@
-// Decides which nights a first-night step applies to. That's a cancellation step with `nights`.
-part first_night_promises
+// Updates the first-night steps, which are the cancellation steps with `nights`, after a request.
+//
+// That has two parts. Each stay's paid nights are counted, to decide which of them a step applies
+// to. And a kept night that's now among the first may take on the charge that its old stay still
+// had to come, which gives its step a new start.
+part first_night_rules
 
 import time { Date }
 import ./calendar { HotelTime, Stay, are_apart, has_night }
 import ./cancellation { Deadline }
 import ./nights { Night, Nights }
-import ./rates { is_same_rate, is_same_sale }
+import ./rates { is_same_but_for_count, is_same_but_for_count_and_start }
 
 // When a night is counted, among those of its stay.
 type Turn = ahead | by_date | not_counted
@@ -13,25 +17,6 @@ type Turn = ahead | by_date | not_counted
 // For each booked night whose stay has a first-night charge still to come, and none that has
 // started, the time at which the earliest starts.
 pub type ChargesToCome = Map<Date, HotelTime>
-
-pub spec fn differ_only_in_counts(a: Nights, b: Nights, booked: Nights) -> Bool {
-  every date: Date {
-    if a.get(date) is some(night) {
-      b.get(date) is some(other) and is_same_but_for_count(night, other, booked.get(date))
-    } else {
-      not b.has(date)
-    }
-  }
-}
-
-// Only a kept night's step can be given a new start.
-spec fn is_same_but_for_count(a: Night, b: Night, before: Night?) -> Bool {
-  is_same_rate(a.rate, b.rate)
-    and (is_same_sale(a.rate, b.rate) or before is some(was) and is_same_rate(was.rate, a.rate))
-    and a.standing == b.standing
-    and a.min_fee == b.min_fee
-    and a.shorter_rates == b.shorter_rates
-}
 
 // `booked` has the nights of `stays`.
 pub fn charges_to_come(booked: Nights, stays: [Stay], now: HotelTime) -> ChargesToCome {
@@ -69,20 +54,22 @@ fn charge_to_come(booked: Nights, stay: Stay, now: HotelTime) -> HotelTime? {
 }
 
 fn earliest_start(night: Night) -> HotelTime? {
-  claim (result is not none) == has_charge(night)
+  claim (result is not none) == night_has_applied_charge(night)
   claim if result is some(from) {
     starts_first(from, night)
-      and any step in night.rate.deadlines { is_charge(step) and step.from == from }
+      and any step in night.rate.deadlines { is_applied_charge(step) and step.from == from }
   }
 
-  night.rate.deadlines
-    .filter_map(step => if step.applies == true and step.percent > 0 { step.from } else { none })
-    .min()
+  night.rate.deadlines.filter_map(start_of_charge).min()
 }
 
-// Sets whether each first-night step of `nights` applies. They're the nights of `stays`, and are to
-// replace `booked`.
-pub fn count_first_nights(
+fn start_of_charge(step: Deadline) -> HotelTime? {
+  if step.is_applied_first_night_step() and step.percent > 0 { step.from } else { none }
+}
+
+// Sets whether each first-night step of `nights` applies, and the start of any that takes on a
+// charge. They're the nights of `stays`, and are to replace `booked`.
+pub fn update_first_night_steps(
   booked: Nights,
   edit nights: Nights,
   stays: [Stay],
@@ -92,27 +79,32 @@ pub fn count_first_nights(
   proved require are_apart(stays)
     and every date: Date { nights.has(date) == has_night(stays, date) }
   proved require every _, from in to_come { now < from }
-  claim differ_only_in_counts(nights, old nights, booked)
-  claim every stay in stays { is_counted(nights, stay, booked, to_come, now) }
+  claim differ_only_in_first_night_steps(nights, old nights, booked)
+  claim every stay in stays { has_right_steps(nights, stay, booked, to_come, now) }
   claim every date, night in nights { keeps_started_steps(night, booked.get(date), now) }
 
   if nights.all((_, night) => night.rate.deadlines.all(step => step.nights is none)) { return }
   for done, stay in stays {
-    invariant differ_only_in_counts(nights, old nights, booked)
-    invariant every earlier in stays[..done] { is_counted(nights, earlier, booked, to_come, now) }
+    invariant differ_only_in_first_night_steps(nights, old nights, booked)
+    invariant every earlier in stays[..done] {
+      has_right_steps(nights, earlier, booked, to_come, now)
+    }
+
     invariant every date, night in nights {
       if has_night(stays[..done], date) { keeps_started_steps(night, booked.get(date), now) }
     }
 
     spec before = nights
-    count_stay(booked, edit nights, stay, to_come, now)
-    prove every earlier in stays[..done] { is_counted(nights, earlier, booked, to_come, now) } by {
-      still_counted(nights, before, earlier, booked, to_come, now)
+    update_stay(booked, edit nights, stay, to_come, now)
+    prove every earlier in stays[..done] {
+      has_right_steps(nights, earlier, booked, to_come, now)
+    } by {
+      steps_are_still_right(nights, before, earlier, booked, to_come, now)
     }
   }
 }
 
-fn count_stay(
+fn update_stay(
   booked: Nights,
   edit nights: Nights,
   stay: Stay,
@@ -120,8 +112,8 @@ fn count_stay(
   now: HotelTime,
 ) {
   proved require every _, from in to_come { now < from }
-  claim differ_only_in_counts(nights, old nights, booked)
-    and is_counted(nights, stay, booked, to_come, now)
+  claim differ_only_in_first_night_steps(nights, old nights, booked)
+    and has_right_steps(nights, stay, booked, to_come, now)
   claim every date: Date {
     if stay.has(date) {
       nights.get(date) is some(night) and keeps_started_steps(night, booked.get(date), now)
@@ -135,18 +127,18 @@ fn count_stay(
   prove turns == turns_in(nights, stay, booked, now)
   places = places_of(turns)
   for i, date in dates {
-    invariant differ_only_in_counts(nights, old nights, booked)
+    invariant differ_only_in_first_night_steps(nights, old nights, booked)
     invariant every other: Date {
       if not stay.has(other) { nights.get(other) == (old nights).get(other) }
     }
 
     invariant every k in 0..i {
       nights.get(dates[k]) is some(night)
-        and has_place(night, booked.get(dates[k]), places[k], to_come.get(dates[k]), now)
+        and has_steps_for_place(night, booked.get(dates[k]), places[k], to_come.get(dates[k]), now)
         and keeps_started_steps(night, booked.get(dates[k]), now)
     }
 
-    mark_steps(edit nights[date], booked.get(date), places[i], to_come.get(date), now)
+    update_night(edit nights[date], booked.get(date), places[i], to_come.get(date), now)
   }
 
   prove turns == turns_in(nights, stay, booked, now)
@@ -159,7 +151,8 @@ fn turn_of(night: Night, before: read Night?, now: HotelTime) -> Turn {
 
   if night.price() == 0 { return :not_counted }
   was = before else return :by_date
-  is_charged = was.rate.deadlines.any(step => step.applies == true and step.has_passed(now))
+  is_charged =
+    was.rate.deadlines.any(step => step.is_applied_first_night_step() and step.has_passed(now))
   if is_charged and was.rate.is_same_as(night.rate) { :ahead } else { :by_date }
 }
 
@@ -190,10 +183,8 @@ fn places_of(turns: [Turn]) -> List<Int?> {
   places
 }
 
-// A kept night's step stays as it was once it has started, so that a guest who drops the first
-// night late isn't charged again for the second. But if the night is now among the first, and its
-// old stay's charge was still `to_come`, the step takes that charge on, so that it isn't lost.
-fn mark_steps(
+// `place` is the night's place in its stay's count, and `to_come` is its old stay's charge to come.
+fn update_night(
   edit night: Night,
   before: read Night?,
   place: Int?,
@@ -201,18 +192,33 @@ fn mark_steps(
   now: HotelTime,
 ) {
   proved require if to_come is some(from) { now < from }
-  claim is_same_but_for_count(night, old night, before)
-  claim has_place(night, before, place, to_come, now) and keeps_started_steps(night, before, now)
+  claim is_same_but_for_first_night_steps(night, old night, before)
+  claim has_steps_for_place(night, before, place, to_come, now)
+    and keeps_started_steps(night, before, now)
 
   is_kept = before is some(was) and was.rate.is_same_as(night.rate)
   for i, edit step in night.rate.deadlines {
     limit = step.nights else continue
     is_first = place is some(nth) and nth <= limit
-    if is_kept and before is some(was) { step = was.rate.deadlines[i] }
-    if not (is_kept and step.has_passed(now)) {
+    if is_kept and before is some(was) {
+      // The booked step is the record of what has started. The night's own is a copy of it, but
+      // `reprice` doesn't claim that of `applies` and `from`, so the proof needs the original.
+      step = kept_step(was.rate.deadlines[i], is_first, to_come, now)
+    } else {
       step.applies = is_first
-    } else if is_first and step.applies == false and to_come is some(from) {
-      step = Deadline { ..step, from, applies: true }
     }
+  }
+}
+
+// A kept night's step stays as it was once it has started, so that a guest who drops the first
+// night late isn't charged again for the second. But if the night is now among the first, and its
+// old stay's charge was still `to_come`, the step takes that charge on, so that it isn't lost.
+fn kept_step(was: Deadline, is_first: Bool, to_come: HotelTime?, now: HotelTime) -> Deadline {
+  if not was.has_passed(now) {
+    Deadline { ..was, applies: is_first }
+  } else if is_first and not was.is_applied() and to_come is some(from) {
+    Deadline { ..was, from, applies: true }
+  } else {
+    was
   }
 }

@@ -77,7 +77,7 @@ pub fn Night.fee(self, date: Date, now: HotelTime) -> Price {
 pub fn Night.first_night_fee(self) -> Price {
   var percent: Percent = 0
   for step in @rate.deadlines {
-    if step.applies == true { percent = max(percent, step.percent) }
+    if step.is_applied_first_night_step() { percent = max(percent, step.percent) }
   }
 
   percent_of(@price(), percent)

@@ -207,7 +207,7 @@ spec fn is_priced(
     and every stay in stays { has_right_standings(nights, stay, booked, sheet, now) }
 }
 
-// Neither counting first nights nor carrying fees alters a night's rate, offer or memory.
+// Neither updating first-night steps nor carrying fees alters a night's rate, offer or memory.
 proof fn still_priced(
   nights: Nights,
   priced: Nights,
@@ -217,7 +217,8 @@ proof fn still_priced(
   now: HotelTime,
   choice: Name?,
 ) {
-  require differ_only_in_counts(nights, priced, booked) or differ_only_in_fees(nights, priced)
+  require differ_only_in_first_night_steps(nights, priced, booked)
+    or differ_only_in_fees(nights, priced)
   require is_priced(priced, stays, booked, sheet, now, choice)
 
   claim is_priced(nights, stays, booked, sheet, now, choice)
@@ -252,14 +253,15 @@ proof fn rated_alike(
   sheet: RateSheet,
   choice: Name?,
 ) {
-  require is_same_rate(a.rate, b.rate) and is_rated_in(b, date, stays, booked, sheet, choice)
-  require is_same_sale(a.rate, b.rate)
-    or booked.get(date) is some(was) and is_same_rate(was.rate, a.rate)
+  require is_same_but_for_count_and_start(a.rate, b.rate)
+    and is_rated_in(b, date, stays, booked, sheet, choice)
+  require is_same_but_for_count(a.rate, b.rate)
+    or booked.get(date) is some(was) and is_same_but_for_count_and_start(was.rate, a.rate)
 
   claim is_rated_in(a, date, stays, booked, sheet, choice)
 }
 
-proof fn fees_change_no_count(
+proof fn fees_change_no_step(
   nights: Nights,
   counted: Nights,
   stays: [Stay],
@@ -267,12 +269,13 @@ proof fn fees_change_no_count(
   to_come: ChargesToCome,
   now: HotelTime,
 ) {
-  require differ_only_in_fees(nights, counted) and are_counted(counted, stays, booked, to_come, now)
+  require differ_only_in_fees(nights, counted)
+    and have_right_steps(counted, stays, booked, to_come, now)
 
-  claim are_counted(nights, stays, booked, to_come, now)
+  claim have_right_steps(nights, stays, booked, to_come, now)
 
-  prove every stay in stays { is_counted(nights, stay, booked, to_come, now) } by {
-    still_counted(nights, counted, stay, booked, to_come, now)
+  prove every stay in stays { has_right_steps(nights, stay, booked, to_come, now) } by {
+    steps_are_still_right(nights, counted, stay, booked, to_come, now)
   }
 }
 
@@ -283,7 +286,7 @@ proof fn kept_night_costs_what_it_carries(
   now: HotelTime,
 ) {
   require booked.get(date) is some(was)
-    and is_same_rate(was.rate, night.rate)
+    and is_same_but_for_count_and_start(was.rate, night.rate)
     and was.price() == night.price()
   require carries_own_fee(booked, date, night, now)
     and keeps_started_steps(night, booked.get(date), now)

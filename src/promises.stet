@@ -106,7 +106,7 @@ pub proof fn giving_up_nights_in_two_steps_costs_the_same(
 spec fn are_all_kept(nights: Nights, booked: Nights) -> Bool {
   every date, night in nights {
     booked.get(date) is some(was)
-      and is_same_rate(was.rate, night.rate)
+      and is_same_but_for_count_and_start(was.rate, night.rate)
       and was.price() == night.price()
   }
 }
@@ -130,7 +130,7 @@ pub proof fn changing_in_time_keeps_a_first_night_charge(
   claim if booking.change(stays, sheet, now, choice) returns changed
       and changed.latest().stays.has(stay)
       and should_be_charged(stay, changed.nights) {
-    has_its_charge(stay, changed.nights)
+    stay_charges_a_paid_night(stay, changed.nights)
   }
 
   if booking.change(stays, sheet, now, choice) returns changed
@@ -465,17 +465,17 @@ spec fn Reservation.has_right_first_nights(
   to_come: ChargesToCome,
   now: HotelTime,
 ) -> Bool {
-  are_counted(@nights, @latest().stays, booked, to_come, now)
+  have_right_steps(@nights, @latest().stays, booked, to_come, now)
 }
 
-spec fn are_counted(
+spec fn have_right_steps(
   nights: Nights,
   stays: [Stay],
   booked: Nights,
   to_come: ChargesToCome,
   now: HotelTime,
 ) -> Bool {
-  (every stay in stays { is_counted(nights, stay, booked, to_come, now) })
+  (every stay in stays { has_right_steps(nights, stay, booked, to_come, now) })
     and every date, night in nights { keeps_started_steps(night, booked.get(date), now) }
 }
 

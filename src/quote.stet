@@ -8,7 +8,7 @@ import ./calendar { HotelTime, Stay }
 import ./deposit { Deposit }
 import ./money { Amount, Money, Price }
 import ./nights { Night, Nights, Term, fee_sum, price_sum, stated_fee, total_price }
-import ./rates { LockedOffer, Name, RateSheet, is_same_rate }
+import ./rates { LockedOffer, Name, RateSheet, is_same_but_for_count_and_start }
 import ./reservation { Refusal, Reservation }
 
 pub data Quote {

@@ -69,7 +69,8 @@ spec fn Line.is_true(self, before: Night?, after: Night?, now: HotelTime) -> Boo
 
   @rate == night.rate.name
     and (@outcome == :added) == (before is none)
-    and (@outcome == :kept) == (before is some(was) and is_same_rate(was.rate, night.rate))
+    and (@outcome == :kept)
+      == (before is some(was) and is_same_but_for_count_and_start(was.rate, night.rate))
     and @outcome != :dropped
     and @free_by == (if night.is_free() { night.standing?.offer.name } else { none })
     and night.is_stated_by(@terms, @date, now)

@@ -113,8 +113,9 @@ spec fn LockedRate.is_copy_of(self, rate: NightRate, stay: Stay) -> Bool {
     and @deadlines == rate.cancellation.map(penalty => penalty.deadline(stay.arrival))
 }
 
-// They differ at most in which of their first-night steps apply, and when those start.
-pub spec fn is_same_rate(a: LockedRate, b: LockedRate) -> Bool {
+// They differ at most in which of their first-night steps apply, and when those start. That's all
+// that can happen to a kept night's rate.
+pub spec fn is_same_but_for_count_and_start(a: LockedRate, b: LockedRate) -> Bool {
   a.name == b.name
     and a.price == b.price
     and a.min_stay == b.min_stay
@@ -127,13 +128,16 @@ pub spec fn is_same_rate(a: LockedRate, b: LockedRate) -> Bool {
     }
 }
 
-// They differ at most in which of their first-night steps apply.
-pub spec fn is_same_sale(a: LockedRate, b: LockedRate) -> Bool {
-  is_same_rate(a, b) and every i, step in a.deadlines { step.from == b.deadlines[i].from }
+// They differ at most in which of their first-night steps apply. That's all that can happen to a
+// rate in the request that sells it.
+pub spec fn is_same_but_for_count(a: LockedRate, b: LockedRate) -> Bool {
+  is_same_but_for_count_and_start(a, b)
+    and every i, step in a.deadlines { step.from == b.deadlines[i].from }
 }
 
+// Whether a night that had this rate, and now has `other`, has kept its rate.
 pub fn LockedRate.is_same_as(self, other: LockedRate) -> Bool {
-  claim result == is_same_rate(self, other)
+  claim result == is_same_but_for_count_and_start(self, other)
 
   if @name != other.name or @price != other.price or @min_stay != other.min_stay { return false }
   if @deadlines.size != other.deadlines.size { return false }

@@ -3,7 +3,10 @@ import time { Date }
 import ./calendar { HotelTime, Stay, are_apart, has_night }
 import ./nights { Night, Nights, standings_in }
 import ./offers { Standing, award_free_nights, is_fair_award, spares_fees }
-import ./rates { LockedRate, Name, NightRate, RateSheet, cheapest, is_same_rate, is_same_sale }
+import ./rates {
+  LockedRate, Name, NightRate, RateSheet, cheapest, is_same_but_for_count,
+  is_same_but_for_count_and_start,
+}
 
 // There's no rate for this night in a stay of this length.
 pub data NoRate { night: Date, stay_length: Int }
@@ -22,20 +25,22 @@ pub spec fn is_right_rate(
   choice: Name?,
 ) -> Bool {
   was = booked.get(date)
-    else return sheet.best_rate(date, stay, choice) is some(today) and is_same_sale(rate, today)
+    else return sheet.best_rate(date, stay, choice) is some(today)
+      and is_same_but_for_count(rate, today)
 
   if stay.length() >= was.rate.min_stay {
-    is_same_rate(rate, was.rate)
+    is_same_but_for_count_and_start(rate, was.rate)
   } else if sheet.best_rate(date, stay, choice) is some(named) {
-    is_same_sale(rate, named)
+    is_same_but_for_count(rate, named)
   } else if cheapest(was.shorter_rates, stay, choice) is some(named) and every length: Int {
     if named.min_stay <= length <= stay.length() { not sheet.asks_more(named.price, date, length) }
   } {
-    is_same_sale(rate, named)
+    is_same_but_for_count(rate, named)
   } else if sheet.best_rate(date, stay) is some(today) {
-    is_same_sale(rate, today)
+    is_same_but_for_count(rate, today)
   } else {
-    cheapest(was.shorter_rates, stay) is some(remembered) and is_same_sale(rate, remembered)
+    cheapest(was.shorter_rates, stay) is some(remembered)
+      and is_same_but_for_count(rate, remembered)
   }
 }
 

@@ -13,16 +13,16 @@ import ./calendar {
 import ./deposit { Deposit }
 import ./fees { carries_own_fee, carry_fees, differ_only_in_fees }
 import ./first_nights {
-  ChargesToCome, are_to_come, awaits_its_charge, charges_to_come, count_first_nights,
-  differ_only_in_counts, first_counted_has_the_charge, has_its_charge, is_counted,
-  keeps_started_steps, should_be_charged, still_counted,
+  ChargesToCome, are_to_come, awaits_its_charge, charges_to_come, differ_only_in_first_night_steps,
+  first_counted_has_the_charge, has_right_steps, keeps_started_steps, should_be_charged,
+  stay_charges_a_paid_night, steps_are_still_right, update_first_night_steps,
 }
 import ./money { Amount, Money }
 import ./nights {
   Night, Nights, fee_sum, min_fee_sum, price_sum, standings_in, total_fee, total_price,
 }
 import ./offers { Standing, given_by, is_fair_award, nights_needed, sold_with }
-import ./rates { Name, RateSheet, is_same_rate, is_same_sale }
+import ./rates { Name, RateSheet, is_same_but_for_count, is_same_but_for_count_and_start }
 import ./repricing {
   NoRate, fees_before, has_no_rate, has_right_memory, has_right_standings, is_right_rate,
   naming_a_rate_is_never_cheaper, reprice, right_rate_is_not_withdrawn, standings_before,
@@ -213,7 +213,7 @@ pub fn Reservation.change(
 
   fee = carry_fees(@nights, edit nights, now)
   proof still_priced(nights, priced, wanted, @nights, sheet, now, choice)
-  proof fees_change_no_count(nights, priced, wanted, @nights, to_come, now)
+  proof fees_change_no_step(nights, priced, wanted, @nights, to_come, now)
   proof priced_is_sound(nights, wanted, @nights, sheet, now)
   @after(:changed, now, wanted, nights, fee)
 }
@@ -332,7 +332,7 @@ fn price_nights(
 ) -> Nights fails Refusal {
   proved require are_apart(stays) and every _, from in to_come { now < from }
   claim if succeeds { is_priced(result, stays, booked, sheet, now, choice) }
-  claim if succeeds { are_counted(result, stays, booked, to_come, now) }
+  claim if succeeds { have_right_steps(result, stays, booked, to_come, now) }
   claim if succeeds {
     every _, night in result { night.min_fee == 0 }
   }
@@ -347,7 +347,7 @@ fn price_nights(
   }
 
   spec priced = nights
-  count_first_nights(booked, edit nights, stays, to_come, now)
+  update_first_night_steps(booked, edit nights, stays, to_come, now)
   proof still_priced(nights, priced, stays, booked, sheet, now, choice)
   nights
 }

@@ -1,9 +1,30 @@
-// Which nights a first-night step is promised to apply to.
+// The terms in which claims say which nights a first-night step applies to, and when it starts.
 part of first_nights
+
+pub spec fn differ_only_in_first_night_steps(a: Nights, b: Nights, booked: Nights) -> Bool {
+  every date: Date {
+    if a.get(date) is some(night) {
+      b.get(date) is some(other)
+        and is_same_but_for_first_night_steps(night, other, booked.get(date))
+    } else {
+      not b.has(date)
+    }
+  }
+}
+
+// Only a kept night's step can be given a new start.
+spec fn is_same_but_for_first_night_steps(a: Night, b: Night, before: Night?) -> Bool {
+  is_same_but_for_count_and_start(a.rate, b.rate)
+    and (is_same_but_for_count(a.rate, b.rate)
+      or before is some(was) and is_same_but_for_count_and_start(was.rate, a.rate))
+    and a.standing == b.standing
+    and a.min_fee == b.min_fee
+    and a.shorter_rates == b.shorter_rates
+}
 
 // Each first-night step of each night of the stay applies just if the night is paid for, and fewer
 // than its `nights` are counted before it. The exception is a kept night's step that has started.
-pub spec fn is_counted(
+pub spec fn has_right_steps(
   nights: Nights,
   stay: Stay,
   booked: Nights,
@@ -13,11 +34,11 @@ pub spec fn is_counted(
   turns = turns_in(nights, stay, booked, now)
   every i, date in stay.nights() {
     nights.get(date) is some(night)
-      and has_place(night, booked.get(date), place_in(turns, i), to_come.get(date), now)
+      and has_steps_for_place(night, booked.get(date), place_in(turns, i), to_come.get(date), now)
   }
 }
 
-spec fn has_place(
+spec fn has_steps_for_place(
   night: Night,
   before: Night?,
   place: Int?,
@@ -27,7 +48,7 @@ spec fn has_place(
   every i, step in night.rate.deadlines {
     if step.nights is some(limit) {
       is_first = place is some(nth) and nth <= limit
-      if before is some(was) and is_same_rate(was.rate, night.rate) {
+      if before is some(was) and is_same_but_for_count_and_start(was.rate, night.rate) {
         is_kept_step(step, was.rate.deadlines[i], is_first, to_come, now)
       } else {
         step.applies == is_first
@@ -57,7 +78,7 @@ spec fn is_kept_step(
 // The steps that are already charging a kept night are just those that were.
 pub spec fn keeps_started_steps(night: Night, before: Night?, now: HotelTime) -> Bool {
   was = before else return true
-  not is_same_rate(was.rate, night.rate) or every i, step in was.rate.deadlines {
+  not is_same_but_for_count_and_start(was.rate, night.rate) or every i, step in was.rate.deadlines {
     other = night.rate.deadlines[i]
     (has_started(other, now) and other.applies != false)
       == (has_started(step, now) and step.applies != false)
@@ -87,7 +108,7 @@ spec fn is_to_come(start: HotelTime?, stay: Stay, booked: Nights, now: HotelTime
 spec fn is_earliest_charge(from: HotelTime, stay: Stay, nights: Nights) -> Bool {
   (any date in stay.nights() {
     nights.get(date) is some(night)
-      and any step in night.rate.deadlines { is_charge(step) and step.from == from }
+      and any step in night.rate.deadlines { is_applied_charge(step) and step.from == from }
   })
     and every date in stay.nights() {
       if nights.get(date) is some(night) { starts_first(from, night) }
@@ -96,7 +117,7 @@ spec fn is_earliest_charge(from: HotelTime, stay: Stay, nights: Nights) -> Bool 
 
 spec fn starts_first(from: HotelTime, night: Night) -> Bool {
   every step in night.rate.deadlines {
-    if is_charge(step) { step.from is some(other) and from <= other }
+    if is_applied_charge(step) { step.from is some(other) and from <= other }
   }
 }
 
@@ -124,7 +145,7 @@ spec fn right_turn(after: Night?, before: Night?, now: HotelTime) -> Turn {
   night = after else return :not_counted
   if night.is_free() or night.rate.price == 0 { return :not_counted }
   is_ahead = before is some(was)
-    and is_same_rate(was.rate, night.rate)
+    and is_same_but_for_count_and_start(was.rate, night.rate)
     and any step in was.rate.deadlines {
       step.nights is not none and step.applies != false and has_started(step, now)
     }
@@ -132,8 +153,8 @@ spec fn right_turn(after: Night?, before: Night?, now: HotelTime) -> Turn {
   if is_ahead { :ahead } else { :by_date }
 }
 
-// A stay's count depends only on its own nights' rates and offers.
-pub proof fn still_counted(
+// Whether a stay's steps are right depends only on its own nights' rates and offers.
+pub proof fn steps_are_still_right(
   a: Nights,
   b: Nights,
   stay: Stay,
@@ -141,32 +162,39 @@ pub proof fn still_counted(
   to_come: ChargesToCome,
   now: HotelTime,
 ) {
-  require is_counted(b, stay, booked, to_come, now)
+  require has_right_steps(b, stay, booked, to_come, now)
   require every date in stay.nights() {
     a.get(date)?.rate == b.get(date)?.rate and a.get(date)?.standing == b.get(date)?.standing
   }
 
-  claim is_counted(a, stay, booked, to_come, now)
+  claim has_right_steps(a, stay, booked, to_come, now)
 
   prove turns_in(a, stay, booked, now) == turns_in(b, stay, booked, now)
 }
 
 // A step that charges for being one of a stay's first nights, whether or not it applies.
-spec fn charges_first_night(step: Deadline) -> Bool { step.nights is not none and step.percent > 0 }
+spec fn would_charge_if_first(step: Deadline) -> Bool {
+  step.nights is not none and step.percent > 0
+}
 
-spec fn is_charge(step: Deadline) -> Bool { charges_first_night(step) and step.applies != false }
+// What NOTES.md calls a first-night charge.
+spec fn is_applied_charge(step: Deadline) -> Bool {
+  would_charge_if_first(step) and step.applies != false
+}
 
-spec fn has_charge(night: Night) -> Bool {
-  any step in night.rate.deadlines { is_charge(step) }
+spec fn night_has_applied_charge(night: Night) -> Bool {
+  any step in night.rate.deadlines { is_applied_charge(step) }
 }
 
 // The stay has a first-night charge still to come, and none that has started.
 pub spec fn awaits_its_charge(stay: Stay, nights: Nights, now: HotelTime) -> Bool {
-  (any date in stay.nights() { nights.get(date) is some(night) and has_charge(night) })
+  (any date in stay.nights() {
+    nights.get(date) is some(night) and night_has_applied_charge(night)
+  })
     and every date in stay.nights() {
       if nights.get(date) is some(night) {
         every step in night.rate.deadlines {
-          if is_charge(step) { not has_started(step, now) }
+          if is_applied_charge(step) { not has_started(step, now) }
         }
       }
     }
@@ -177,14 +205,14 @@ pub spec fn should_be_charged(stay: Stay, nights: Nights) -> Bool {
   (any date in stay.nights() { nights.get(date) is some(night) and night.price() > 0 })
     and every date in stay.nights() {
       nights.get(date) is some(night)
-        and any step in night.rate.deadlines { charges_first_night(step) }
+        and any step in night.rate.deadlines { would_charge_if_first(step) }
     }
 }
 
 // A first-night charge applies to one of the stay's paid nights.
-pub spec fn has_its_charge(stay: Stay, nights: Nights) -> Bool {
+pub spec fn stay_charges_a_paid_night(stay: Stay, nights: Nights) -> Bool {
   any date in stay.nights() {
-    nights.get(date) is some(night) and night.price() > 0 and has_charge(night)
+    nights.get(date) is some(night) and night.price() > 0 and night_has_applied_charge(night)
   }
 }
 
@@ -198,7 +226,7 @@ pub proof fn first_counted_has_the_charge(
   to_come: ChargesToCome,
   now: HotelTime,
 ) {
-  require is_counted(nights, stay, booked, to_come, now) and should_be_charged(stay, nights)
+  require has_right_steps(nights, stay, booked, to_come, now) and should_be_charged(stay, nights)
   require are_to_come(to_come, had, booked, now)
   require every date in stay.nights() {
     if booked.has(date) {
@@ -206,14 +234,14 @@ pub proof fn first_counted_has_the_charge(
     }
   }
 
-  claim has_its_charge(stay, nights)
+  claim stay_charges_a_paid_night(stay, nights)
 
   turns = turns_in(nights, stay, booked, now)
   if (turns.find(:ahead) else turns.find(:by_date)) is some(i) {
     prove place_in(turns, i) == 1
     date = stay.nights()[i]
     prove nights.get(date) is some(night)
-      and has_place(night, booked.get(date), 1, to_come.get(date), now)
-    prove nights.get(date) is some(night) and night.price() > 0 and has_charge(night)
+      and has_steps_for_place(night, booked.get(date), 1, to_come.get(date), now)
+    prove nights.get(date) is some(night) and night.price() > 0 and night_has_applied_charge(night)
   }
 }
