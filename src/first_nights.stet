@@ -10,6 +10,7 @@ import ./calendar { HotelTime, Stay, are_apart, has_night }
 import ./cancellation { Deadline }
 import ./nights { Night, Nights }
 import ./rates { is_same_but_for_count, is_same_but_for_count_and_start }
+import ./request { Request }
 
 // When a night is counted, among those of its stay.
 type Turn = ahead | by_date | not_counted
@@ -68,14 +69,12 @@ fn start_of_charge(step: Deadline) -> HotelTime? {
 }
 
 // Sets whether each first-night step of `nights` applies, and the start of any that takes on a
-// charge. They're the nights of `stays`, and are to replace `booked`.
-pub fn update_first_night_steps(
-  booked: Nights,
-  edit nights: Nights,
-  stays: [Stay],
-  to_come: ChargesToCome,
-  now: HotelTime,
-) {
+// charge. They're the nights of `stays`, and are to replace the booked ones.
+pub fn update_first_night_steps(edit nights: Nights, stays: [Stay], request: Request) {
+  spec booked = request.booked
+  spec to_come = request.to_come
+  spec now = request.now
+
   proved require are_apart(stays)
     and every date: Date { nights.has(date) == has_night(stays, date) }
   proved require every _, from in to_come { now < from }
@@ -95,7 +94,7 @@ pub fn update_first_night_steps(
     }
 
     spec before = nights
-    update_stay(booked, edit nights, stay, to_come, now)
+    update_stay(edit nights, stay, request)
     prove every earlier in stays[..done] {
       has_right_steps(nights, earlier, booked, to_come, now)
     } by {
@@ -104,13 +103,11 @@ pub fn update_first_night_steps(
   }
 }
 
-fn update_stay(
-  booked: Nights,
-  edit nights: Nights,
-  stay: Stay,
-  to_come: ChargesToCome,
-  now: HotelTime,
-) {
+fn update_stay(edit nights: Nights, stay: Stay, request: Request) {
+  spec booked = request.booked
+  spec to_come = request.to_come
+  spec now = request.now
+
   proved require every _, from in to_come { now < from }
   claim differ_only_in_first_night_steps(nights, old nights, booked)
     and has_right_steps(nights, stay, booked, to_come, now)
@@ -123,7 +120,7 @@ fn update_stay(
   }
 
   dates = stay.nights()
-  turns = dates.map(date => turn_of(nights[date], booked.get(date), now))
+  turns = dates.map(date => turn_of(nights[date], request.booked.get(date), request.now))
   prove turns == turns_in(nights, stay, booked, now)
   places = places_of(turns)
   for i, date in dates {
@@ -138,7 +135,8 @@ fn update_stay(
         and keeps_started_steps(night, booked.get(dates[k]), now)
     }
 
-    update_night(edit nights[date], booked.get(date), places[i], to_come.get(date), now)
+    (before, charge) = (request.booked.get(date), request.to_come.get(date))
+    update_night(edit nights[date], before, places[i], charge, request.now)
   }
 
   prove turns == turns_in(nights, stay, booked, now)

@@ -7,6 +7,7 @@ import ./rates {
   LockedRate, Name, NightRate, RateSheet, cheapest, is_same_but_for_count,
   is_same_but_for_count_and_start,
 }
+import ./request { Request }
 
 // There's no rate for this night in a stay of this length.
 pub data NoRate { night: Date, stay_length: Int }
@@ -140,13 +141,12 @@ pub spec fn has_right_standings(
 }
 
 // Prices each night of `stays`, which `join_stays` has put in order.
-pub fn reprice(
-  booked: Nights,
-  stays: [Stay],
-  sheet: RateSheet,
-  now: HotelTime,
-  choice: Name? = none,
-) -> Nights {
+pub fn reprice(stays: [Stay], request: Request) -> Nights {
+  spec booked = request.booked
+  spec sheet = request.sheet
+  spec now = request.now
+  spec choice = request.choice
+
   proved require are_apart(stays)
   claim if succeeds {
     every date: Date { result.has(date) == has_night(stays, date) }
@@ -189,7 +189,7 @@ pub fn reprice(
     }
 
     spec before = nights
-    add_stay(edit nights, stay, booked, sheet, now, choice)
+    add_stay(edit nights, stay, request)
     prove every earlier in stays[..done] {
       standings_in(nights, earlier) == standings_in(before, earlier)
     }
@@ -198,14 +198,12 @@ pub fn reprice(
   nights
 }
 
-fn add_stay(
-  edit nights: Nights,
-  stay: Stay,
-  booked: Nights,
-  sheet: RateSheet,
-  now: HotelTime,
-  choice: Name?,
-) {
+fn add_stay(edit nights: Nights, stay: Stay, request: Request) {
+  spec booked = request.booked
+  spec sheet = request.sheet
+  spec now = request.now
+  spec choice = request.choice
+
   claim if succeeds {
     every date: Date {
       if stay.has(date) {
@@ -227,7 +225,7 @@ fn add_stay(
   }
 
   dates = stay.nights()
-  standings = standings_for(stay, booked, sheet, now)
+  standings = standings_for(stay, request.booked, request.sheet, request.now)
   for i, date in dates {
     invariant every other: Date {
       if not stay.has(other) { nights.get(other) == (old nights).get(other) }
@@ -242,7 +240,7 @@ fn add_stay(
         and has_right_memory(night, dates[k], booked, sheet)
     }
 
-    (rate, shorter_rates) = rates_for(date, stay, booked, sheet, choice)
+    (rate, shorter_rates) = rates_for(date, stay, request)
       else fail NoRate { night: date, stay_length: stay.length() }
     nights[date] = Night { rate, standing: standings[i], min_fee: 0, shorter_rates }
   }
@@ -251,16 +249,11 @@ fn add_stay(
 }
 
 // Returns the night's rate, and those that it's to remember.
-fn rates_for(
-  date: Date,
-  stay: Stay,
-  booked: Nights,
-  sheet: RateSheet,
-  choice: Name?,
-) -> (LockedRate, List<NightRate>)? {
+fn rates_for(date: Date, stay: Stay, request: Request) -> (LockedRate, List<NightRate>)? {
+  Request { booked, sheet, choice, .. } = request
   if booked.get(date) is some(was) {
     if was.rate.min_stay <= stay.length() { return (was.rate, was.shorter_rates) }
-    return (try replacement_rate(was, date, stay, sheet, choice), was.shorter_rates)
+    return (try replacement_rate(was, date, stay, request), was.shorter_rates)
   }
 
   // A night only ever loses its rate to one with a lower minimum, so it needs no others.
@@ -271,13 +264,8 @@ fn rates_for(
 
 // The rate for a night whose stay is too short for its own. It gives up the choice sooner than have
 // the change refused, and can't use a name to get back a price that the hotel has since raised.
-fn replacement_rate(
-  was: Night,
-  date: Date,
-  stay: Stay,
-  sheet: RateSheet,
-  choice: Name?,
-) -> LockedRate? {
+fn replacement_rate(was: Night, date: Date, stay: Stay, request: Request) -> LockedRate? {
+  Request { sheet, choice, .. } = request
   usual = try (sheet.best_rate(date, stay) else cheapest(was.shorter_rates, stay))
   if choice is none { return usual }
   if sheet.best_rate(date, stay, choice) is some(named) { return named }
@@ -285,6 +273,8 @@ fn replacement_rate(
   if sheet.is_undercut_by(remembered, date, stay.length()) { usual } else { remembered }
 }
 
+// It takes no Request, so that a proof can see that the free nights don't depend on the chosen
+// rate.
 fn standings_for(stay: Stay, booked: Nights, sheet: RateSheet, now: HotelTime) -> List<Standing?> {
   claim is_fair_award(standings_before(stay, booked, sheet), result)
   claim spares_fees(standings_before(stay, booked, sheet), result, fees_before(stay, booked, now))

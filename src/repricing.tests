@@ -7,7 +7,7 @@ fn sheet(flex: Price, saver: Price) -> RateSheet {
 }
 
 fn priced(booked: Nights, stays: [Stay], today: RateSheet) -> Nights {
-  reprice(booked, stays, today, at(-9))
+  reprice(stays, Request { booked, to_come: Map(), sheet: today, now: at(-9), choice: none })
 }
 
 // Books March 1 to 6 at the Saver rate of 100, and then changes that at higher prices.

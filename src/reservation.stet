@@ -27,6 +27,7 @@ import ./repricing {
   NoRate, fees_before, has_no_rate, has_right_memory, has_right_standings, is_right_rate,
   naming_a_rate_is_never_cheaper, reprice, right_rate_is_not_withdrawn, standings_before,
 }
+import ./request { Request }
 
 pub type Reservation {
   pub readonly nights: Nights,
@@ -143,7 +144,8 @@ pub fn book(
   }
 
   wanted = check_stays(stays)
-  nights = price_nights(Nights(), ChargesToCome(), wanted, sheet, now, choice)
+  request = Request { booked: Nights(), to_come: ChargesToCome(), sheet, now, choice }
+  nights = price_nights(wanted, request)
   proof priced_is_sound(nights, wanted, Nights(), sheet, now)
   price = total_price(nights)
   settled = Deposit(deposit).settle(0, price)
@@ -204,8 +206,8 @@ pub fn Reservation.change(
 
   @check_open(now)
   wanted = check_stays(stays)
-  to_come = @charges_to_come(now)
-  var nights = price_nights(@nights, to_come, wanted, sheet, now, choice)
+  request = Request { booked: @nights, to_come: @charges_to_come(now), sheet, now, choice }
+  var nights = price_nights(wanted, request)
   spec priced = nights
   prove if (every stay in stays { stay.departure <= now.date }) {
     every date, _ in priced { @nights.has(date) and date < now.date }
@@ -213,7 +215,7 @@ pub fn Reservation.change(
 
   fee = carry_fees(@nights, edit nights, now)
   proof still_priced(nights, priced, wanted, @nights, sheet, now, choice)
-  proof fees_change_no_step(nights, priced, wanted, @nights, to_come, now)
+  proof fees_change_no_step(nights, priced, wanted, @nights, request.to_come, now)
   proof priced_is_sound(nights, wanted, @nights, sheet, now)
   @after(:changed, now, wanted, nights, fee)
 }
@@ -322,14 +324,13 @@ fn check_stays(stays: [Stay]) -> List<Stay> fails Refusal {
   join_stays(stays) catch Overlap { night } { fail Refusal.overlap(night) }
 }
 
-fn price_nights(
-  booked: Nights,
-  to_come: ChargesToCome,
-  stays: [Stay],
-  sheet: RateSheet,
-  now: HotelTime,
-  choice: Name?,
-) -> Nights fails Refusal {
+fn price_nights(stays: [Stay], request: Request) -> Nights fails Refusal {
+  spec booked = request.booked
+  spec to_come = request.to_come
+  spec sheet = request.sheet
+  spec now = request.now
+  spec choice = request.choice
+
   proved require are_apart(stays) and every _, from in to_come { now < from }
   claim if succeeds { is_priced(result, stays, booked, sheet, now, choice) }
   claim if succeeds { have_right_steps(result, stays, booked, to_come, now) }
@@ -337,9 +338,9 @@ fn price_nights(
     every _, night in result { night.min_fee == 0 }
   }
 
-  check_past_is_kept(booked, stays, now.date)
-  var nights = reprice(booked, stays, sheet, now, choice) catch NoRate { night, stay_length } {
-    if choice is some(name) and not booked.has(night) {
+  check_past_is_kept(request.booked, stays, request.now.date)
+  var nights = reprice(stays, request) catch NoRate { night, stay_length } {
+    if request.choice is some(name) and not request.booked.has(night) {
       fail Refusal.no_named_rate(name, night, stay_length)
     }
 
@@ -347,7 +348,7 @@ fn price_nights(
   }
 
   spec priced = nights
-  update_first_night_steps(booked, edit nights, stays, to_come, now)
+  update_first_night_steps(edit nights, stays, request)
   proof still_priced(nights, priced, stays, booked, sheet, now, choice)
   nights
 }
