@@ -176,7 +176,7 @@ proof fn owed_night_is_last(
 
   (i, k) = (time.days_between(stay.arrival, owed), time.days_between(stay.arrival, other))
   prove stay.nights()[i] == owed and stay.nights()[k] == other
-  prove fees_before(stay, booked, now)[i] and not fees_before(stay, booked, now)[k]
+  prove which_have_fees(stay, booked, now)[i] and not which_have_fees(stay, booked, now)[k]
   prove standings_in(nights, stay)[k] == nights.get(other)?.standing
 }
 

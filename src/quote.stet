@@ -174,7 +174,7 @@ fn line_for(
     (none, none) => panic("a line's date is in one of the bookings")
   }
 
-  is_missed = outcome is :added | :repriced and choice != rate
+  is_missed = choice is some(named) and named != rate and outcome is :added | :repriced
   Line {
     date,
     outcome,

@@ -118,7 +118,7 @@ pub spec fn standings_before(stay: Stay, booked: Nights, sheet: RateSheet) -> [S
 }
 
 // Whether each night of `stay` is booked, and costs something to cancel.
-pub spec fn fees_before(stay: Stay, booked: Nights, now: HotelTime) -> [Bool] {
+pub spec fn which_have_fees(stay: Stay, booked: Nights, now: HotelTime) -> [Bool] {
   stay.nights().map(date => booked.get(date) is some(was) and was.fee(date, now) != 0)
 }
 
@@ -134,7 +134,7 @@ pub spec fn has_right_standings(
     and spares_fees(
       standings_before(stay, booked, sheet),
       standings_in(nights, stay),
-      fees_before(stay, booked, now),
+      which_have_fees(stay, booked, now),
     )
     and standings_for(stay, booked, sheet, now) returns _
     and standings_for(stay, booked, sheet, now) == standings_in(nights, stay)
@@ -277,13 +277,17 @@ fn replacement_rate(was: Night, date: Date, stay: Stay, request: Request) -> Loc
 // rate.
 fn standings_for(stay: Stay, booked: Nights, sheet: RateSheet, now: HotelTime) -> List<Standing?> {
   claim is_fair_award(standings_before(stay, booked, sheet), result)
-  claim spares_fees(standings_before(stay, booked, sheet), result, fees_before(stay, booked, now))
+  claim spares_fees(
+    standings_before(stay, booked, sheet),
+    result,
+    which_have_fees(stay, booked, now),
+  )
 
   dates = stay.nights()
   var standings = dates.map(date => standing_for(date, booked, sheet))
   has_fee = dates.map(date => booked.get(date) is some(was) and was.fee(date, now) > 0)
   prove standings == standings_before(stay, booked, sheet)
-  prove has_fee == fees_before(stay, booked, now)
+  prove has_fee == which_have_fees(stay, booked, now)
   award_free_nights(edit standings, has_fee)
   standings
 }

@@ -24,8 +24,9 @@ import ./nights {
 import ./offers { Standing, given_by, is_fair_award, nights_needed, sold_with }
 import ./rates { Name, RateSheet, is_same_but_for_count, is_same_but_for_count_and_start }
 import ./repricing {
-  NoRate, fees_before, has_no_rate, has_right_memory, has_right_standings, is_right_rate,
+  NoRate, has_no_rate, has_right_memory, has_right_standings, is_right_rate,
   naming_a_rate_is_never_cheaper, reprice, right_rate_is_not_withdrawn, standings_before,
+  which_have_fees,
 }
 import ./request { Request }
 
