@@ -77,8 +77,9 @@ pub fn Penalty.spelled_out(self) -> Penalty {
   Penalty { ..self, days_before: more_days_than_the_calendar }
 }
 
-// A first-night step that lost its `days_before` would start at once, and its night could then
-// never take on the charge of one that's dropped.
+// A first-night step that lost its `days_before` would start at once, so it wouldn't be counted
+// again when the night in front is dropped. It could still take on that night's charge, but there
+// may be none.
 pub fn Penalty.is_spelled_out(self) -> Bool { @nights is none or @days_before is not none }
 
 pub fn Deadline.has_passed(self, now: HotelTime) -> Bool {

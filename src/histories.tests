@@ -1,6 +1,6 @@
 // Takes reservations through generated series of requests, while the rates change under them, and
-// checks every quote against the rules in NOTES.md. It works in plain day numbers, and calls only
-// the library's front door.
+// checks every quote against the rules in NOTES.md. It works in plain day numbers, and makes its
+// requests only through quote.stet.
 import time
 import ./calendar { HotelTime, Stay }
 import ./cancellation { Penalty, Percent }

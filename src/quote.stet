@@ -1,5 +1,5 @@
-// The library's front door. Each call returns a Quote and changes nothing. To accept a quote, keep
-// its `reservation` in place of the old one.
+// Makes a request of a reservation, and describes the result as a Quote. The command calls this,
+// and other projects reach it through hotel_stay.stet.
 part quote_promises
 
 import json { Json }

@@ -61,46 +61,6 @@ pub data Event {
 
 pub Reservation is Json { is_saved = true }
 
-pub type Refusal =
-  | no_nights
-  | overlap(night: Date)
-  | no_rate(night: Date, stay_length: Int)
-  | no_named_rate(name: Name, night: Date, stay_length: Int)
-  | night_has_passed(night: Date)
-  | before_last_change(at: HotelTime)
-  | already_canceled
-  | stay_under_way
-  | nothing_to_cancel
-  | already_no_show
-  | no_arrival_yesterday
-  | changed_after_arrival(at: HotelTime)
-  | too_large
-
-pub Refusal is Shown {
-  fn text(self) -> Text {
-    match self {
-      :no_nights => "no nights were asked for: to give them all up, cancel"
-      :overlap(night) => "two of the stays share the night of {night}"
-      :no_rate(night, length) =>
-        "there's no rate for {night} in a stay of {length.with_noun("night", "nights")}"
-      :no_named_rate(name, night, length) => {
-        nights = length.with_noun("night", "nights")
-        "there's no rate named \"{name}\" for {night} in a stay of {nights}"
-      }
-      :night_has_passed(night) => "the night of {night} has passed, so it can't be added or dropped"
-      :before_last_change(at) => "that time is before the last change, at {at}"
-      :already_canceled => "the reservation has been canceled"
-      :stay_under_way => "a stay that's under way can't be canceled: to leave early, change it"
-      :nothing_to_cancel => "every night has passed, so there's nothing to cancel"
-      :already_no_show => "the reservation has been closed by a no-show"
-      :no_arrival_yesterday =>
-        "no stay began yesterday: a no-show is recorded the day after arrival"
-      :changed_after_arrival(at) => "the reservation was changed after the arrival day, at {at}"
-      :too_large => "the fees are too large to add up"
-    }
-  }
-}
-
 pub fn Reservation.latest(self) -> read Event { @history[@history.size - 1] }
 
 // What the guest pays in all, if nothing else changes.
