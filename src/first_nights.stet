@@ -135,8 +135,8 @@ fn update_stay(edit nights: Nights, stay: Stay, request: Request) {
         and keeps_started_steps(night, booked.get(dates[k]), now)
     }
 
-    (before, charge) = (request.booked.get(date), request.to_come.get(date))
-    update_night(edit nights[date], before, places[i], charge, request.now)
+    before: read Night? = request.booked.get(date)
+    update_night(edit nights[date], before, places[i], request.to_come.get(date), request.now)
   }
 
   prove turns == turns_in(nights, stay, booked, now)
