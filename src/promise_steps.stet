@@ -1,101 +1,6 @@
 // Lemmas that only this module's proofs use.
 part of reservation
 
-// A guest who leaves today pays no more for the nights that have passed than one who books others.
-proof fn past_costs_no_more(
-  booked: Nights,
-  left: Reservation,
-  had: [Stay],
-  leaving_choice: Name?,
-  moved: Reservation,
-  stays: [Stay],
-  sheet: RateSheet,
-  choice: Name?,
-  now: HotelTime,
-  later: HotelTime,
-) {
-  require every stay in had { stay.departure <= now.date }
-  require not has_night(stays, now.date) and now <= later
-  require left.has_just(had) and is_sound_request(had, booked, now)
-  require moved.has_just(stays) and is_sound_request(stays, booked, now)
-  require leaving_choice is none or leaving_choice == choice
-  require left.is_rated(booked, sheet, leaving_choice)
-    and left.has_fair_free_nights(booked, sheet, now)
-  require moved.is_rated(booked, sheet, choice) and moved.has_fair_free_nights(booked, sheet, now)
-
-  claim price_sum(left.nights) <= fee_sum(moved.nights, later)
-
-  (ended, all) = (left.latest().stays, moved.latest().stays)
-  prove every date: Date {
-    if has_night(ended, date) { date < now.date }
-  }
-
-  prove every date: Date {
-    if date <= now.date { has_night(ended, date) == has_night(all, date) }
-  }
-
-  prove every stay in ended { all.has(stay) } by {
-    prove if stay.arrival <= now.date < stay.departure { has_night(ended, now.date) }
-    ended_stay_is_in_both(stay, ended, all, now.date)
-  }
-
-  prove every stay in ended {
-    standings_in(left.nights, stay) == standings_in(moved.nights, stay)
-  }
-
-  prove every date, night in left.nights {
-    date < later.date and moved.nights.get(date) is some(other) and other.price() >= night.price()
-  } by {
-    priced_no_higher(left, moved, booked, sheet, leaving_choice, choice, date)
-  }
-
-  past_is_owed_in_full(left.nights.entry_list(), moved.nights.entry_list(), later)
-}
-
-proof fn priced_no_higher(
-  a: Reservation,
-  b: Reservation,
-  booked: Nights,
-  sheet: RateSheet,
-  a_choice: Name?,
-  b_choice: Name?,
-  date: Date,
-) {
-  require a_choice is none or a_choice == b_choice
-  require a.is_rated(booked, sheet, a_choice) and b.is_rated(booked, sheet, b_choice)
-  require are_apart(a.latest().stays) and are_apart(b.latest().stays)
-  require every stay in a.latest().stays {
-    b.latest().stays.has(stay) and standings_in(a.nights, stay) == standings_in(b.nights, stay)
-  }
-
-  claim if a.nights.get(date) is some(night) and b.nights.get(date) is some(other) {
-    night.price() <= other.price()
-  }
-
-  if a.latest().stays.first_where(stay => stay.has(date)) is some(stay) {
-    i = time.days_between(stay.arrival, date)
-    prove stay.nights()[i] == date
-    prove standings_in(a.nights, stay)[i] == standings_in(b.nights, stay)[i]
-    prove every other in a.latest().stays {
-      if other.has(date) { other == stay }
-    }
-
-    prove every other in b.latest().stays {
-      if other.has(date) { other == stay }
-    }
-
-    if a.nights.get(date) is some(night) and b.nights.get(date) is some(other) {
-      prove is_right_rate(night.rate, date, stay, booked, sheet, a_choice)
-      prove is_right_rate(other.rate, date, stay, booked, sheet, b_choice)
-      if a_choice is none {
-        naming_a_rate_is_never_cheaper(night.rate, other.rate, date, stay, booked, sheet, b_choice)
-      }
-
-      prove night.rate.price <= other.rate.price
-    }
-  }
-}
-
 proof fn new_night_is_sold_as(
   booking: Reservation,
   booked: Nights,
@@ -106,29 +11,6 @@ proof fn new_night_is_sold_as(
   require booking.is_rated(booked, sheet, name) and not booked.has(date)
 
   claim if booking.nights.get(date) is some(night) { is_sold_as(night, date, sheet, name) }
-}
-
-proof fn past_is_owed_in_full(
-  past: [MapEntry<Date, Night>],
-  all: [MapEntry<Date, Night>],
-  now: HotelTime,
-) {
-  require every j in 0..past.size {
-    every i in 0..j { past[i].key != past[j].key }
-  }
-
-  require every entry in past {
-    entry.key < now.date and any other in all {
-      other.key == entry.key and other.value.price() >= entry.value.price()
-    }
-  }
-
-  claim past.sum(entry => entry.value.price()) <= all.sum(entry => entry.value.fee(entry.key, now))
-
-  last = past.last() else return
-  at = all.find_where(other => other.key == last.key and other.value.price() >= last.value.price())
-    else return
-  past_is_owed_in_full(past[..past.size - 1], all.without(at), now)
 }
 
 proof fn price_is_kept(
@@ -277,21 +159,6 @@ proof fn fees_change_no_step(
   prove every stay in stays { has_right_steps(nights, stay, booked, to_come, now) } by {
     steps_are_still_right(nights, counted, stay, booked, to_come, now)
   }
-}
-
-proof fn kept_night_costs_what_it_carries(
-  booked: Nights,
-  date: Date,
-  night: Night,
-  now: HotelTime,
-) {
-  require booked.get(date) is some(was)
-    and is_same_but_for_count_and_start(was.rate, night.rate)
-    and was.price() == night.price()
-  require carries_own_fee(booked, date, night, now)
-    and keeps_started_steps(night, booked.get(date), now)
-
-  claim night.fee(date, now) == night.min_fee
 }
 
 // The nights that a booking or a change has priced agree with its stays.

@@ -3,6 +3,7 @@
 // Each returns a new Reservation and leaves the old one alone, so a caller gets a quote by looking
 // at the result, and accepts it by keeping the result.
 part consistency, promises, promise_steps, refusals
+part promises/fees, promises/leaving_early
 
 import json { Json }
 import time { Date }
