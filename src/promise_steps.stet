@@ -1,67 +1,6 @@
 // Lemmas that only this module's proofs use.
 part of reservation
 
-proof fn new_night_is_sold_as(
-  booking: Reservation,
-  booked: Nights,
-  sheet: RateSheet,
-  name: Name,
-  date: Date,
-) {
-  require booking.is_rated(booked, sheet, name) and not booked.has(date)
-
-  claim if booking.nights.get(date) is some(night) { is_sold_as(night, date, sheet, name) }
-}
-
-proof fn price_is_kept(
-  booked: Nights,
-  changed: Reservation,
-  sheet: RateSheet,
-  choice: Name?,
-  stay: Stay,
-  date: Date,
-  was: Night,
-) {
-  require stay.has(date) and booked.get(date) == was and was.rate.min_stay <= stay.length()
-  require not was.is_free() or nights_needed(standings_in(booked, stay)) <= stay.length()
-  require are_apart(changed.latest().stays) and changed.latest().stays.has(stay)
-  require changed.nights.has(date) and changed.is_rated(booked, sheet, choice)
-  require is_fair_award(standings_before(stay, booked, sheet), standings_in(changed.nights, stay))
-
-  claim changed.nights.get(date) is some(night)
-    and (night.price() == was.price()
-      or night.price() == 0 and is_earned(was, standings_in(changed.nights, stay)))
-
-  before = standings_before(stay, booked, sheet)
-  prove nights_needed(before) == nights_needed(standings_in(booked, stay))
-  i = time.days_between(stay.arrival, date)
-  prove stay.nights()[i] == date
-}
-
-proof fn owed_night_is_last(
-  nights: Nights,
-  stay: Stay,
-  booked: Nights,
-  sheet: RateSheet,
-  now: HotelTime,
-  owed: Date,
-  other: Date,
-) {
-  require has_right_standings(nights, stay, booked, sheet, now)
-  require stay.has(owed) and booked.get(owed) is some(was) and was.fee(owed, now) > 0
-  require stay.has(other) and not (booked.get(other) is some(was) and was.fee(other, now) > 0)
-
-  claim if nights.get(owed)?.standing is some(freed)
-      and nights.get(other)?.standing is some(spare) {
-    if freed.is_free and spare.offer == freed.offer { spare.is_free }
-  }
-
-  (i, k) = (time.days_between(stay.arrival, owed), time.days_between(stay.arrival, other))
-  prove stay.nights()[i] == owed and stay.nights()[k] == other
-  prove which_have_fees(stay, booked, now)[i] and not which_have_fees(stay, booked, now)[k]
-  prove standings_in(nights, stay)[k] == nights.get(other)?.standing
-}
-
 proof fn waiting_never_lowers_fees(nights: Nights, now: HotelTime, later: HotelTime) {
   require now <= later
 

@@ -3,7 +3,7 @@
 // Each returns a new Reservation and leaves the old one alone, so a caller gets a quote by looking
 // at the result, and accepts it by keeping the result.
 part consistency, promises, promise_steps, refusals
-part promises/fees, promises/leaving_early
+part promises/fees, promises/first_nights, promises/leaving_early, promises/offers, promises/rates
 
 import json { Json }
 import time { Date }

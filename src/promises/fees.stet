@@ -1,5 +1,4 @@
-// What's promised about fees across several calls, proved of the same functions that callers use.
-// The promises are `pub`, and the rest serves their proofs.
+// What's promised about fees across several calls, with the lemmas that prove it.
 part of reservation
 
 // Moving dates and then canceling never costs less than canceling at the moment of the move.
