@@ -94,7 +94,7 @@ pub proof fn fee_never_falls(night: Night, date: Date, now: HotelTime, later: Ho
   claim night.fee(date, now) <= night.fee(date, later)
 }
 
-// The next three are for claims, where a sum can't overflow.
+// The `_sum` functions are the `total_` ones as claims use them, where a sum can't overflow.
 pub spec fn price_sum(nights: Nights) -> Money {
   nights.entry_list().sum(entry => entry.value.price())
 }

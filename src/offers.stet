@@ -1,5 +1,5 @@
 // Free-night offers, such as "every 4th night is free".
-part offer_steps
+part offer_invariants
 
 import json { Json }
 import ./rates { LockedOffer }

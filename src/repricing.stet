@@ -45,6 +45,23 @@ pub spec fn is_right_rate(
   }
 }
 
+// The night is in one of the stays, which is long enough for its rate, and that rate is the right
+// one.
+pub spec fn is_rated_in(
+  night: Night,
+  date: Date,
+  stays: [Stay],
+  booked: Nights,
+  sheet: RateSheet,
+  choice: Name?,
+) -> Bool {
+  any stay in stays {
+    stay.has(date)
+      and night.rate.min_stay <= stay.length()
+      and is_right_rate(night.rate, date, stay, booked, sheet, choice)
+  }
+}
+
 // A booked night remembers what it did. A new one remembers each of today's rates that has a lower
 // minimum than its own, in the order listed.
 pub spec fn has_right_memory(night: Night, date: Date, booked: Nights, sheet: RateSheet) -> Bool {
@@ -153,13 +170,7 @@ pub fn reprice(stays: [Stay], request: Request) -> Nights {
   }
 
   claim if succeeds {
-    every date, night in result {
-      any stay in stays {
-        stay.has(date)
-          and night.rate.min_stay <= stay.length()
-          and is_right_rate(night.rate, date, stay, booked, sheet, choice)
-      }
-    }
+    every date, night in result { is_rated_in(night, date, stays, booked, sheet, choice) }
   }
 
   claim if succeeds {

@@ -2,7 +2,10 @@
 //
 // Each returns a new Reservation and leaves the old one alone, so a caller gets a quote by looking
 // at the result, and accepts it by keeping the result.
-part consistency, promises, promise_steps, refusals
+//
+// Each claims what one call returns. The rules that follow from those claims, such as those that
+// span several calls, are proved in promises/.
+part consistency, refusals, result_lemmas, results
 part promises/fees, promises/first_nights, promises/leaving_early, promises/offers, promises/rates
 
 import json { Json }
@@ -25,7 +28,7 @@ import ./nights {
 import ./offers { Standing, given_by, is_fair_award, nights_needed, sold_with }
 import ./rates { Name, RateSheet, is_same_but_for_count, is_same_but_for_count_and_start }
 import ./repricing {
-  NoRate, has_no_rate, has_right_memory, has_right_standings, is_right_rate,
+  NoRate, has_no_rate, has_right_memory, has_right_standings, is_rated_in, is_right_rate,
   naming_a_rate_is_never_cheaper, reprice, right_rate_is_not_withdrawn, standings_before,
   which_have_fees,
 }

@@ -1,4 +1,4 @@
-// Lemmas that only this module's proofs use.
+// Lemmas for the claims of `book`, `change`, `cancel` and `no_show`.
 part of reservation
 
 proof fn waiting_never_lowers_fees(nights: Nights, now: HotelTime, later: HotelTime) {
@@ -47,21 +47,6 @@ proof fn still_priced(
   prove every stay in stays { standings_in(nights, stay) == standings_in(priced, stay) }
   prove every date, night in nights { is_rated_in(night, date, stays, booked, sheet, choice) } by {
     if priced.get(date) is some(was) { rated_alike(night, was, date, stays, booked, sheet, choice) }
-  }
-}
-
-spec fn is_rated_in(
-  night: Night,
-  date: Date,
-  stays: [Stay],
-  booked: Nights,
-  sheet: RateSheet,
-  choice: Name?,
-) -> Bool {
-  any stay in stays {
-    stay.has(date)
-      and night.rate.min_stay <= stay.length()
-      and is_right_rate(night.rate, date, stay, booked, sheet, choice)
   }
 }
 
@@ -118,7 +103,7 @@ proof fn priced_is_sound(
   claim is_just(nights, stays) and every stay in stays { is_long_enough(stay, nights) }
 }
 
-// So do those that a cancellation leaves, since it doesn't cut a stay in two.
+// The nights that a cancellation leaves agree with its stays, since it doesn't cut a stay in two.
 proof fn past_is_sound(nights: Nights, stays: [Stay], past: Nights, ended: [Stay], today: Date) {
   require are_apart(stays) and is_just(nights, stays)
   require every stay in stays { is_long_enough(stay, nights) }

@@ -1,4 +1,4 @@
-// The rules that span several calls, proved of the same functions that callers use.
+// The terms in which `book`, `change`, `cancel` and `no_show` claim what they return.
 part of reservation
 
 // Every night that was asked for is booked, and no other. The stays that are recorded, by which
@@ -23,11 +23,7 @@ spec fn Reservation.has_nights_before(self, day: Date, booked: Nights) -> Bool {
 // A night keeps its rate, deadlines included, exactly when its stay is long enough for that rate.
 spec fn Reservation.is_rated(self, booked: Nights, sheet: RateSheet, choice: Name?) -> Bool {
   every date, night in @nights {
-    any stay in @latest().stays {
-      stay.has(date)
-        and night.rate.min_stay <= stay.length()
-        and is_right_rate(night.rate, date, stay, booked, sheet, choice)
-    }
+    is_rated_in(night, date, @latest().stays, booked, sheet, choice)
   }
 }
 
