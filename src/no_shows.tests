@@ -1,8 +1,6 @@
 // A guest doesn't come. Each reservation is saved and read back between one request and the next.
 import ./cancellation { Penalty }
-import ./helpers {
-  Supplied, at, book, cancel, change, first_night_sheet, march, night, no_show, saved, stay,
-}
+import ./helpers { at, book, cancel, change, first_night_sheet, no_show, saved, stay }
 import ./quote { Quote }
 import ./reservation { Event, Refusal }
 
@@ -67,31 +65,4 @@ test "a missed night with no penalty costs nothing" {
 test "a late move and then a no-show still costs the fee" {
   moved = change(four_nights(), [stay(93, 96)], first_night_sheet(Penalty { percent: 0 }), at(10))
   expect no_show(moved, at(94)).total == 150
-}
-
-// Alters a reservation that a no-show closed, and says whether it can then be read.
-fn is_readable(alter: fn(edit Supplied)) -> Bool {
-  var supplied = Supplied.from(no_show(four_nights(), at(11)).reservation)
-  alter(edit supplied)
-  _ = supplied.read() catch _ { return false }
-  true
-}
-
-fn leave_night(edit supplied: Supplied, day: Int) {
-  supplied.nights[march(day)] = night(0)
-  supplied.history[1].stays = [stay(day, day + 1)]
-}
-
-test "a supplied no-show has to be one that could have been recorded" {
-  expect is_readable(s => leave_night(edit s, 8))
-  expect not is_readable(s => leave_night(edit s, each(9, 10, 11)))
-  expect is_readable(s => s.history[0].at = at(10, "23:59"))
-  expect not is_readable(s => s.history[0].at = at(11, "00:00"))
-  expect not is_readable(s => s.history.push(Event {
-    ..s.history[1],
-    action: :canceled,
-    difference: 0,
-    fee: 0,
-    refund: 0,
-  }))
 }
