@@ -298,7 +298,7 @@ fn price_nights(stays: [Stay], request: Request) -> Nights fails Refusal {
 
   proved require are_apart(stays) and every _, from in to_come { now < from }
   claim if succeeds { is_priced(result, stays, booked, sheet, now, choice) }
-  claim if succeeds { have_right_steps(result, stays, booked, to_come, now) }
+  claim if succeeds { all_steps_are_right(result, stays, booked, to_come, now) }
   claim if succeeds {
     every _, night in result { night.min_fee == 0 }
   }

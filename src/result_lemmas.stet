@@ -76,9 +76,9 @@ proof fn fees_change_no_step(
   now: HotelTime,
 ) {
   require differ_only_in_fees(nights, counted)
-    and have_right_steps(counted, stays, booked, to_come, now)
+    and all_steps_are_right(counted, stays, booked, to_come, now)
 
-  claim have_right_steps(nights, stays, booked, to_come, now)
+  claim all_steps_are_right(nights, stays, booked, to_come, now)
 
   prove every stay in stays { has_right_steps(nights, stay, booked, to_come, now) } by {
     steps_are_still_right(nights, counted, stay, booked, to_come, now)

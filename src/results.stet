@@ -49,10 +49,10 @@ spec fn Reservation.has_right_first_nights(
   to_come: ChargesToCome,
   now: HotelTime,
 ) -> Bool {
-  have_right_steps(@nights, @latest().stays, booked, to_come, now)
+  all_steps_are_right(@nights, @latest().stays, booked, to_come, now)
 }
 
-spec fn have_right_steps(
+spec fn all_steps_are_right(
   nights: Nights,
   stays: [Stay],
   booked: Nights,
