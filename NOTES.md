@@ -47,7 +47,6 @@ These are the ones that neither SPEC.md nor README.md gives.
 
 ### Free nights
 - A night takes its offer when it's added, and keeps that even if it's repriced or the offer is withdrawn.
-  That's the first listed offer that covers it.
 - Only nights that have the offer earn a new free night, but any nights of the stay count toward keeping
   it. It stays free while its stay has `nth` nights for it. If there aren't enough, the latest is lost
   first, and goes back to its rate's price. If it's dropped and the stay still earns one, another is free.
@@ -59,9 +58,8 @@ These are the ones that neither SPEC.md nor README.md gives.
 - The count takes every night above 0.00, even one that has passed. Kept nights that a started first-night
   step applies to come first, and otherwise it's by date. A repriced night is counted afresh. A kept night
   that becomes free isn't counted, even if such a step still applies to it.
-- A kept night's step is counted again until it starts, even if the guest has just paid for a night in
-  front of it. One with no `days_before` starts as its night is sold, so it's never counted again, though
-  it can take on a charge.
+- A first-night step with no `days_before` starts as its night is sold, so it's never counted again,
+  though it can take on a charge.
 - A stay's first-night charges are the first-night steps above 0% that apply to its nights. A step of 0%
   isn't one, and nor is a carried fee. A step that takes on a charge keeps its own percentage, and keeps
   its new start even if it's later counted out.

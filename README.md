@@ -1,20 +1,23 @@
 # Changing a hotel stay
 
-A library that reprices a shortened, extended, moved or split booking night by night, with a small
-command, `stay`, that drives it. A quote says which nights keep their booked rate, whether a free
-night is lost, the difference, where the deposit goes, and what each night now costs to cancel.
+This library tells a hotel what it costs when a guest shortens, extends, moves or splits a stay. You give
+it today's rates, the reservation and the dates that the guest now wants. It returns a quote, which says
+which nights keep their booked rate, whether a free night is lost, how much the total changes, where the
+deposit goes, and what each night now costs to cancel. A guest can't escape a cancellation fee by moving
+the dates first. A small command, `stay`, drives the library from JSON files.
 
-## The command
-Build it with `stet build -o tmp/stay`. Then book four nights, move them to June after the first
-cancellation deadline, and cancel:
+## Try it
+Run these in this folder. They build the command, book four nights in March, and move them to June after
+the first cancellation deadline. A save never replaces a file, so delete the two saved files before you
+run them again.
 
+    stet build -o tmp/stay
     tmp/stay book 2027-03-10/2027-03-14 --rates examples/rates.json --deposit 200 \
       --at 2027-03-01T09:00 --save tmp/booked.json
     tmp/stay change 2027-06-01/2027-06-03 --booking tmp/booked.json --rates examples/rates.json \
       --at 2027-03-04T10:00 --save tmp/moved.json
-    tmp/stay cancel --booking tmp/moved.json --at 2027-03-05T10:00
 
-The move is free, but the 150.00 that canceling would have cost goes with it:
+The move is free, but the 150.00 that canceling would have cost goes with it. Its quote begins like this:
 
     Night       Outcome  Rate      Was     Now  Cost to cancel
     2027-03-10  dropped  Saver  100.00       -  -
@@ -24,6 +27,52 @@ The move is free, but the 150.00 that canceling would have cost goes with it:
     2027-06-01  added    Flex        -  150.00  75.00 now, 150.00 from 2027-05-31T18:00
     2027-06-02  added    Flex        -  150.00  75.00 now, 150.00 from 2027-05-31T18:00
 
+So canceling the next day forfeits 150.00 of the deposit, and refunds the other 50.00:
+
+    tmp/stay cancel --booking tmp/moved.json --at 2027-03-05T10:00
+
+## What's proved, and what's tested
+Stet proves these for every request, as long as the caller passes the true time and the latest reservation:
+
+- A retained night keeps its booked rate, unless its stay has become too short for that rate.
+- Moving dates and then canceling, or not showing up, never costs less than canceling at the moment of
+  the move.
+- Every cent of the deposit is applied, forfeited or refunded.
+- No stay is too short for its rates or its free nights.
+- A quote's figures add up, and its terms state each night's cancellation fee at every later time.
+- A request is refused only for a reason that's true.
+
+These are only tested:
+
+- A change charges the right part of a fee at once, and the right nights carry the rest. That includes the
+  rule that a late move is free if the new nights are worth as much as the old.
+- The first listed of two equal rates is taken, and of the nights that could be free, the right one is.
+- Dates and JSON are read and written correctly, and the command, its printed table and the summary of
+  offers are right.
+- No call panics.
+
+[The proofs in detail](#the-proofs-in-detail) has the other promises, and the limits of each.
+
+## What may surprise you
+- **The order of offers matters.** A night takes the first listed offer that covers it, so an offer that
+  gives nothing still blocks the next. With "7 for 6" listed before "3 for 2", six nights earn no free one.
+- **The order of booking sets the deadlines,** since a kept night's don't move. If a guest adds nights in
+  front, a no-show can come before the other nights' deadlines, and so not pay for them.
+- **Leaving early can cost more than staying.** Seven nights at a weekly rate of 70.00 cost 490.00, but
+  six of them, repriced at 150.00, cost 900.00.
+- **Nights that are added to a stay that's under way can owe a fee at once,** since their deadlines count
+  from an arrival that has passed.
+- **A guest can pay two first nights.** One who drops the first night late, but before the deadline of the
+  night that's then first, pays for that one too by canceling late.
+- **Two changes can turn a late drop into a free move.** Dropping the first night late costs its fee.
+  Dropping the last night instead, and then moving the stay a day later, carries that fee and doesn't
+  charge it.
+- **The summary of offers is for the whole reservation,** and not for each stay. It says "kept" if one
+  stay loses a free night and another earns one.
+
+[NOTES.md](NOTES.md) has the finer rules that this page leaves out.
+
+## The command
 - A stay is ARRIVAL/DEPARTURE. `change` takes all the stays that the guest now wants, so two split it.
 - `book` and `change` take `--rate NAME`, for a guest who wants that rate and not the cheapest. See
   [Choosing a rate](#choosing-a-rate).
@@ -39,7 +88,7 @@ The move is free, but the 150.00 that canceling would have cost goes with it:
 In your project, run `stet add DIR scope/hotel_stay` on this folder, and `import scope/hotel_stay`.
 [hotel_stay.stet](hotel_stay.stet) has `book`, `change`, `cancel` and `no_show`. They read no clock or
 file. Each returns a `Quote` or fails with a `Refusal`, and you accept a quote by keeping its
-`reservation`, which can be stored as JSON. [examples/move.stet](examples/move.stet) is the story above
+`reservation`, which can be stored as JSON. [examples/move.stet](examples/move.stet) is the example above
 as a program. To name a rate, give `book` or `change` one more argument, as in `choice: "Flex"`.
 
 ## The rate sheet
@@ -61,12 +110,13 @@ It lists what's on sale today to this guest, for one kind of room. See
   when the earliest of those would have. Its outcome is still `kept`.
   **Take care if you also sell a rate with no penalty.** A paid night uses up the count, whatever its
   rate. So a guest who adds a no-penalty night in front, in time, can make the whole stay free to cancel.
-  And a free night that's added in front doesn't move the charge's start. If that's then after the arrival
-  day, as it can be with `"days_before": 0`, a no-show doesn't pay it.
-- **An offer** makes every `nth` night free, of a stay's nights from `first` to `last`. A free night that
-  a change earns passes over any booked night that costs something to cancel just before the change. It
-  goes to the remaining nth nights, and then to the latest other night of that stay and offer that's being
-  added or costs nothing to cancel.
+  **Another limit is that a free night in front doesn't bring the charge forward.** If the charge then
+  starts after the arrival day, as it can with `"days_before": 0`, a no-show doesn't pay it.
+- **An offer** makes every `nth` night free, of a stay's nights from `first` to `last`. Offers with the
+  same name and `nth` count as one, even if their dates differ.
+  A free night that a change earns passes over any booked night that costs something to cancel just before
+  the change. It goes to the remaining nth nights, and then to the latest other night of that stay and
+  offer that's being added or costs nothing to cancel.
   **Failing both, it goes to an nth night that has a fee, and that's the limit:** the fee is still owed,
   and isn't given back if the night is later paid for. So in that case a guest can pay twice for a night.
 
@@ -127,13 +177,12 @@ which is 4000000 if it applies from the booking. A night without the list rememb
         "cancellation": [{ "percent": 100, "days_before": 1, "at": "18:00" }] }
     ]
 
-**That midnight is the limit to "leaving out a field never lowers a fee".** A remembered step without `at`
-is taken on the hotel's word, so it may start before the true deadline. If it's a first-night step, and
-the night before is dropped between the two, its night doesn't take on the charge. So always give `at`.
+**Always give `at`, since leaving it out can lower a fee.** A remembered step without it is
+taken on the hotel's word, so it may start before the true deadline. If it's a first-night step, and the
+night before is dropped between the two, it isn't counted again. Its night still takes on a first-night
+charge that the stay had to come, but if there was none, the step never applies.
 
-[NOTES.md](NOTES.md) has the finer rules.
-
-## What's proved, and what's tested
+## The proofs in detail
 The proofs cover `book`, `change`, `cancel` and `no_show` in src/quote.stet, whenever they return a quote
 or a refusal. The public calls in hotel_stay.stet are proved to give just the same answers. That no call
 panics is only tested. Unless it says otherwise, a promise holds whether or not a rate is named.
@@ -160,9 +209,9 @@ the library quotes the same refund again, and forgets any fee that was charged o
 - **Free nights.** No stay is too short for its free nights, and one is lost only if the stay has become
   too short to keep them all. A night becomes free only if its offer has earned that, and one that's
   earned is given if the stay has nights to spare. Otherwise a night that keeps its rate keeps its price,
-  free or paid. Offers with the same name and `nth` count as one, even if their dates differ. A night that
-  costs something to cancel is made free only if every night of that stay and offer that's added, or cost
-  nothing to cancel, is free too. Beyond that, which night is lost or given is only tested.
+  free or paid. A night that costs something to cancel is made free only if every night of that stay and
+  offer that's added, or cost nothing to cancel, is free too. Beyond that, which night is lost or given is
+  only tested.
 - **First nights.** After a booking or a change, a first-night step applies to just the first so many paid
   nights of its stay, and costs the others nothing. The exception is a kept night's step that has started:
   it goes on applying, or not, as it did, unless it takes on a charge as "The rate sheet" says. If it was
@@ -200,18 +249,20 @@ the library quotes the same refund again, and forgets any fee that was charged o
   - a no-show, if no stay began yesterday or there was a change after that day
 - **Every reservation** that the library makes keeps the rules above for one that a hotel supplies.
 
-Checked as it's read: a supplied reservation, against those rules. That shows that it agrees with
+A supplied reservation is checked against those rules as it's read. That shows that it agrees with
 itself, and not that it's true or the latest, or that its first nights were counted rightly.
 
-Checked as it's read: a sheet has no step with a time and no day. Building such a `Rate` in code panics.
+A sheet is checked as it's read, for a step with a time and no day. Building such a `Rate` in code panics.
 Given that, it's proved that a step is sold with the time that it gives, unless its day is before the
 calendar begins.
 
-Checked on every call: no fee is negative, and the fee that a night carries isn't above its price.
+Every call checks that no fee is negative, and that the fee that a night carries isn't above its price.
 
-Only tested: reading and writing dates and JSON, the printed table, and the command. Generated series of
-changes, at changing rates, are checked against a plain model of each night's price, free or paid, with
-and without a named rate, and another of what each night costs to cancel. A stay of all 10,000 years of
-the calendar takes about 15 seconds and 4 GB, or 20 seconds and 6 GB if each night remembers a rate.
-Each new night looks through every rate, so 10,000 nights with a rate each take 0.2 seconds, and 40,000
-take 6.
+The tests include generated series of changes, at changing rates. Those are checked against a plain model
+of each night's price, free or paid, with and without a named rate, and another of what each night costs
+to cancel. `stet prove` runs the proofs, and `stet test --scripts` runs the tests.
+
+## Speed
+A stay of all 10,000 years of the calendar takes about 15 seconds and 4 GB, or 20 seconds and 6 GB if each
+night remembers a rate. Each new night looks through every rate, so 10,000 nights with a rate each take
+0.2 seconds, and 40,000 take 6.
